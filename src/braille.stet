@@ -1,0 +1,31 @@
+// Six-dot cells. They're held in Braille ASCII, the code that embossers read.
+
+// A cell that has at least one dot.
+pub type Cell = u8 where '!' <= it <= '_'
+
+pub const blank: u8 = ' '
+
+// Braille ASCII in the order of Unicode's braille patterns.
+const by_dots = ` A1B'K2L@CIF/MSP"E3H9O6R^DJG>NTQ,*5<-U8V.%[$+X!&;:4\0Z7(_?W]#Y)=`
+const first_pattern = 0x2800
+
+pub fn is_blank(character: Char) -> Bool { character == ' ' or Int(character) == first_pattern }
+
+// Reads Braille ASCII, with letters in either case, or a Unicode pattern of up to six dots.
+pub fn cell_of(character: Char) -> Cell? {
+  code = Int(character)
+  if character is 'a'..='z' { return Cell.of(code - Int('a') + Int('A')) }
+  if by_dots.get(code - first_pattern) is some(byte) { return Cell.of(byte) }
+  Cell.of(code)
+}
+
+// Turns each cell, blank or not, into its Unicode pattern.
+pub fn to_unicode(cells: [u8]) -> Text {
+  var text = ""
+  for cell in cells {
+    dots = by_dots.find(cell) else panic("rows hold only Braille ASCII")
+    text.push_char(Char.of(u32(first_pattern + dots)) else panic("every pattern is a character"))
+  }
+
+  text
+}

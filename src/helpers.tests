@@ -1,0 +1,29 @@
+// What the tests of several modules share.
+
+table roman_value(letter: u8) -> Int {
+  'I'  => 1
+  'V'  => 5
+  'X'  => 10
+  'L'  => 50
+  'C'  => 100
+  'D'  => 500
+  'M'  => 1000
+  else => panic("not a roman digit")
+}
+
+// Reads a page number in any style, as a reader would.
+pub fn read_number(cells: [u8]) -> Int {
+  var number = 0
+  for at in 1..cells.size {
+    cell = cells[at]
+    if cells[0] == ';' {
+      is_subtracted = cells.get(at + 1) is some(next) and roman_value(next) > roman_value(cell)
+      number += if is_subtracted { -roman_value(cell) } else { roman_value(cell) }
+    } else {
+      expect cells[0] == '#' and (cell.is_digit() or cell is 'A'..='J')
+      number = number * 10 + if cell.is_digit() { cell - '0' } else { (cell - 'A' + 1) % 10 }
+    }
+  }
+
+  number
+}
