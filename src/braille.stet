@@ -9,8 +9,6 @@ pub const blank: u8 = ' '
 const by_dots = ` A1B'K2L@CIF/MSP"E3H9O6R^DJG>NTQ,*5<-U8V.%[$+X!&;:4\0Z7(_?W]#Y)=`
 const first_pattern = 0x2800
 
-pub fn is_blank(character: Char) -> Bool { character == ' ' or Int(character) == first_pattern }
-
 // Reads Braille ASCII, with letters in either case, or a Unicode pattern of up to six dots.
 pub fn cell_of(character: Char) -> Cell? {
   code = Int(character)

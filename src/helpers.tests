@@ -1,4 +1,5 @@
 // What the tests of several modules share.
+import ./book { Word }
 
 table roman_value(letter: u8) -> Int {
   'I'  => 1
@@ -26,4 +27,20 @@ pub fn read_number(cells: [u8]) -> Int {
   }
 
   number
+}
+
+// Shows words with their gaps, and a reference as its label in braces.
+pub fn shown(words: [Word]) -> Text {
+  var text = ""
+  for at, word in words {
+    if at > 0 { text.add(" ".repeat(word.gap)) }
+    for symbol in word.symbols {
+      text.add(match symbol {
+        :cell(cell) => "{Char(u8(cell))}"
+        :reference(label) => "\{{label}}"
+      })
+    }
+  }
+
+  text
 }

@@ -1,0 +1,32 @@
+// A book as the transcriber wrote it, before it has lines or pages.
+import ./braille { Cell }
+
+// An index into a book's targets.
+pub type Label = u32
+
+// One of her cells, or the number of the page that a target is on.
+pub type Symbol = cell(Cell) | reference(Label)
+
+// `gap` counts the blanks before the word, which are left out at the start of a line.
+pub data Word { gap: Size, symbols: List<Symbol> }
+
+pub type Kind = paragraph | chapter | section
+
+// A paragraph or a heading.
+pub data Block {
+  kind: Kind,
+  words: List<Word>,
+  chapter: Size,  // An index into the book's titles.
+  source_line: Int,
+}
+
+// A heading or a mark. `position` counts the symbols of her text that come before it.
+pub data Target { name: Text?, source_line: Int, position: Size }
+
+pub data Title { words: List<Word>, source_line: Int }
+
+pub data Book {
+  blocks: List<Block>,
+  titles: List<Title>,  // The first has no words, and is for what comes before any chapter.
+  targets: List<Target>,
+}

@@ -1,0 +1,63 @@
+import ./helpers { shown }
+
+fn outline(source: Str) -> List<Text> {
+  parse(source).blocks.map(block => "{block.source_line} {block.kind.name}: {shown(block.words)}")
+}
+
+fn refusal(source: [u8]) -> Text {
+  _ = parse(source) catch e { return "{e.line}: {e.reason}" }
+  "accepted"
+}
+
+test "a blank line or a heading ends a paragraph, and a comment doesn't" {
+  expect outline("A\n\{comment} Café\nB\n \nC\n\{chapter} D E\nF\n\{section s}G")
+    == ["1 paragraph: A B", "5 paragraph: C", "6 chapter: D E", "7 paragraph: F", "8 section: G"]
+}
+
+test "blanks are kept inside a line" {
+  expect outline("  A   B  \n  C") == ["1 paragraph: A   B C"]
+}
+
+test "either code is read, with any line ending and a byte-order mark" {
+  expect outline("\u{feff}⠠⠁\u{2800}b\r\n\u{2800}\r\n#c\r\n")
+    == ["1 paragraph: ,A B", "3 paragraph: #C"]
+}
+
+test "each block belongs to the latest chapter" {
+  book = parse("A\n\{chapter} B\n\{section} C\n\{chapter} D\nE")
+  expect book.blocks.map(block => block.chapter) == [0, 1, 1, 2, 2]
+  expect book.titles.map(title => shown(title.words)) == ["", "B", "D"]
+}
+
+test "a target is at the next symbol, and can be cited before or after" {
+  source = "7\{ref b}7 \{mark a} XY\{mark c}Z\n\{chapter b} T\n\{ref a}"
+  expect outline(source) == ["1 paragraph: 7\{0}7 XYZ", "2 chapter: T", "3 paragraph: \{1}"]
+  expect parse(source).targets.map(target => (target.source_line, Int(target.position)))
+    == [(2, 6), (1, 3), (1, 5)]
+}
+
+test "each mistake is refused with its line" {
+  expect refusal("\n \n\{comment} A") == "1: the book has no text"
+  expect refusal(concat(["A\n", [0xff]])) == "2: this line isn't UTF-8"
+  expect refusal("A\tB") == "1: U+0009 isn't a six-dot braille cell"
+  expect refusal("A\rB") == "1: U+000D isn't a six-dot braille cell"
+  expect refusal("⡁") == "1: U+2841 isn't a six-dot braille cell"
+  expect refusal("h|se") == `1: | isn't Braille ASCII, so write \ for that cell`
+  expect refusal(`n{`) == `1: a { isn't closed on its line`
+  expect refusal(`{page}`) == `1: there's no markup called {page}`
+  expect refusal(`A {ref}`) == `1: {ref} needs a name`
+  expect refusal(`{ref a b}`) == `1: {ref a b} needs a name that has only letters, digits, - and _`
+  expect refusal(`A {chapter} B`) == `1: {chapter} has to begin its line`
+  expect refusal(`{chapter a}`) == "1: this heading has no text"
+  expect refusal(`{section} A {mark b}B`) == "1: a heading can't have markup inside it"
+  expect refusal("A\n\{ref b}") == "2: no heading or mark is named b"
+  expect refusal("\{mark a}A\n\{section a} B") == "2: this name is already used on line 1"
+  expect refusal("A \{mark a}\n\nB") == "1: a mark needs some text after it in its paragraph"
+}
+
+test "no input makes the reader panic" (source: Text, at: u8, byte: u8) {
+  _ = refusal(source)
+  var damaged = copy "\{chapter a} ⠁B\n\nC \{ref a}  \{mark b}D\n".bytes
+  damaged[Int(at) % damaged.size] = byte
+  _ = refusal(damaged)
+}
