@@ -30,3 +30,6 @@ pub data Book {
   titles: List<Title>,  // The first has no words, and is for what comes before any chapter.
   targets: List<Target>,
 }
+
+// The symbols of some words, in order and without the blanks.
+pub spec fn symbols_of(words: [Word]) -> [Symbol] { words.flat_map(word => word.symbols) }

@@ -1,0 +1,1 @@
+# textwrap comes with Python, so no packages are needed.
