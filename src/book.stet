@@ -10,7 +10,11 @@ pub type Symbol = cell(Cell) | reference(Label)
 // `gap` counts the blanks before the word, which are left out at the start of a line.
 pub data Word { gap: Size, symbols: List<Symbol> }
 
-pub type Kind = paragraph | chapter | section
+pub table Kind | first_indent: Size | runover_indent: Size | is_heading: Bool | is_centered: Bool {
+  paragraph    | 2                  | 0                    | false            | false
+  chapter      | 0                  | 0                    | true             | true
+  section      | 4                  | 4                    | true             | false
+}
 
 // A paragraph or a heading.
 pub data Block {
@@ -33,3 +37,8 @@ pub data Book {
 
 // The symbols of some words, in order and without the blanks.
 pub spec fn symbols_of(words: [Word]) -> [Symbol] { words.flat_map(word => word.symbols) }
+
+// Her text: all that she wrote, in order and without the blanks.
+pub spec fn text_of(blocks: [Block]) -> [Symbol] {
+  blocks.flat_map(block => symbols_of(block.words))
+}
