@@ -1,0 +1,103 @@
+// Fills pages with lines, and finds the page that each target is on.
+import ./book { Symbol, Target }
+import ./format { Height }
+import ./lines { Line, text_in }
+
+pub data Page { lines: List<Line>, chapter: Size }
+
+pub spec fn lines_on(pages: [Page]) -> [Line] { pages.flat_map(page => page.lines) }
+
+pub spec fn text_on(pages: [Page]) -> [Symbol] { text_in(lines_on(pages)) }
+
+// The rows that a page takes: its top line, its lines and the blank ones between them.
+pub spec fn rows_for(lines: [Line]) -> Int {
+  if lines.is_empty() { return 1 }
+  1 + lines.size + lines[1..].count(line => line.has_blank_above)
+}
+
+// A page isn't empty or too long, and all of its lines are from the chapter that it names.
+pub spec fn is_well_filled(page: Page, height: Int) -> Bool {
+  page.lines.size > 0
+    and rows_for(page.lines) <= height
+    and every line in page.lines { line.chapter == page.chapter }
+}
+
+// The symbol at this position in her text is on this page, counting from 0.
+pub spec fn is_on_page(position: Int, page: Int, pages: [Page]) -> Bool {
+  0 <= page < pages.size
+    and text_on(pages[..page]).size <= position < text_on(pages[..page + 1]).size
+}
+
+pub fn fill(lines: [Line], height: Height) -> List<Page> {
+  claim lines_on(result) == lines
+  claim every page in result { is_well_filled(page, height) }
+
+  var pages = List<Page>(), done = 0
+  while done < lines.size {
+    invariant 0 <= done <= lines.size and lines_on(pages) == lines[..done]
+    invariant every page in pages { is_well_filled(page, height) }
+
+    rest = lines[done..]
+    count = lines_for_page(rest, height)
+    pages.push(Page { lines: copy rest[..count], chapter: rest[0].chapter })
+    done += count
+  }
+
+  pages
+}
+
+// Takes as many lines as fit, less any that should stay with the next one. If that would leave the
+// page empty, they're parted anyway.
+fn lines_for_page(lines: [Line], height: Height) -> Size {
+  require lines.size > 0
+  claim 1 <= result <= lines.size and rows_for(lines[..result]) <= height
+  claim every line in lines[..result] { line.chapter == lines[0].chapter }
+
+  var count = 1, rows = 2
+  while count < lines.size and lines[count].chapter == lines[0].chapter {
+    invariant 1 <= count <= lines.size and rows == rows_for(lines[..count]) and rows <= height
+    invariant every line in lines[..count] { line.chapter == lines[0].chapter }
+
+    rows += if lines[count].has_blank_above { 2 } else { 1 }
+    if rows > height {
+      last_break = lines[..count + 1].find_last_where(line => not line.stays_with_previous)
+      return if last_break is some(at) and at > 0 { at } else { count }
+    }
+
+    count += 1
+  }
+
+  count
+}
+
+// Returns the page of each target, counting from 0.
+pub fn locate(targets: [Target], pages: [Page]) -> List<Size> {
+  claim result.size == targets.size
+  claim every label, target in targets { is_on_page(target.position, result[label], pages) }
+
+  var ends = List<Int>(), total = 0
+  for at, page in pages {
+    invariant ends.size == at and total == text_on(pages[..at]).size
+    invariant every before, end in ends { end == text_on(pages[..before + 1]).size }
+
+    total += count_symbols(page.lines)
+    ends.push(total)
+  }
+
+  targets.map(target => page_at(target.position, ends))
+}
+
+fn page_at(position: Size, ends: [Int]) -> Size {
+  claim result < ends.size and position < ends[result]
+  claim result == 0 or ends[result - 1] <= position
+
+  page = ends.partition_point(end => end <= position)
+  if page == ends.size { panic("a target is at one of the book's symbols") }
+  page
+}
+
+fn count_symbols(lines: [Line]) -> Int {
+  claim result == text_in(lines).size
+
+  lines.sum(line => line.words.sum(word => word.symbols.size))
+}
