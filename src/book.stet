@@ -22,6 +22,19 @@ pub data Block {
   words: List<Word>,
   chapter: Size,  // An index into the book's titles.
   source_line: Int,
+  has_marks: Bool,
+}
+
+// The labels that a block refers to, once each.
+pub fn Block.references(self) -> List<Label> {
+  var labels = Set<Label>()
+  for word in @words {
+    for symbol in word.symbols {
+      if symbol is :reference(label) { labels.add(label) }
+    }
+  }
+
+  labels.keys()
 }
 
 // A heading or a mark. `position` counts the symbols of her text that come before it.

@@ -1,4 +1,5 @@
 // The transcriber's page size and numbering style.
+import ./braille { Cell }
 import ./numbering { Numbering }
 
 // A line needs room for an indent, some text and a page number.
@@ -15,3 +16,9 @@ pub data Format {
   numbering: Numbering = :upper,
   first_page: FirstPage = 1,
 }
+
+// The number that's printed on a page, where `page` counts from 0.
+pub fn Format.number(self, page: Size) -> List<Cell> { @numbering.numeral(@first_page + page) }
+
+// The rest of a line is kept for an indent, a cell of text and a blank.
+pub fn Format.longest_number(self) -> u16 { u16(@width - 6) }

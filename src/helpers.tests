@@ -44,3 +44,8 @@ pub fn shown(words: [Word]) -> Text {
 
   text
 }
+
+// With 11 cells, 2 lines and roman numerals from vii, this book has no exact layout. If the
+// reference says viii, it takes a second line, which pushes its target to ix, which is short enough
+// to pull it back.
+pub const flipping_book = "AAAAA \{ref end}\n\n\{mark end}B"

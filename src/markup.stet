@@ -21,6 +21,7 @@ type Reader {
   words: List<Word> = [],
   first_line: Int = 0,
   gap: Size = 1,
+  has_marks: Bool = false,
   waiting_mark_line: Int? = none,
 }
 
@@ -115,6 +116,7 @@ fn Reader.add_inline(edit self, tag: Tag) {
     ("ref", some(name)) => @add_symbol(:reference(@label_for(name)))
     ("mark", some(_)) => {
       _ = @add_target(tag.name)
+      @has_marks = true
       @waiting_mark_line = @line
     }
     ("ref" | "mark", none) => fail @mistake("\{{tag.keyword}} needs a name")
@@ -139,8 +141,13 @@ fn Reader.end_block(edit self, kind: Kind) {
   }
 
   if @words.is_empty() { return }
-  words = replace(edit @words, [])
-  @blocks.push(Block { kind, words, chapter: @titles.size - 1, source_line: @first_line })
+  @blocks.push(Block {
+    kind,
+    words: replace(edit @words, []),
+    chapter: @titles.size - 1,
+    source_line: @first_line,
+    has_marks: replace(edit @has_marks, false),
+  })
 }
 
 fn Reader.label_for(edit self, name: Str?) -> Label {

@@ -1,0 +1,97 @@
+// Lays a book out again and again, until each page number takes the room that was left for it.
+import ./book { Book, text_of }
+import ./flips { Attempt, Culprit }
+import ./format { Format }
+import ./lines { fits, set_lines }
+import ./pages { Page, is_on_page, is_well_filled, lines_on, text_on }
+
+// How many passes may go by without the numbers getting longer overall, before that counts as a
+// flip. The other passes need no limit, since numbers can't get longer forever.
+const patience = 20
+
+pub data Layout {
+  pages: List<Page>,
+  found: List<Size>,  // The page of each target, counting from 0.
+  rooms: List<u16>,
+  passes: List<List<Size>>,  // What `found` was after each pass.
+}
+
+pub data KeepsFlipping { culprits: List<Culprit> }
+pub data NumberTooLong { page: Size }
+
+pub spec fn is_finished(layout: Layout, book: Book, format: Format) -> Bool {
+  text_on(layout.pages) == text_of(book.blocks)
+    and (every page in layout.pages { is_well_filled(page, format.height) })
+    and (every line in lines_on(layout.pages) { fits(line, format.width, layout.rooms) })
+    and (every page in 0..layout.pages.size { format.number(page).size <= format.width })
+    and layout.found.size == book.targets.size
+    and layout.rooms.size == book.targets.size
+    and every label, target in book.targets {
+      is_on_page(target.position, layout.found[label], layout.pages)
+        and format.number(layout.found[label]).size <= layout.rooms[label]
+    }
+}
+
+pub fn settle(book: Book, format: Format) -> Layout {
+  claim terminates
+  claim if succeeds { is_finished(result, book, format) }
+
+  var rooms = List.filled(book.targets.size, number_length(0, format))
+  var passes = List<List<Size>>(), attempts = List<Attempt>(), patience_left = patience
+  loop {
+    invariant rooms.size == book.targets.size and patience_left > 0
+    decreases (patience_left, headroom(rooms))
+
+    lines = set_lines(book.blocks, format.width, rooms)
+    filled = pages.fill(lines, format.height)
+    found = pages.locate(book.targets, filled)
+    needed = number_lengths(found, filled.size, format)
+    passes.push(found)
+    if needed == rooms { return Layout { pages: filled, found, rooms, passes } }
+
+    if headroom(needed) >= headroom(rooms) { patience_left -= 1 }
+    attempts.push(Attempt { rooms, found, breaks: flips.breaks_of(lines, book.blocks.size) })
+    if flips.find_flip(attempts, needed, patience_left == 0) is some(start) {
+      fail KeepsFlipping { culprits: flips.blame(book.blocks, attempts[start..]) }
+    }
+
+    rooms = needed
+  }
+}
+
+// The length of each target's number. Every page prints its own number, so they all have to fit.
+fn number_lengths(found: [Size], page_count: Size, format: Format) -> List<u16> {
+  claim if succeeds { result.size == found.size }
+  claim if succeeds {
+    every label, page in found { result[label] == format.number(page).size }
+  }
+
+  claim if succeeds {
+    every page in 0..page_count { format.number(page).size <= format.width }
+  }
+
+  var lengths = List<u16>()
+  for page in 0..page_count {
+    invariant lengths.size == page
+    invariant every at in 0..page { lengths[at] == format.number(at).size <= format.width }
+
+    lengths.push(number_length(page, format))
+  }
+
+  found.map(page => lengths[page])
+}
+
+fn number_length(page: Size, format: Format) -> u16 {
+  claim if succeeds { result == format.number(page).size <= format.width }
+
+  length = format.number(page).size
+  if length > format.longest_number() { fail NumberTooLong { page } }
+  u16(length)
+}
+
+// How much these rooms could still grow.
+fn headroom(rooms: [u16]) -> Int {
+  claim result >= 0
+
+  rooms.sum(room => Int(u16.max_value() - room))
+}

@@ -1,0 +1,35 @@
+import ./helpers { flipping_book }
+import ./markup
+
+const roman = Format { width: 11, height: 2, numbering: :roman, first_page: 7 }
+
+fn settled(source: Str, format: Format) -> Layout { settle(markup.parse(source), format) }
+
+test "a book whose numbers are all short takes one pass" {
+  expect settled("\{ref a}\n\n\{mark a}A", Format { height: 2 }).passes == [[1]]
+}
+
+test "a reference that grows moves another target, whose reference grows in turn" {
+  source = "AAAAA \{ref b}\n\nAAAAA \{ref a}\n\n\{mark a}A\n\n\{mark b}B"
+  layout = settled(source, Format { width: 10, height: 2, first_page: 7 })
+  expect layout.passes == [[3, 2], [4, 3], [5, 4]] and layout.rooms == [3, 3]
+}
+
+test "a flip is noticed, and its reference is named" {
+  expect settled(flipping_book, roman) fails KeepsFlipping {
+    culprits: [Culprit { label: 0, block: 0, pages: [1, 2] }],
+  }
+}
+
+test "references that only follow a flip aren't named" {
+  source = "AAAAA \{ref end}\n\n\{mark end}\{ref end}\n\n\{mark x}X \{ref x}"
+  expect settled(source, roman) fails KeepsFlipping {
+    culprits: [Culprit { label: 0, block: 0, pages: [1, 2] }],
+  }
+}
+
+test "a page number that's too long for the line is refused" {
+  format = Format { width: 10, height: 2, first_page: 999 }
+  expect settled("A", format).pages.size == 1
+  expect settled("A\n\nB", format) fails NumberTooLong { page: 1 }
+}
