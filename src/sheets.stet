@@ -1,0 +1,186 @@
+// Turns a settled layout into rows of cells, with its running heads and page numbers.
+import ./book { Book, Symbol, Word, symbols_of }
+import ./braille { Cell, blank }
+import ./format { Format }
+import ./lines { Line, fits, text_in }
+import ./pages { Page, lines_on, rows_for }
+import ./rooms { measure, room_for, span, symbol_room }
+import ./settle { Layout, is_finished }
+
+// The fewest blanks between a running head and the page number.
+const head_gap = 3
+
+pub type Row = List<u8>
+
+pub data Sheet { top: Row, body: List<Row> }
+
+pub spec fn without_blanks(row: [u8]) -> [u8] { row.filter(cell => cell != blank) }
+
+// Symbols as they're embossed, where `numbers` has the page number for each label.
+spec fn spelled(symbols: [Symbol], numbers: [Row]) -> [u8] {
+  symbols.flat_map(symbol => spelling(symbol, numbers))
+}
+
+spec fn spelling(symbol: Symbol, numbers: [Row]) -> [u8] {
+  match symbol {
+    :cell(cell) => [cell]
+    :reference(label) => without_blanks(numbers.get(label) else [])
+  }
+}
+
+spec fn have_room(numbers: [Row], rooms: [u16]) -> Bool {
+  numbers.size == rooms.size and every label, number in numbers { number.size <= rooms[label] }
+}
+
+spec fn is_inside(sheet: Sheet, format: Format) -> Bool {
+  1 + sheet.body.size <= format.height
+    and sheet.top.size <= format.width
+    and every row in sheet.body { row.size <= format.width }
+}
+
+// The rows have exactly the page's symbols, in order, apart from blanks.
+spec fn shows(body: [Row], lines: [Line], numbers: [Row]) -> Bool {
+  body.flat_map(row => without_blanks(row)) == spelled(text_in(lines), numbers)
+}
+
+pub fn print(book: Book, format: Format, layout: Layout) -> List<Sheet> {
+  proved require is_finished(layout, book, format)
+  claim result.size == layout.pages.size
+  claim every sheet in result { is_inside(sheet, format) }
+  claim every at, sheet in result { sheet.top.ends_with(format.number(at)) }
+  claim every at, sheet in result {
+    shows(sheet.body, layout.pages[at].lines, numbers_of(layout.found, format))
+  }
+
+  numbers = numbers_of(layout.found, format)
+  var sheets = List<Sheet>()
+  for at, page in layout.pages {
+    invariant sheets.size == at
+    invariant every sheet in sheets { is_inside(sheet, format) }
+    invariant every before, sheet in sheets { sheet.top.ends_with(format.number(before)) }
+    invariant every before, sheet in sheets {
+      shows(sheet.body, layout.pages[before].lines, numbers)
+    }
+
+    sheets.push(Sheet {
+      top: top_row(running_head(book, format, layout.pages, at), format.number(at), format.width),
+      body: body_rows(page.lines, numbers, proof_only(layout.rooms), proof_only(format.width)),
+    })
+  }
+
+  sheets
+}
+
+fn numbers_of(found: [Size], format: Format) -> List<Row> {
+  claim result.size == found.size
+  claim every label, page in found { result[label] == format.number(page) }
+
+  found.map(page => format.number(page))
+}
+
+// The title of the page's chapter, or as many of its first words as fit. A chapter's first page has
+// none, since the heading itself is there.
+pub fn running_head(book: Book, format: Format, pages: [Page], at: Size) -> List<Word> {
+  claim result.is_prefix_of(book.titles[pages[at].chapter].words)
+  claim result.is_empty() or span(result, []) + head_gap + format.number(at).size <= format.width
+
+  title = book.titles[pages[at].chapter].words
+  if opens_chapter(pages, at) { return [] }
+  room = format.width - format.number(at).size - head_gap
+  var count = 0
+  while count < title.size and measure(title[..count + 1], []) <= room {
+    invariant 0 <= count <= title.size and (count == 0 or span(title[..count], []) <= room)
+
+    count += 1
+  }
+
+  copy title[..count]
+}
+
+pub fn opens_chapter(pages: [Page], at: Size) -> Bool {
+  at == 0 or pages[at - 1].chapter != pages[at].chapter
+}
+
+// The head is centered, unless that would bring it too near the number.
+fn top_row(head: [Word], number: [u8], width: Size) -> Row {
+  proved require number.size <= width
+  proved require head.is_empty() or span(head, []) + head_gap + number.size <= width
+  claim result.size == width and result.ends_with(number)
+
+  var row = Row()
+  if not head.is_empty() {
+    spare = width - measure(head, [])
+    row = print_words(head, min(spare / 2, spare - head_gap - number.size), [], proof_only([]))
+  }
+
+  row.grow_to(width - number.size, blank)
+  row + number
+}
+
+fn body_rows(
+  lines: [Line],
+  numbers: [Row],
+  rooms: ProofOnly<List<u16>>,
+  width: ProofOnly<Int>,
+) -> List<Row> {
+  proved require width >= 0 and have_room(numbers, rooms)
+  proved require every line in lines { fits(line, width, rooms) }
+  claim 1 + result.size == rows_for(lines)
+  claim every row in result { row.size <= width }
+  claim shows(result, lines, numbers)
+
+  var rows = List<Row>()
+  for at, line in lines {
+    invariant 1 + rows.size == rows_for(lines[..at])
+    invariant every row in rows { row.size <= width }
+    invariant shows(rows, lines[..at], numbers)
+
+    if at > 0 and line.has_blank_above { rows.push([]) }
+    rows.push(print_words(line.words, line.indent, numbers, rooms))
+  }
+
+  rows
+}
+
+// A number that's shorter than its room leaves no gap. The line just ends earlier.
+fn print_words(words: [Word], indent: Size, numbers: [Row], rooms: ProofOnly<List<u16>>) -> Row {
+  proved require have_room(numbers, rooms)
+  claim result.size <= indent + span(words, rooms)
+  claim without_blanks(result) == spelled(symbols_of(words), numbers)
+
+  var row = blanks(indent)
+  for at, word in words {
+    invariant row.size <= indent + span(words[..at], rooms)
+    invariant without_blanks(row) == spelled(symbols_of(words[..at]), numbers)
+
+    if at > 0 { row.append(blanks(word.gap)) }
+    row.append(print_symbols(word.symbols, numbers, rooms))
+  }
+
+  row
+}
+
+fn print_symbols(symbols: [Symbol], numbers: [Row], rooms: ProofOnly<List<u16>>) -> Row {
+  proved require have_room(numbers, rooms)
+  claim result.size <= symbols.sum(symbol => symbol_room(symbol, rooms))
+  claim without_blanks(result) == spelled(symbols, numbers)
+
+  var row = Row()
+  for at, symbol in symbols {
+    invariant row.size <= symbols[..at].sum(each => symbol_room(each, rooms))
+    invariant without_blanks(row) == spelled(symbols[..at], numbers)
+
+    match symbol {
+      :cell(cell) => row.push(cell)
+      :reference(label) => row.extend(numbers[label])
+    }
+  }
+
+  row
+}
+
+fn blanks(count: Size) -> Row {
+  claim result.size == count and without_blanks(result).is_empty()
+
+  List.filled(count, blank)
+}

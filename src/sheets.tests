@@ -1,0 +1,38 @@
+import ./markup
+import ./settle
+
+fn printed(source: Str, format: Format) -> List<List<Text>> {
+  book = markup.parse(source)
+  print(book, format, settle.settle(book, format)).map(sheet => {
+    ([sheet.top] + sheet.body).map(row => Text(row.utf8_lossy()))
+  })
+}
+
+test "a page has its number at the top right, and references are filled in" {
+  source = "A 7\{ref b}7  Z\n\{section} S\nT\n\{chapter b} B"
+  expect printed(source, Format { width: 12, first_page: 9 })
+    == [["          #I", "  A 7#AJ7  Z", "", "    S", "  T"], ["         #AJ", "     B"]]
+}
+
+fn tops(source: Str, width: Int) -> List<Text> {
+  printed(source, Format { width, height: 2 }).map(rows => rows[0])
+}
+
+test "a running head is on each page of its chapter but the first" {
+  expect tops("A\n\nA\n\{chapter} B\nX\n\{chapter} C\nY", 13) == [
+    "           #A",
+    "           #B",
+    "           #C",
+    "      B    #D",
+    "           #E",
+    "      C    #F",
+  ]
+}
+
+test "a long running head moves left, and then loses whole words" {
+  source = "\{chapter} AAAAAA BBB\nX"
+  expect tops(source, 16)[1] == " AAAAAA BBB   #B"
+  expect tops(source, 15)[1] == "AAAAAA BBB   #B"
+  expect tops(source, 14)[1] == "   AAAAAA   #B"
+  expect tops(source, 10)[1] == "        #B"
+}
