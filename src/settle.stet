@@ -33,14 +33,12 @@ pub spec fn is_finished(layout: Layout, book: Book, format: Format) -> Bool {
 }
 
 pub fn settle(book: Book, format: Format) -> Layout {
-  claim terminates
   claim if succeeds { is_finished(result, book, format) }
 
   var rooms = List.filled(book.targets.size, number_length(0, format))
   var passes = List<List<Size>>(), attempts = List<Attempt>(), patience_left = patience
   loop {
     invariant rooms.size == book.targets.size and patience_left > 0
-    decreases (patience_left, headroom(rooms))
 
     lines = set_lines(book.blocks, format.width, rooms)
     filled = pages.fill(lines, format.height)

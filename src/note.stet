@@ -1,0 +1,29 @@
+// Tells the transcriber what happened, in terms of her own file.
+import ./book { Book, Target }
+import ./flips { Culprit }
+import ./format { Format }
+
+pub fn flipping(book: Book, format: Format, culprits: [Culprit]) -> Text {
+  var lines: List<Text> = ["the layout keeps flipping, because of:"]
+  for culprit in culprits { lines.push("  {describe_culprit(book, format, culprit)}") }
+  lines.join("\n")
+}
+
+fn describe_culprit(book: Book, format: Format, culprit: Culprit) -> Text {
+  target = describe_target(book.targets[culprit.label])
+  line = book.blocks[culprit.block].source_line
+  pages = page_list(culprit.pages, format, " or ")
+  "the reference to {target} in the paragraph at line {line}: page {pages}"
+}
+
+fn describe_target(target: Target) -> Text {
+  if target.name is some(name) {
+    "{name} (line {target.source_line})"
+  } else {
+    "the heading at line {target.source_line}"
+  }
+}
+
+fn page_list(pages: [Size], format: Format, separator: Str) -> Text {
+  pages.map(page => "{format.first_page + page}").join(separator)
+}
