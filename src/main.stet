@@ -9,6 +9,7 @@ import ./markup
 import ./note
 import ./numbering { Numbering }
 import ./output { Code }
+import ./search { OnFlip }
 import ./settle { Layout }
 import ./sheets
 import ./wrap
@@ -25,6 +26,7 @@ data Options {
   numbering: Numbering = :upper,  // digits in the upper or lower cell, or roman numerals
   first_page: FirstPage = 1,      // the number of the first page
   code: Code = :brf,              // Braille ASCII for an embosser, or Unicode for a screen
+  on_flip: OnFlip = :reserve,     // what to do if the layout keeps flipping
 }
 
 Options is cli.Cli {
@@ -33,7 +35,8 @@ Options is cli.Cli {
   width as "--width CELLS",
   height as "--height LINES",
   numbering as "--numbering",
-  code as "--code"
+  code as "--code",
+  on_flip as "--on-flip"
 }
 
 table Trouble | exit_code: u8 {
@@ -62,14 +65,14 @@ fn read_book(options: Options) -> Book {
   }
 }
 
-fn lay_out(book: Book, format: Format) -> Layout {
-  settle.settle(book, format) catch e {
+fn lay_out(book: Book, format: Format, on_flip: OnFlip) -> Layout {
+  settle.settle(book, format, on_flip) catch e {
     fail match e {
       settle.NumberTooLong(long) => Failure {
         trouble: :book,
         message: "page {format.first_page + long.page} needs a wider line for its number",
       }
-      settle.KeepsFlipping(flip) => Failure {
+      search.KeepsFlipping(flip) => Failure {
         trouble: :flipping,
         message: note.flipping(book, format, flip.culprits),
       }
@@ -90,7 +93,7 @@ fn run(options: Options) {
   }
 
   book = read_book(options)
-  layout = lay_out(book, format)
+  layout = lay_out(book, format, options.on_flip)
   bytes = output.encode(sheets.print(book, format, layout), options.code)
   io.save_or_print(options.out?.path(), add => add(bytes)) catch e {
     fail Failure { trouble: :output, message: "the pages couldn't be written: {e}" }

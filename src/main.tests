@@ -60,9 +60,16 @@ test "a command that can't work is refused" with scenarios {
 
 const flipping_format = "--width 11 --height 2 --numbering roman --first-page 7"
 
-test "a flip stops the program, which names the reference" with scenarios {
+test "a flip is settled by leaving room for the longer number" with scenarios {
   with_book(flipping_book, () => {
-    expect run_command("book {flipping_format}") == refused(4, """
+    expect run_command("book {flipping_format}").stdout
+      == "       ;VII\r\n  AAAAA\r\n\u{c}      ;VIII\r\n;IX\r\n\u{c}        ;IX\r\n  B\r\n\u{c}"
+  })
+}
+
+test "on request, a flip stops the program, which names the reference" with scenarios {
+  with_book(flipping_book, () => {
+    expect run_command("book {flipping_format} --on-flip stop") == refused(4, """
       the layout keeps flipping, because of:
         the reference to end (line 3) in the paragraph at line 1: page 8 or 9
       """)

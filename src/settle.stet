@@ -4,19 +4,16 @@ import ./flips { Attempt, Culprit }
 import ./format { Format }
 import ./lines { fits, set_lines }
 import ./pages { Page, is_on_page, is_well_filled, lines_on, text_on }
-
-// How many passes may go by without the numbers getting longer overall, before that counts as a
-// flip. The other passes need no limit, since numbers can't get longer forever.
-const patience = 20
+import ./search { OnFlip, Search }
 
 pub data Layout {
   pages: List<Page>,
   found: List<Size>,  // The page of each target, counting from 0.
   rooms: List<u16>,
   passes: List<List<Size>>,  // What `found` was after each pass.
+  reserved_for: List<Culprit>,
 }
 
-pub data KeepsFlipping { culprits: List<Culprit> }
 pub data NumberTooLong { page: Size }
 
 pub spec fn is_finished(layout: Layout, book: Book, format: Format) -> Bool {
@@ -32,28 +29,25 @@ pub spec fn is_finished(layout: Layout, book: Book, format: Format) -> Bool {
     }
 }
 
-pub fn settle(book: Book, format: Format) -> Layout {
+pub fn settle(book: Book, format: Format, on_flip: OnFlip = :reserve) -> Layout {
   claim if succeeds { is_finished(result, book, format) }
 
-  var rooms = List.filled(book.targets.size, number_length(0, format))
-  var passes = List<List<Size>>(), attempts = List<Attempt>(), patience_left = patience
+  var state = Search(book.targets.size, number_length(0, format)), passes = List<List<Size>>()
   loop {
-    invariant rooms.size == book.targets.size and patience_left > 0
+    invariant state.rooms.size == book.targets.size
 
+    rooms = state.rooms
     lines = set_lines(book.blocks, format.width, rooms)
     filled = pages.fill(lines, format.height)
     found = pages.locate(book.targets, filled)
-    needed = number_lengths(found, filled.size, format)
+    lengths = number_lengths(found, filled.size, format)
     passes.push(found)
-    if needed == rooms { return Layout { pages: filled, found, rooms, passes } }
-
-    if headroom(needed) >= headroom(rooms) { patience_left -= 1 }
-    attempts.push(Attempt { rooms, found, breaks: flips.breaks_of(lines, book.blocks.size) })
-    if flips.find_flip(attempts, needed, patience_left == 0) is some(start) {
-      fail KeepsFlipping { culprits: flips.blame(book.blocks, attempts[start..]) }
+    if state.is_settled(lengths) {
+      return Layout { pages: filled, found, rooms, passes, reserved_for: state.culprits }
     }
 
-    rooms = needed
+    attempt = Attempt { rooms, found, breaks: flips.breaks_of(lines, book.blocks.size) }
+    state.advance(attempt, lengths, book.blocks, on_flip)
   }
 }
 
@@ -85,11 +79,4 @@ fn number_length(page: Size, format: Format) -> u16 {
   length = format.number(page).size
   if length > format.longest_number() { fail NumberTooLong { page } }
   u16(length)
-}
-
-// How much these rooms could still grow.
-fn headroom(rooms: [u16]) -> Int {
-  claim result >= 0
-
-  rooms.sum(room => Int(u16.max_value() - room))
 }

@@ -1,9 +1,12 @@
 import ./helpers { flipping_book }
 import ./markup
+import ./search { KeepsFlipping }
 
 const roman = Format { width: 11, height: 2, numbering: :roman, first_page: 7 }
 
-fn settled(source: Str, format: Format) -> Layout { settle(markup.parse(source), format) }
+fn settled(source: Str, format: Format, on_flip: OnFlip = :stop) -> Layout {
+  settle(markup.parse(source), format, on_flip)
+}
 
 test "a book whose numbers are all short takes one pass" {
   expect settled("\{ref a}\n\n\{mark a}A", Format { height: 2 }).passes == [[1]]
@@ -26,6 +29,18 @@ test "references that only follow a flip aren't named" {
   expect settled(source, roman) fails KeepsFlipping {
     culprits: [Culprit { label: 0, block: 0, pages: [1, 2] }],
   }
+}
+
+test "reserving room settles a flip" {
+  layout = settled(flipping_book, roman, :reserve)
+  expect layout.passes == [[2], [1], [2], [2]] and layout.rooms == [5]
+  expect layout.reserved_for == [Culprit { label: 0, block: 0, pages: [1, 2] }]
+}
+
+test "two flips in one book are both settled" {
+  source = "AAAAAA \{ref a}\n\n\{mark a}B\n\nAAAAA \{ref b}\n\n" + "C\n\n".repeat(7) + "\{mark b}D"
+  layout = settled(source, Format { ..roman, width: 12 }, :reserve)
+  expect layout.reserved_for.map(culprit => culprit.label) == [0, 1]
 }
 
 test "a page number that's too long for the line is refused" {

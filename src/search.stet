@@ -1,0 +1,121 @@
+// Chooses how much room the next pass leaves for each page number.
+import ./book { Block }
+import ./flips { Attempt, Culprit }
+
+// How many passes may go by without the numbers getting longer overall, before that counts as a
+// flip. The other passes need no limit, since numbers can't get longer forever.
+const patience = 20
+
+pub type OnFlip = reserve | stop
+
+pub data KeepsFlipping { culprits: List<Culprit> }
+
+pub type Search {
+  pub readonly rooms: List<u16>,
+  pub readonly culprits: List<Culprit> = [],  // The references that room was reserved for.
+  reserved: List<u16>,                        // The least room that each label gets.
+  attempts: List<Attempt> = [],               // The passes since room was last reserved.
+  patience_left: Size = patience,
+}
+  claim @rooms.size == @reserved.size and @patience_left > 0
+
+// The first pass guesses that every number has the same length.
+pub fn Search.new(label_count: Size, guess: u16) -> Search {
+  claim result.rooms.size == label_count
+
+  Search { rooms: List.filled(label_count, guess), reserved: List.filled(label_count, u16(0)) }
+}
+
+// `lengths` are those of the numbers that a pass with the current rooms came out with.
+pub fn Search.is_settled(self, lengths: [u16]) -> Bool {
+  require lengths.size == @rooms.size
+  claim if result {
+    every label, length in lengths { length <= @rooms[label] }
+  }
+
+  @rooms == rooms_for(lengths, @reserved)
+}
+
+// Moves on from a pass that didn't settle the book.
+pub fn Search.advance(
+  edit self,
+  take attempt: Attempt,
+  lengths: [u16],
+  blocks: [Block],
+  on_flip: OnFlip,
+) {
+  require lengths.size == @rooms.size
+  claim @rooms.size == old @rooms.size
+  claim if succeeds { is_nearer_the_end(self, old self) }
+  claim if on_flip == :reserve { succeeds }
+  claim if on_flip == :stop { @reserved == old @reserved }
+
+  @attempts.push(attempt)
+  next = rooms_for(lengths, @reserved)
+  patience_left = if headroom(next) < headroom(@rooms) {
+    @patience_left
+  } else {
+    @patience_left - 1
+  }
+
+  start = flips.find_flip(@attempts, next, patience_left == 0) else {
+    (@rooms, @patience_left) = (next, patience_left)
+    return
+  }
+
+  culprits = flips.blame(blocks, @attempts[start..])
+  if on_flip == :stop { fail KeepsFlipping { culprits } }
+
+  reserved = reserve(@reserved, culprits, @attempts[start..])
+  if headroom(reserved) >= headroom(@reserved) {
+    panic("in any flip, some reference is longer than the room that's reserved for it")
+  }
+
+  @culprits.append(culprits)
+  @attempts.clear()
+  (@rooms, @reserved, @patience_left) = (rooms_for(lengths, reserved), reserved, patience)
+}
+
+// None of these three counts can be negative, so a search can't get nearer the end forever.
+pub spec fn is_nearer_the_end(after: Search, before: Search) -> Bool {
+  if after.reserved != before.reserved { return unused(after.reserved) < unused(before.reserved) }
+  if after.patience_left != before.patience_left {
+    return after.patience_left < before.patience_left
+  }
+
+  unused(after.rooms) < unused(before.rooms)
+}
+
+// Gives each culprit the most room that it took during the flip.
+fn reserve(reserved: [u16], culprits: [Culprit], flip: [Attempt]) -> List<u16> {
+  claim result.size == reserved.size
+
+  var more = copy reserved
+  for culprit in culprits {
+    for attempt in flip {
+      more[culprit.label] = max(more[culprit.label], attempt.rooms[culprit.label])
+    }
+  }
+
+  more
+}
+
+fn rooms_for(lengths: [u16], reserved: [u16]) -> List<u16> {
+  claim result.size == lengths.size
+  claim every label, length in lengths { length <= result[label] }
+
+  List.filled_by(lengths.size, label => max(lengths[label], reserved[label]))
+}
+
+spec fn unused(rooms: [u16]) -> Int {
+  claim result >= 0
+
+  rooms.sum(room => 65_535 - room)
+}
+
+// How much these rooms could still grow.
+fn headroom(rooms: [u16]) -> Int {
+  claim result == unused(rooms)
+
+  rooms.sum(room => Int(u16.max_value() - room))
+}

@@ -1,0 +1,36 @@
+import ./markup
+
+// Feeds a search lengths that never repeat, and go up and down by turns. Returns how many passes
+// it took to be stopped.
+fn passes_until_stopped() -> Int {
+  blocks = markup.parse(`{mark a}A {ref a}`).blocks
+  var state = Search(1, 100)
+  for pass in 1..100 {
+    length = u16(if pass % 2 == 0 { 100 + pass } else { 100 - pass })
+    attempt = Attempt {
+      rooms: state.rooms,
+      found: [0],
+      breaks: [List.filled(1 + pass % 2, Size(1))],
+    }
+
+    state.advance(attempt, [length], blocks, :stop) catch e {
+      expect e.culprits == [Culprit { label: 0, block: 0, pages: [0] }]
+      return pass
+    }
+  }
+
+  panic("the search was never stopped")
+}
+
+test "a layout that wanders without repeating counts as flipping" {
+  expect passes_until_stopped() == 2 * patience - 1
+}
+
+test "numbers that only get longer never count as flipping" {
+  var state = Search(1, 1)
+  for length in 2..100 {
+    state.advance(Attempt { rooms: state.rooms, found: [0], breaks: [] }, [u16(length)], [], :stop)
+  }
+
+  expect state.is_settled([99])
+}
