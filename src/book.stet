@@ -10,24 +10,29 @@ pub type Symbol = cell(Cell) | reference(Label)
 // `gap` counts the blanks before the word, which are left out at the start of a line.
 pub data Word { gap: Size, symbols: List<Symbol> }
 
-pub table Kind | first_indent: Size | runover_indent: Size | is_heading: Bool | is_centered: Bool {
-  paragraph    | 2                  | 0                    | false            | false
-  chapter      | 0                  | 0                    | true             | true
-  section      | 4                  | 4                    | true             | false
+pub table Kind  | first_indent: Size | runover_indent: Size | is_heading: Bool | is_centered: Bool {
+  paragraph     | 2                  | 0                    | false            | false
+  chapter       | 0                  | 0                    | true             | true
+  section       | 4                  | 4                    | true             | false
+  contents      | 0                  | 0                    | true             | true
+  chapter_entry | 0                  | 4                    | false            | false
+  section_entry | 2                  | 4                    | false            | false
 }
 
-// A paragraph or a heading.
+// A paragraph, a heading or an entry in the contents.
 pub data Block {
   kind: Kind,
   words: List<Word>,
   chapter: Size,  // An index into the book's titles.
   source_line: Int,
   has_marks: Bool,
+  leads_to: Label? = none,  // Only an entry has this.
 }
 
 // The labels that a block refers to, once each.
 pub fn Block.references(self) -> List<Label> {
   var labels = Set<Label>()
+  if @leads_to is some(label) { labels.add(label) }
   for word in @words {
     for symbol in word.symbols {
       if symbol is :reference(label) { labels.add(label) }
@@ -51,7 +56,10 @@ pub data Book {
 // The symbols of some words, in order and without the blanks.
 pub spec fn symbols_of(words: [Word]) -> [Symbol] { words.flat_map(word => word.symbols) }
 
-// Her text: all that she wrote, in order and without the blanks.
-pub spec fn text_of(blocks: [Block]) -> [Symbol] {
-  blocks.flat_map(block => symbols_of(block.words))
+// Her text: all that she wrote, in order and without the blanks. Entries in the contents are
+// copies.
+pub spec fn text_of(blocks: [Block]) -> [Symbol] { blocks.flat_map(block => own_text(block)) }
+
+pub spec fn own_text(block: Block) -> [Symbol] {
+  if block.leads_to is none { symbols_of(block.words) } else { [] }
 }

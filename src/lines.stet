@@ -1,5 +1,6 @@
 // Sets a book's blocks as lines, and says how they may be spread over pages.
-import ./book { Block, Symbol, Word, symbols_of, text_of }
+import ./book { Block, Label, Symbol, Word, own_text, symbols_of, text_of }
+import ./contents
 import ./format { Width }
 import ./rooms { measure, measure_symbol, span }
 import ./wrap { Margins }
@@ -9,11 +10,17 @@ pub data Line {
   indent: Size,
   block: Size,
   chapter: Size,
+  is_entry: Bool,
   has_blank_above: Bool,  // The blank line is left out at the top of a page.
   stays_with_previous: Bool,
 }
 
-pub spec fn text_in(lines: [Line]) -> [Symbol] { lines.flat_map(line => symbols_of(line.words)) }
+pub spec fn symbols_in(lines: [Line]) -> [Symbol] { lines.flat_map(line => symbols_of(line.words)) }
+
+// The same, without the entries in the contents.
+pub spec fn text_in(lines: [Line]) -> [Symbol] {
+  lines.flat_map(line => if line.is_entry { [] } else { symbols_of(line.words) })
+}
 
 pub spec fn fits(line: Line, width: Int, rooms: [u16]) -> Bool {
   line.indent + span(line.words, rooms) <= width
@@ -37,39 +44,73 @@ pub fn set_lines(blocks: [Block], width: Width, rooms: [u16]) -> List<Line> {
 }
 
 fn set_block(blocks: [Block], index: Size, width: Width, rooms: [u16]) -> List<Line> {
-  claim if succeeds { text_in(result) == symbols_of(blocks[index].words) }
+  claim if succeeds { text_in(result) == own_text(blocks[index]) }
+  claim if succeeds and blocks[index].leads_to is some(label) {
+    symbols_of(blocks[index].words).is_prefix_of(symbols_in(result))
+      and symbols_in(result).last() == Symbol.reference(label)
+  }
+
   claim if succeeds {
     every line in result { fits(line, width, rooms) }
   }
 
   block = blocks[index]
   kind = block.kind
-  previous = blocks.get(index - 1)?.kind
-  is_set_off = kind.is_heading or (previous?.is_centered else false)
-  follows_heading = previous?.is_heading else false
-  margins = Margins { width, first_indent: kind.first_indent, runover_indent: kind.runover_indent }
+  is_entry = block.leads_to is not none
+  is_set_off = index > 0 and has_blank_between(blocks[index - 1], block)
+  follows_heading = index > 0 and blocks[index - 1].kind.is_heading
+
+  // An entry's title keeps clear of the column of page numbers.
+  text_width = if block.leads_to is some(label) { width - rooms[label] - 1 } else { width }
+  margins = Margins {
+    width: text_width,
+    first_indent: kind.first_indent,
+    runover_indent: kind.runover_indent,
+  }
+
   wrapped = wrap.break_lines(divide_long_words(block.words, margins, rooms), margins, rooms)
 
   var lines = List<Line>()
   for at, words in wrapped {
-    invariant text_in(lines) == symbols_of(wrapped[..at].flat_map(line => line))
-    invariant every line in lines { fits(line, width, rooms) }
+    invariant symbols_in(lines) == symbols_of(wrapped[..at].flat_map(line => line))
+    invariant every line in lines { line.is_entry == is_entry and fits(line, text_width, rooms) }
 
     lines.push(Line {
       words,
       indent: if kind.is_centered {
-        (width - measure(words, rooms)) / 2
+        (text_width - measure(words, rooms)) / 2
       } else {
         margins.indent(at)
       },
       block: index,
       chapter: block.chapter,
+      is_entry,
       has_blank_above: at == 0 and is_set_off,
-      stays_with_previous: if at == 0 { follows_heading } else { kind.is_heading },
+      stays_with_previous: if at == 0 { follows_heading } else { kind != :paragraph },
     })
   }
 
+  if block.leads_to is some(label) {
+    last = lines.pop() else panic("a heading has at least one word")
+    lines.push(with_page_number(last, label, width, rooms))
+  }
+
   lines
+}
+
+fn has_blank_between(above: Block, below: Block) -> Bool {
+  ends_contents = above.leads_to is not none and below.leads_to is none
+  below.kind.is_heading or above.kind.is_centered or ends_contents
+}
+
+// Finishes an entry's last line, with its number's room against the right margin.
+fn with_page_number(line: Line, label: Label, width: Width, rooms: [u16]) -> Line {
+  claim fits(result, width, rooms) and result.is_entry == line.is_entry
+  claim symbols_of(line.words).is_prefix_of(symbols_of(result.words))
+  claim symbols_of(result.words).last() == Symbol.reference(label)
+
+  gap = width - line.indent - measure(line.words, rooms) - rooms[label]
+  Line { ..line, words: line.words + contents.leader(label, gap) }
 }
 
 // Cuts each word that's longer than its line into parts that fit. A page number is one symbol, so

@@ -17,7 +17,7 @@ test "each kind of block has its own indents" {
 
 test "headings are set off, and stay with what follows them" {
   lines = lines_of("\{chapter} AAAAAA BBBB\nC\n\nD\n\{section} E\nFFFFFF GGGG")
-  expect lines.map(line => line.has_blank_above) == [true, false, true, false, true, false, false]
+  expect lines.map(line => line.has_blank_above) == [false, false, true, false, true, false, false]
   expect lines.map(line => line.stays_with_previous)
     == [false, true, true, false, false, true, false]
 }

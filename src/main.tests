@@ -76,6 +76,14 @@ test "on request, a flip stops the program, which names the reference" with scen
   })
 }
 
+test "an entry in the contents can be responsible for a flip" with scenarios {
+  with_book("\{contents} C\n\{chapter} AAAA BB", () => {
+    result =
+      run_command("book --width 12 --height 2 --numbering roman --first-page 6 --on-flip stop")
+    expect result.stderr.ends_with("the contents entry for the heading at line 2: page 8 or 9\n")
+  })
+}
+
 test "a wrong answer from Python gives no pages" with scenarios {
   Proposer.propose.answer_next(["  A"])
   with_book(two_pages, () => {

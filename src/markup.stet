@@ -1,6 +1,7 @@
 // Reads a transcriber's file. Markup is written in braces, which aren't Braille ASCII.
 import ./book { Block, Book, Kind, Label, Symbol, Target, Title, Word }
 import ./braille
+import ./contents { Listed }
 
 pub data Mistake { line: Int, reason: Text }
 
@@ -17,6 +18,8 @@ type Reader {
   drafts: List<Draft> = [],
   labels: Map<Text, Label> = Map(),
   position: Size = 0,
+  contents_heading: Size? = none,
+  listed: List<Listed> = [],
   // These describe the block that's being read.
   words: List<Word> = [],
   first_line: Int = 0,
@@ -35,6 +38,7 @@ pub fn parse(source: [u8]) -> Book fails Mistake {
 
   reader.end_block(:paragraph)
   if reader.blocks.is_empty() { fail Mistake { line: 1, reason: "the book has no text" } }
+  if reader.contents_heading is some(at) { contents.insert(edit reader.blocks, at, reader.listed) }
   targets = reader.targets()
   Book { blocks: take reader.blocks, titles: take reader.titles, targets }
 }
@@ -47,6 +51,7 @@ fn Reader.read_line(edit self, text: Str) {
     tag = read_tag(text, @line)
     match tag.keyword {
       "comment" => return
+      "contents" => return @read_heading(:contents, tag)
       "chapter" => return @read_heading(:chapter, tag)
       "section" => return @read_heading(:section, tag)
       else => {}
@@ -76,10 +81,18 @@ fn is_name(text: Str) -> Bool {
 
 fn Reader.read_heading(edit self, kind: Kind, tag: Tag) {
   @end_block(:paragraph)
-  _ = @add_target(tag.name)
+  label = @add_target(tag.name)
+  if kind == :contents {
+    if @contents_heading is not none { fail @mistake("the book already has its contents") }
+    @contents_heading = @blocks.size
+  } else {
+    entry: Kind = if kind == :chapter { :chapter_entry } else { :section_entry }
+    @listed.push(Listed { heading: @blocks.size, label, kind: entry })
+  }
+
   @read_text(tag.rest.trim_chars(" "), kind)
   if @words.is_empty() { fail @mistake("this heading has no text") }
-  if kind == :chapter { @titles.push(Title { words: @words, source_line: @line }) }
+  if kind != :section { @titles.push(Title { words: @words, source_line: @line }) }
   @end_block(kind)
 }
 
@@ -120,7 +133,7 @@ fn Reader.add_inline(edit self, tag: Tag) {
       @waiting_mark_line = @line
     }
     ("ref" | "mark", none) => fail @mistake("\{{tag.keyword}} needs a name")
-    ("chapter" | "section" | "comment", _) =>
+    ("contents" | "chapter" | "section" | "comment", _) =>
       fail @mistake("\{{tag.keyword}} has to begin its line")
     else => fail @mistake("there's no markup called \{{tag.keyword}}")
   }

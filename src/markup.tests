@@ -36,6 +36,16 @@ test "a target is at the next symbol, and can be cited before or after" {
     == [(2, 6), (1, 3), (1, 5)]
 }
 
+test "the contents lists every chapter and section, before it or after" {
+  source = "\{chapter} A\n\{contents} C\nP\n\{section} S"
+  expect outline(source) == [
+    "1 chapter: A", "2 contents: C", "1 chapter_entry: A", "4 section_entry: S", "3 paragraph: P",
+    "4 section: S",
+  ]
+  expect parse(source).blocks.map(block => block.chapter) == [1, 2, 2, 2, 2, 2]
+  expect parse(source).blocks.filter_map(block => block.leads_to) == [0, 2]
+}
+
 test "each mistake is refused with its line" {
   expect refusal("\n \n\{comment} A") == "1: the book has no text"
   expect refusal(concat(["A\n", [0xff]])) == "2: this line isn't UTF-8"
@@ -50,6 +60,7 @@ test "each mistake is refused with its line" {
   expect refusal(`A {chapter} B`) == `1: {chapter} has to begin its line`
   expect refusal(`{chapter a}`) == "1: this heading has no text"
   expect refusal(`{section} A {mark b}B`) == "1: a heading can't have markup inside it"
+  expect refusal("\{contents} A\n\{contents} B") == "2: the book already has its contents"
   expect refusal("A\n\{ref b}") == "2: no heading or mark is named b"
   expect refusal("\{mark a}A\n\{section a} B") == "2: this name is already used on line 1"
   expect refusal("A \{mark a}\n\nB") == "1: a mark needs some text after it in its paragraph"

@@ -11,9 +11,10 @@ pub fn flipping(book: Book, format: Format, culprits: [Culprit]) -> Text {
 
 fn describe_culprit(book: Book, format: Format, culprit: Culprit) -> Text {
   target = describe_target(book.targets[culprit.label])
-  line = book.blocks[culprit.block].source_line
+  block = book.blocks[culprit.block]
   pages = page_list(culprit.pages, format, " or ")
-  "the reference to {target} in the paragraph at line {line}: page {pages}"
+  if block.leads_to is not none { return "the contents entry for {target}: page {pages}" }
+  "the reference to {target} in the paragraph at line {block.source_line}: page {pages}"
 }
 
 fn describe_target(target: Target) -> Text {

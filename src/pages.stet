@@ -80,7 +80,7 @@ pub fn locate(targets: [Target], pages: [Page]) -> List<Size> {
     invariant ends.size == at and total == text_on(pages[..at]).size
     invariant every before, end in ends { end == text_on(pages[..before + 1]).size }
 
-    total += count_symbols(page.lines)
+    total += count_text(page.lines)
     ends.push(total)
   }
 
@@ -96,8 +96,8 @@ fn page_at(position: Size, ends: [Int]) -> Size {
   page
 }
 
-fn count_symbols(lines: [Line]) -> Int {
+fn count_text(lines: [Line]) -> Int {
   claim result == text_in(lines).size
 
-  lines.sum(line => line.words.sum(word => word.symbols.size))
+  lines.sum(line => if line.is_entry { 0 } else { line.words.sum(word => word.symbols.size) })
 }

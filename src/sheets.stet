@@ -2,7 +2,7 @@
 import ./book { Book, Symbol, Word, symbols_of }
 import ./braille { Cell, blank }
 import ./format { Format }
-import ./lines { Line, fits, text_in }
+import ./lines { Line, fits, symbols_in }
 import ./pages { Page, lines_on, rows_for }
 import ./rooms { measure, room_for, span, symbol_room }
 import ./settle { Layout, is_finished }
@@ -40,7 +40,7 @@ spec fn is_inside(sheet: Sheet, format: Format) -> Bool {
 
 // The rows have exactly the page's symbols, in order, apart from blanks.
 spec fn shows(body: [Row], lines: [Line], numbers: [Row]) -> Bool {
-  body.flat_map(row => without_blanks(row)) == spelled(text_in(lines), numbers)
+  body.flat_map(row => without_blanks(row)) == spelled(symbols_in(lines), numbers)
 }
 
 pub fn print(book: Book, format: Format, layout: Layout) -> List<Sheet> {

@@ -36,3 +36,24 @@ test "a long running head moves left, and then loses whole words" {
   expect tops(source, 14)[1] == "   AAAAAA   #B"
   expect tops(source, 10)[1] == "        #B"
 }
+
+test "an entry leads to its page number, with guide dots if there's room for two" {
+  source = "\{contents} C\nP\n\{chapter} AAAAAAA\n\{section} BBBBBB\n\{section} CCCC DDDD E"
+  expect printed(source, Format { width: 14, first_page: 9 })[0] == [
+    "            #I",
+    "      C",
+    "",
+    `AAAAAAA "" #AJ`,
+    "  BBBBBB   #AJ",
+    "  CCCC",
+    "    DDDD E #AJ",
+    "",
+    "  P",
+  ]
+}
+
+test "longer numbers can lengthen the contents, which moves the chapters again" {
+  rows =
+    printed("\{contents} C\n\{chapter} AAAA BB", Format { width: 10, height: 2, first_page: 8 })
+  expect rows.map(page => page[1]) == ["    C", "AAAA", "    BB #AA", " AAAA BB"]
+}

@@ -1,0 +1,36 @@
+// Builds the contents from a book's headings.
+import ./book { Block, Kind, Label, Symbol, Word }
+import ./braille { Cell }
+
+const guide_dot: Cell = '"'
+
+// A single dot between two blanks would read as a word.
+const fewest_guide_dots = 2
+
+// A chapter or a section, which gets an entry of this kind.
+pub data Listed { heading: Size, label: Label, kind: Kind }
+
+// Adds the entries after the contents' own heading, which is `blocks[at]`.
+pub fn insert(edit blocks: List<Block>, at: Size, listed: [Listed]) {
+  entries = listed.map(each => Block {
+    ..blocks[each.heading],
+    kind: each.kind,
+    chapter: blocks[at].chapter,
+    leads_to: each.label,
+  })
+
+  rest = blocks.split_off(at + 1)
+  blocks.append(entries)
+  blocks.append(rest)
+}
+
+// What follows an entry's title: `gap` cells of blanks and guide dots, and then its page number.
+pub fn leader(label: Label, gap: Size) -> List<Word> {
+  number: List<Symbol> = [:reference(label)]
+  dots = gap - 2
+  if dots < fewest_guide_dots { return [Word { gap, symbols: number }] }
+  [
+    Word { gap: 1, symbols: List.filled(dots, Symbol.cell(guide_dot)) },
+    Word { gap: 1, symbols: number },
+  ]
+}
