@@ -60,7 +60,7 @@ fn read_book(options: Options) -> Book {
     fail Failure { trouble: :setup, message: "{e}" }
   }
 
-  markup.parse(source) catch e {
+  markup.parse(source, options.numbering) catch e {
     fail Failure { trouble: :book, message: "line {e.line}: {e.reason}" }
   }
 }

@@ -43,6 +43,14 @@ test "a mistake in the book is reported, and nothing is written" with scenarios 
   })
 }
 
+test "a reference is checked against the numbering that was asked for" with scenarios {
+  with_book(`{mark a}A {ref a}4`, () => {
+    expect run_command("book").exit_code == 0
+    expect run_command("book --numbering lower")
+      == refused(1, "line 1: 4 would be read as part of the page number before it")
+  })
+}
+
 test "a command that can't work is refused" with scenarios {
   with_book(two_pages, () => {
     expect run_command("x") == refused(2, `"x": no such file or folder`)

@@ -2,6 +2,7 @@
 import ./book { Block, Book, Kind, Label, Symbol, Target, Title, Word }
 import ./braille
 import ./contents { Listed }
+import ./numbering { Numbering }
 
 pub data Mistake { line: Int, reason: Text }
 
@@ -12,6 +13,7 @@ data Tag { keyword: Str, name: Str?, rest: Str }
 data Draft { name: Text?, source_line: Int, position: Size? = none }
 
 type Reader {
+  numbering: Numbering,
   line: Int = 0,
   blocks: List<Block> = [],
   titles: List<Title> = [Title { words: [], source_line: 0 }],
@@ -28,8 +30,8 @@ type Reader {
   waiting_mark_line: Int? = none,
 }
 
-pub fn parse(source: [u8]) -> Book fails Mistake {
-  var reader = Reader {}
+pub fn parse(source: [u8], numbering: Numbering = :upper) -> Book fails Mistake {
+  var reader = Reader { numbering }
   for bytes in (source.strip_prefix("\u{feff}") else source).split('\n') {
     reader.line += 1
     text = bytes.utf8() else fail reader.mistake("this line isn't UTF-8")
@@ -110,10 +112,18 @@ fn Reader.read_text(edit self, text: Str, kind: Kind) {
       rest = tag.rest
     } else {
       cell = braille.cell_of(character) else fail @mistake(not_a_cell(character))
+      if @touches_reference() and @numbering.digits.has(cell) {
+        fail @mistake("{character} would be read as part of the page number before it")
+      }
+
       @add_symbol(:cell(cell))
       rest = rest[character.utf8_size()..]
     }
   }
+}
+
+fn Reader.touches_reference(self) -> Bool {
+  @gap == 0 and @words.last() is some(word) and word.symbols.last() is some(:reference(_))
 }
 
 fn not_a_cell(character: Char) -> Text {

@@ -4,8 +4,8 @@ fn outline(source: Str) -> List<Text> {
   parse(source).blocks.map(block => "{block.source_line} {block.kind.name}: {shown(block.words)}")
 }
 
-fn refusal(source: [u8]) -> Text {
-  _ = parse(source) catch e { return "{e.line}: {e.reason}" }
+fn refusal(source: [u8], numbering: Numbering = :upper) -> Text {
+  _ = parse(source, numbering) catch e { return "{e.line}: {e.reason}" }
   "accepted"
 }
 
@@ -64,6 +64,17 @@ test "each mistake is refused with its line" {
   expect refusal("A\n\{ref b}") == "2: no heading or mark is named b"
   expect refusal("\{mark a}A\n\{section a} B") == "2: this name is already used on line 1"
   expect refusal("A \{mark a}\n\nB") == "1: a mark needs some text after it in its paragraph"
+}
+
+test "a cell that would change a reference's number is refused" {
+  expect refusal(`{mark a}{ref a}B`) == "1: B would be read as part of the page number before it"
+  expect refusal(`{ref a}{mark a}B`) != "accepted"
+  expect refusal(`{mark a}{ref a} B {ref a};B {ref a}4`) == "accepted"
+
+  // A period is the same cell as a lower 4.
+  expect refusal(`{mark a}{ref a}4`, :lower) != "accepted"
+  expect refusal(`{mark a}{ref a}_4 {ref a}B`, :lower) == "accepted"
+  expect refusal(`{mark a}{ref a}i`, :roman) != "accepted"
 }
 
 test "no input makes the reader panic" (source: Text, at: u8, byte: u8) {
