@@ -1,6 +1,7 @@
 // paginate BOOK [options]
 //
-// Lays out a braille book, and writes pages that are ready to emboss.
+// Lays out a braille book, and writes pages that are ready to emboss. A note of what shifted
+// goes to standard error.
 import cli
 import io
 import ./book { Book }
@@ -98,6 +99,8 @@ fn run(options: Options) {
   io.save_or_print(options.out?.path(), add => add(bytes)) catch e {
     fail Failure { trouble: :output, message: "the pages couldn't be written: {e}" }
   }
+
+  io.print_error(note.settled(book, format, layout))
 }
 
 fn main() -> u8 {

@@ -27,7 +27,7 @@ test "pages are written for an embosser, or for a screen" with scenarios {
 test "--out gets the same pages" with scenarios {
   with_book(two_pages, () => {
     result = run_command("book --out old")
-    expect result.exit_code == 0 and result.stdout == ""
+    expect result == CommandResult { stderr: "2 pages, settled in 1 pass. Nothing shifted.\n" }
     expect read_file("old") == run_command("book").stdout
   })
 }
