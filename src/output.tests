@@ -1,0 +1,223 @@
+// Makes up books, and proofreads the finished file as a reader would. The proofreader is written
+// from the rules in NOTES.md, and calls none of the program's code.
+import random
+import ./format { Format }
+import ./helpers { read_number }
+import ./markup
+import ./numbering { Numbering }
+import ./settle
+import ./sheets
+
+type Short = Int where 1 <= it <= 7
+type Long = Int where 8 <= it <= 40
+
+type Step =
+  | word(Short)
+  | long_word(Long)
+  | reference(target: u8, is_joined: Bool)
+  | mark(is_joined: Bool)
+  | wide_gap(Short)
+  | paragraph
+  | chapter(Short, Long?)
+  | section(Short, Short)
+
+// What the reader should come to next, and after how many blanks. A block starts with none.
+data Due { gap: Int?, what: What, target: Int? = none, title: Text? = none }
+type What = letter(u8) | number_of(Int) | entry_number(Int)
+
+// None of these is part of a page number in any style.
+const letters = "KNOPQRSTUWYZ"
+
+type Writer {
+  source: Text = "",
+  due: List<Due> = [],
+  entries: List<Due> = [],
+  targets: Int = 0,
+  gap: Int? = none,
+}
+
+fn Writer.letters(edit self, count: Int) {
+  for _ in 0..count {
+    letter = letters[@due.size % letters.size]
+    @source.push(letter)
+    @due.push(Due { gap: @gap, what: :letter(letter) })
+    @gap = 0
+  }
+}
+
+fn Writer.blanks(edit self, count: Int) {
+  if @gap == 0 { (@source, @gap) = (@source + " ".repeat(count), count) }
+}
+
+fn Writer.end_block(edit self) { (@source, @gap) = (@source + "\n\n", none) }
+
+fn Writer.heading(edit self, keyword: Str, first: Int, second: Int?) {
+  @end_block()
+  @source.add("\{{keyword} t{@targets}}")
+  (start, title_start) = (@due.size, @source.size)
+  @letters(first)
+  if second is some(count) {
+    @blanks(1)
+    @letters(count)
+  }
+
+  if keyword != "contents" {
+    @entries.extend(@due[start..])
+    @entries.push(Due { gap: none, what: :entry_number(@targets) })
+  }
+
+  @due[start].target = @targets
+  if keyword != "section" { @due[start].title = Text(@source[title_start..]) }
+  @targets += 1
+  @end_block()
+}
+
+fn write(steps: [Step]) -> Writer {
+  target_count = 1 + steps.count(step => step is :mark(_) | :chapter(_, _) | :section(_, _))
+  var writer = Writer {}
+  writer.heading("contents", 2, none)
+  for step in steps {
+    match step {
+      :word(count) => {
+        writer.blanks(1)
+        writer.letters(count)
+      }
+      :long_word(count) => {
+        writer.blanks(1)
+        writer.letters(count)
+      }
+      :reference(target, is_joined) => {
+        if not is_joined { writer.blanks(1) }
+        writer.source.add("\{ref t{target % target_count}}")
+        writer.due.push(Due { gap: writer.gap, what: :number_of(target % target_count) })
+        writer.gap = 0
+      }
+      :mark(is_joined) => {
+        if not is_joined { writer.blanks(1) }
+        writer.source.add("\{mark t{writer.targets}}")
+        writer.letters(1)
+        writer.due[writer.due.size - 1].target = writer.targets
+        writer.targets += 1
+      }
+      :wide_gap(count) => writer.blanks(count)
+      :paragraph => writer.end_block()
+      :chapter(first, second) => writer.heading("chapter", first, second)
+      :section(first, second) => writer.heading("section", first, second)
+    }
+  }
+
+  writer.due = writer.due[..2] + writer.entries + writer.due[2..]
+  writer
+}
+
+const number_cells = ascii_set("ABCDEFGHIJ0123456789VXLM")
+
+type Proofreader {
+  due: List<Due>,
+  next: Int = 0,
+  title: Text = "",
+  pages_of_targets: Map<Int, Int> = Map(),
+  numbers_given: List<(Int, Int)> = [],
+}
+
+fn Proofreader.read_row(edit self, row: [u8], page: Int, is_first_row: Bool) {
+  var at = 0
+  while at < row.size {
+    due = @due[@next]
+    start = row.skip(at, ascii_set(if due.what is :entry_number(_) { " \"" } else { " " }))
+    if due.what is :entry_number(_) {
+      expect 0 < at < start
+    } else if at > 0 {
+      expect due.gap == start - at
+    }
+
+    if due.target is some(target) { @pages_of_targets[target] = page }
+    if due.title is some(title) {
+      expect is_first_row and at == 0
+      @title = title
+    }
+
+    match due.what {
+      :letter(letter) => {
+        expect row[start] == letter
+        at = start + 1
+      }
+      :number_of(target) | :entry_number(target) => {
+        at = row.skip(start + 1, number_cells)
+        @numbers_given.push((target, read_number(row[start..at])))
+      }
+    }
+
+    @next += 1
+  }
+}
+
+fn proofread(file: Str, due: [Due], format: Format) {
+  var reader = Proofreader { due: copy due }, page = Int(format.first_page)
+  expect file.ends_with("\r\n\u{c}")
+  for sheet in file.trim_suffix("\u{c}").split(0x0c) {
+    rows = sheet.lines()
+    expect 2 <= rows.size <= format.height and rows.all(row => row.size <= format.width)
+    for at, row in rows[1..] { reader.read_row(row, page, at == 0) }
+
+    top = rows[0].words().list()
+    expect read_number(top[top.size - 1]) == page
+    expect reader.title.words().list().first_items(top.size - 1) == top[..top.size - 1]
+    page += 1
+  }
+
+  expect reader.next == due.size
+  for (target, number) in reader.numbers_given {
+    expect reader.pages_of_targets.get(target) == number
+  }
+}
+
+fn check(steps: [Step], format: Format) -> settle.Layout {
+  writer = write(steps)
+  book = markup.parse(writer.source, format.numbering)
+  layout = settle.settle(book, format)
+  file = encode(sheets.print(book, format, layout), :brf)
+  proofread(file.utf8_lossy(), writer.due, format)
+  layout
+}
+
+// Each of these is just before the numbers change length.
+table Start  | page: Int {
+  one        | 1
+  seven      | 7
+  seventeen  | 17
+  ninety_six | 96
+}
+
+type Extra = Int where 0 <= it <= 10
+
+test "a reader finds all of the text, and every number leads to its page" (
+  steps: List<Step>,
+  numbering: Numbering,
+  start: Start,
+  extra_width: Extra,
+  extra_height: Extra,
+) {
+  // The lines are wide enough for any page number below 888.
+  width = extra_width + if numbering == :roman { 18 } else { 10 }
+  _ = check(steps, Format { width, height: 2 + extra_height, numbering, first_page: start.page })
+}
+
+test "so does a reader of long books with roman numerals, many of which flip" {
+  var flipped = 0
+  for seed in 0..40 {
+    var rng = random.new(seed)
+    steps = List.filled_by(400, _ => match rng.below(20) {
+      0..=4 => Step.reference(u8(rng.below(256)), rng.below(3) == 0)
+      5 | 6 => Step.mark(rng.below(3) == 0)
+      7 | 8 => Step.paragraph
+      9 if rng.below(3) == 0 => Step.section(3, 1 + rng.below(7))
+      else => Step.word(1 + rng.below(7))
+    })
+
+    layout = check(steps, Format { width: 18, height: 4, numbering: :roman })
+    if not layout.reserved_for.is_empty() { flipped += 1 }
+  }
+
+  expect flipped >= 10
+}
