@@ -1,7 +1,10 @@
 """The Python side of proposer.stet."""
+import functools
 import textwrap
 
 
+# Most paragraphs are the same in every pass.
+@functools.cache
 def propose(text: str, width: int, first_indent: int, runover_indent: int) -> list[str]:
     return textwrap.wrap(
         text,

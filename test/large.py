@@ -1,0 +1,62 @@
+#!/usr/bin/env python3
+"""Runs the built program, $PROGRAM, on large made-up books, and proofreads the pages."""
+import os
+import random
+import re
+import subprocess
+
+ROMAN = dict(zip("IVXLCDM", [1, 5, 10, 50, 100, 500, 1000]))
+NUMBER = r"[#;][A-JVXLM]+"
+
+
+def read_number(cells):
+    if cells[0] == "#":
+        return int(cells[1:].translate(str.maketrans("ABCDEFGHIJ", "1234567890")))
+    values = [ROMAN[cell] for cell in cells[1:]]
+    return sum(-value if value < after else value for value, after in zip(values, values[1:] + [0]))
+
+
+def make_book(paragraphs, chapter_length, reference_share):
+    """Each paragraph starts with a full cell, which is its mark's target and appears nowhere else."""
+    rng = random.Random(1)
+
+    def word():
+        if rng.random() < reference_share:
+            return "{ref p%d}" % rng.randrange(paragraphs)
+        return "".join(rng.choices("KNOPQRSTUWYZ", k=rng.randint(1, 8)))
+
+    parts = []
+    for at in range(paragraphs):
+        if at % chapter_length == 0:
+            parts.append("{chapter} TOP")
+        parts.append("{mark p%d}= " % at + " ".join(word() for _ in range(60)))
+    return "\n\n".join(parts)
+
+
+def proofread(source, *options):
+    """Checks the pages of a book, and returns its note."""
+    with open("book", "w") as file:
+        file.write(source)
+    run = subprocess.run([os.environ["PROGRAM"], "book", *options], capture_output=True, check=True)
+
+    cells, targets, numbers = [], [], []
+    for page, sheet in enumerate(run.stdout.decode().split("\f")[:-1], 1):
+        top, *rows = sheet.splitlines()
+        assert len(rows) <= 24 and all(len(row) <= 40 for row in [top, *rows])
+        assert read_number(top.split()[-1]) == page
+        body = " ".join(rows)
+        targets += [page] * body.count("=")
+        numbers += map(read_number, re.findall(NUMBER, body))
+        cells.append(re.sub(NUMBER, "#", body).replace(" ", ""))
+
+    assert "".join(cells) == re.sub(r"\{.*?\}|\s", "", re.sub(r"\{ref .*?\}", "#", source))
+    assert numbers == [targets[int(at)] for at in re.findall(r"\{ref p(\d+)\}", source)]
+    return run.stderr.decode()
+
+
+assert "Shifted" in proofread(make_book(10_000, 100, 0.005))
+
+# With no chapters to absorb a shift, and roman numerals, this one wanders without repeating.
+assert "room was reserved" in proofread(make_book(1_000, 1_000, 0.05), "--numbering", "roman")
+
+assert "Divided" in proofread("KNOPQRS" * 300_000)
