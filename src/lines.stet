@@ -15,6 +15,11 @@ pub data Line {
   stays_with_previous: Bool,
 }
 
+// A heading has no references, so the only one in an entry is its page number.
+pub fn Line.ends_entry(self) -> Bool {
+  @is_entry and @words.last() is some(word) and word.symbols.last() is some(:reference(_))
+}
+
 pub spec fn symbols_in(lines: [Line]) -> [Symbol] { lines.flat_map(line => symbols_of(line.words)) }
 
 // The same, without the entries in the contents.

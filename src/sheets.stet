@@ -64,7 +64,7 @@ pub fn print(book: Book, format: Format, layout: Layout) -> List<Sheet> {
 
     sheets.push(Sheet {
       top: top_row(running_head(book, format, layout.pages, at), format.number(at), format.width),
-      body: body_rows(page.lines, numbers, proof_only(layout.rooms), proof_only(format.width)),
+      body: body_rows(page.lines, numbers, proof_only(layout.rooms), format.width),
     })
   }
 
@@ -117,13 +117,8 @@ fn top_row(head: [Word], number: [u8], width: Size) -> Row {
   row + number
 }
 
-fn body_rows(
-  lines: [Line],
-  numbers: [Row],
-  rooms: ProofOnly<List<u16>>,
-  width: ProofOnly<Int>,
-) -> List<Row> {
-  proved require width >= 0 and have_room(numbers, rooms)
+fn body_rows(lines: [Line], numbers: [Row], rooms: ProofOnly<List<u16>>, width: Size) -> List<Row> {
+  proved require have_room(numbers, rooms)
   proved require every line in lines { fits(line, width, rooms) }
   claim 1 + result.size == rows_for(lines)
   claim every row in result { row.size <= width }
@@ -136,10 +131,19 @@ fn body_rows(
     invariant shows(rows, lines[..at], numbers)
 
     if at > 0 and line.has_blank_above { rows.push([]) }
-    rows.push(print_words(line.words, line.indent, numbers, rooms))
+    row = print_words(line.words, line.indent, numbers, rooms)
+    rows.push(if line.ends_entry() { align_number(row, width) } else { row })
   }
 
   rows
+}
+
+// Moves an entry's page number to the right margin, in case it didn't need all of its room.
+fn align_number(row: [u8], width: Size) -> Row {
+  claim result.size == width and without_blanks(result) == without_blanks(row)
+
+  at = row.find_last(blank) else panic("an entry has a blank before its page number")
+  row[..at] + blanks(width - row.size) + row[at..]
 }
 
 // A number that's shorter than its room leaves no gap. The line just ends earlier.

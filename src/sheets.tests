@@ -57,3 +57,8 @@ test "longer numbers can lengthen the contents, which moves the chapters again" 
     printed("\{contents} C\n\{chapter} AAAA BB", Format { width: 10, height: 2, first_page: 8 })
   expect rows.map(page => page[1]) == ["    C", "AAAA", "    BB #AA", " AAAA BB"]
 }
+
+test "an entry's number is at the margin, even with room to spare" {
+  format = Format { width: 12, height: 2, numbering: :roman, first_page: 6 }
+  expect printed("\{contents} C\n\{chapter} AAAA BB", format)[2] == ["   C   ;VIII", "    BB   ;IX"]
+}
