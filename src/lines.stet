@@ -31,16 +31,20 @@ pub spec fn fits(line: Line, width: Int, rooms: [u16]) -> Bool {
   line.indent + span(line.words, rooms) <= width
 }
 
+pub spec fn has_its_chapter(line: Line, blocks: [Block]) -> Bool {
+  line.block < blocks.size and line.chapter == blocks[line.block].chapter
+}
+
 pub fn set_lines(blocks: [Block], width: Width, rooms: [u16]) -> List<Line> {
   claim if succeeds { text_in(result) == text_of(blocks) }
   claim if succeeds {
-    every line in result { fits(line, width, rooms) }
+    every line in result { fits(line, width, rooms) and has_its_chapter(line, blocks) }
   }
 
   var lines = List<Line>()
   for at in 0..blocks.size {
     invariant text_in(lines) == text_of(blocks[..at])
-    invariant every line in lines { fits(line, width, rooms) }
+    invariant every line in lines { fits(line, width, rooms) and has_its_chapter(line, blocks) }
 
     lines.append(set_block(blocks, at, width, rooms))
   }
@@ -56,7 +60,7 @@ fn set_block(blocks: [Block], index: Size, width: Width, rooms: [u16]) -> List<L
   }
 
   claim if succeeds {
-    every line in result { fits(line, width, rooms) }
+    every line in result { fits(line, width, rooms) and has_its_chapter(line, blocks) }
   }
 
   block = blocks[index]
@@ -79,6 +83,7 @@ fn set_block(blocks: [Block], index: Size, width: Width, rooms: [u16]) -> List<L
   for at, words in wrapped {
     invariant symbols_in(lines) == symbols_of(wrapped[..at].flat_map(line => line))
     invariant every line in lines { line.is_entry == is_entry and fits(line, text_width, rooms) }
+    invariant every line in lines { has_its_chapter(line, blocks) }
 
     lines.push(Line {
       words,
@@ -110,7 +115,7 @@ fn has_blank_between(above: Block, below: Block) -> Bool {
 
 // Finishes an entry's last line, with its number's room against the right margin.
 fn with_page_number(line: Line, label: Label, width: Width, rooms: [u16]) -> Line {
-  claim fits(result, width, rooms) and result.is_entry == line.is_entry
+  claim fits(result, width, rooms) and result == Line { ..line, words: result.words }
   claim symbols_of(line.words).is_prefix_of(symbols_of(result.words))
   claim symbols_of(result.words).last() == Symbol.reference(label)
 

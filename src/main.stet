@@ -17,6 +17,8 @@ import ./wrap
 
 // Nothing is written unless the layout has settled.
 claim before io.save_or_print { settle.settle returned _ }
+claim never uses files except [files.read, io.save_or_print]
+claim never uses Stdout except [io.save_or_print, cli.read, cli.report]
 
 // Lays out a braille book until its contents, running heads and page references agree.
 data Options {

@@ -43,11 +43,19 @@ spec fn shows(body: [Row], lines: [Line], numbers: [Row]) -> Bool {
   body.flat_map(row => without_blanks(row)) == spelled(symbols_in(lines), numbers)
 }
 
+spec fn has_head_and_number(top: [u8], head: [Word], number: [u8]) -> Bool {
+  top.ends_with(number)
+    and without_blanks(top) == spelled(symbols_of(head), []) + without_blanks(number)
+}
+
 pub fn print(book: Book, format: Format, layout: Layout) -> List<Sheet> {
   proved require is_finished(layout, book, format)
   claim result.size == layout.pages.size
   claim every sheet in result { is_inside(sheet, format) }
-  claim every at, sheet in result { sheet.top.ends_with(format.number(at)) }
+  claim every at, sheet in result {
+    has_head_and_number(sheet.top, running_head(book, format, layout.pages, at), format.number(at))
+  }
+
   claim every at, sheet in result {
     shows(sheet.body, layout.pages[at].lines, numbers_of(layout.found, format))
   }
@@ -57,7 +65,11 @@ pub fn print(book: Book, format: Format, layout: Layout) -> List<Sheet> {
   for at, page in layout.pages {
     invariant sheets.size == at
     invariant every sheet in sheets { is_inside(sheet, format) }
-    invariant every before, sheet in sheets { sheet.top.ends_with(format.number(before)) }
+    invariant every before, sheet in sheets {
+      head = running_head(book, format, layout.pages, before)
+      has_head_and_number(sheet.top, head, format.number(before))
+    }
+
     invariant every before, sheet in sheets {
       shows(sheet.body, layout.pages[before].lines, numbers)
     }
@@ -105,7 +117,7 @@ pub fn opens_chapter(pages: [Page], at: Size) -> Bool {
 fn top_row(head: [Word], number: [u8], width: Size) -> Row {
   proved require number.size <= width
   proved require head.is_empty() or span(head, []) + head_gap + number.size <= width
-  claim result.size == width and result.ends_with(number)
+  claim result.size == width and has_head_and_number(result, head, number)
 
   var row = Row()
   if not head.is_empty() {
@@ -113,8 +125,7 @@ fn top_row(head: [Word], number: [u8], width: Size) -> Row {
     row = print_words(head, min(spare / 2, spare - head_gap - number.size), [], proof_only([]))
   }
 
-  row.grow_to(width - number.size, blank)
-  row + number
+  row + blanks(width - number.size - row.size) + number
 }
 
 fn body_rows(lines: [Line], numbers: [Row], rooms: ProofOnly<List<u16>>, width: Size) -> List<Row> {
