@@ -16,3 +16,31 @@
 4. A running head names the chapter that its page belongs to.
 5. The program never goes round forever. It settles the book, or stops and names the references.
 6. If anything is wrong, even in what Python proposes, I get no pages instead of wrong ones.
+
+## Other rules
+- A paragraph starts in cell 3 and runs over in cell 1. A section's heading is in cell 5, after a
+  blank line. The heading of a chapter or the contents is centered, with a blank line after it.
+- A heading is one line of the source, and can't hold a mark or a reference.
+- A heading stays on a page with the line after it, and an entry's lines stay together, unless
+  they're longer than a page.
+- A chapter's first page has no running head, nor has any page before the first chapter.
+- A running head that doesn't fit loses whole words from its end, and the note says so.
+- A book has contents only if it asks for them, and at most once. An entry's title keeps clear of its
+  page number, and guide dots are left out where fewer than two would fit.
+- A word is divided only if it's longer than the line that it would start, after the indent. A page
+  number is never divided.
+- A mark needs some text after it in its paragraph. Where it stands between blanks, only those after
+  it count.
+- A reference can't be followed directly by a cell that's a digit in the chosen style, since it would
+  read as another page. In `lower` that includes most punctuation, so put an indicator between them.
+- The lower-case forms `` ` ``, `{`, `|`, `}` and `~` aren't read as cells, since braces are markup.
+  They're refused, as are tabs, form feeds, eight-dot cells and a book with no text.
+- A page number may take all but six cells of a line. A longer one, in any pass, stops the program.
+- The first pass guesses that every number is as long as the first page's. The note's shifts are
+  measured from that pass, and its page numbers are in print digits whatever the style.
+- The layout counts as flipping when a pass would repeat an earlier one, or when 20 passes since room
+  was last reserved have left the numbers no longer overall.
+- A reference is responsible for a flip if its length changes, and its paragraph or entry gains or
+  loses a line, or has a mark and breaks at other places.
+- Reserved room leaves no hole in a paragraph. The line just ends a little earlier.
+- `--out` is replaced whole or not at all, and can't be the book itself.
