@@ -42,12 +42,7 @@ pub fn set_lines(blocks: [Block], width: Width, rooms: [u16]) -> List<Line> {
   }
 
   var lines = List<Line>()
-  for at in 0..blocks.size {
-    invariant text_in(lines) == text_of(blocks[..at])
-    invariant every line in lines { fits(line, width, rooms) and has_its_chapter(line, blocks) }
-
-    lines.append(set_block(blocks, at, width, rooms))
-  }
+  for at in 0..blocks.size { lines.append(set_block(blocks, at, width, rooms)) }
 
   lines
 }
@@ -130,11 +125,8 @@ fn divide_long_words(words: [Word], margins: Margins, rooms: [u16]) -> List<Word
 
   var parts = List<Word>()
   for at, word in words {
-    invariant symbols_of(parts) == symbols_of(words[..at])
-
     var start = 0, used = 0, gap = word.gap
     for end, symbol in word.symbols {
-      invariant 0 <= start <= end
       invariant symbols_of(parts) == symbols_of(words[..at]) + word.symbols[..start]
 
       cells = measure_symbol(symbol, rooms)

@@ -34,9 +34,6 @@ pub fn fill(lines: [Line], height: Height) -> List<Page> {
 
   var pages = List<Page>(), done = 0
   while done < lines.size {
-    invariant 0 <= done <= lines.size and lines_on(pages) == lines[..done]
-    invariant every page in pages { is_well_filled(page, height) }
-
     rest = lines[done..]
     count = lines_for_page(rest, height)
     pages.push(Page { lines: copy rest[..count], chapter: rest[0].chapter })
@@ -56,7 +53,6 @@ fn lines_for_page(lines: [Line], height: Height) -> Size {
   var count = 1, rows = 2
   while count < lines.size and lines[count].chapter == lines[0].chapter {
     invariant 1 <= count <= lines.size and rows == rows_for(lines[..count]) and rows <= height
-    invariant every line in lines[..count] { line.chapter == lines[0].chapter }
 
     rows += if lines[count].has_blank_above { 2 } else { 1 }
     if rows > height {

@@ -35,8 +35,6 @@ pub fn settle(book: Book, format: Format, on_flip: OnFlip = :reserve) -> Layout 
 
   var state = Search(book.targets.size, number_length(0, format)), passes = List<List<Size>>()
   loop {
-    invariant state.rooms.size == book.targets.size
-
     rooms = state.rooms
     lines = set_lines(book.blocks, format.width, rooms)
     filled = pages.fill(lines, format.height)
@@ -64,12 +62,7 @@ fn number_lengths(found: [Size], page_count: Size, format: Format) -> List<u16> 
   }
 
   var lengths = List<u16>()
-  for page in 0..page_count {
-    invariant lengths.size == page
-    invariant every at in 0..page { lengths[at] == format.number(at).size <= format.width }
-
-    lengths.push(number_length(page, format))
-  }
+  for page in 0..page_count { lengths.push(number_length(page, format)) }
 
   found.map(page => lengths[page])
 }

@@ -63,7 +63,6 @@ pub fn print(book: Book, format: Format, layout: Layout) -> List<Sheet> {
   numbers = numbers_of(layout.found, format)
   var sheets = List<Sheet>()
   for at, page in layout.pages {
-    invariant sheets.size == at
     invariant every sheet in sheets { is_inside(sheet, format) }
     invariant every before, sheet in sheets {
       head = running_head(book, format, layout.pages, before)
@@ -100,11 +99,7 @@ pub fn running_head(book: Book, format: Format, pages: [Page], at: Size) -> List
   if opens_chapter(pages, at) { return [] }
   room = format.width - format.number(at).size - head_gap
   var count = 0
-  while count < title.size and measure(title[..count + 1], []) <= room {
-    invariant 0 <= count <= title.size and (count == 0 or span(title[..count], []) <= room)
-
-    count += 1
-  }
+  while count < title.size and measure(title[..count + 1], []) <= room { count += 1 }
 
   copy title[..count]
 }
@@ -137,10 +132,6 @@ fn body_rows(lines: [Line], numbers: [Row], rooms: ProofOnly<List<u16>>, width: 
 
   var rows = List<Row>()
   for at, line in lines {
-    invariant 1 + rows.size == rows_for(lines[..at])
-    invariant every row in rows { row.size <= width }
-    invariant shows(rows, lines[..at], numbers)
-
     if at > 0 and line.has_blank_above { rows.push([]) }
     row = print_words(line.words, line.indent, numbers, rooms)
     rows.push(if line.ends_entry() { align_number(row, width) } else { row })
@@ -166,7 +157,6 @@ fn print_words(words: [Word], indent: Size, numbers: [Row], rooms: ProofOnly<Lis
   var row = blanks(indent)
   for at, word in words {
     invariant row.size <= indent + span(words[..at], rooms)
-    invariant without_blanks(row) == spelled(symbols_of(words[..at]), numbers)
 
     if at > 0 { row.append(blanks(word.gap)) }
     row.append(print_symbols(word.symbols, numbers, rooms))

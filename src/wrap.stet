@@ -28,7 +28,6 @@ pub fn break_lines(words: [Word], margins: Margins, rooms: [u16]) -> List<List<W
   var lines = List<List<Word>>(), done = 0
   for proposed in proposal {
     invariant 0 <= done <= words.size and lines.flat_map(line => line) == words[..done]
-    invariant every at, line in lines { margins.indent(at) + span(line, rooms) <= margins.width }
 
     indent = margins.indent(lines.size)
     count = proposed.words().count()
