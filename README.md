@@ -54,6 +54,7 @@ These hold from the book as it was read to the rows of each page, whatever Pytho
 proposes. Its lines are checked for width and content on every call, and a wrong one stops the run.
 
 - Every cell with dots in the text is printed once and in order, even in a word longer than the line.
+  The contents and running heads are copies, and don't count.
 - A reference prints the number of the page that holds its target, which is the number at the top of
   that page. So does an entry in the contents.
 - No line is wider than the page, and no page has too many lines.
@@ -64,7 +65,8 @@ proposes. Its lines are checked for width and content on every call, and a wrong
 
 ## What's only tested
 - Reading the markup, which includes where each target is and which chapter a paragraph is in.
-- That the contents lists every heading, how numbers are spelled, and turning rows into the file.
+- That the contents has an entry for each heading, which points to that heading.
+- How numbers are spelled, and turning rows into the file.
 - Blanks, indents, where lines and pages break, and how much of a title a running head shows.
 - That textwrap's lines pass the check, so that a good book does get its pages.
 - Which references are named for a flip, and the rest of the note. That reserving adds some room is
