@@ -53,6 +53,16 @@ pub data Book {
   targets: List<Target>,
 }
 
+// The heading that a block comes under, or is. That's the contents' for that heading and its
+// entries, and otherwise the latest chapter's.
+pub spec fn heading_over(blocks: [Block], at: Int) -> Int? {
+  if blocks[at].kind is :contents | :chapter_entry | :section_entry {
+    blocks[..at + 1].find_last_where(block => block.kind == :contents)
+  } else {
+    blocks[..at + 1].find_last_where(block => block.kind == :chapter)
+  }
+}
+
 // The symbols of some words, in order and without the blanks.
 pub spec fn symbols_of(words: [Word]) -> [Symbol] { words.flat_map(word => word.symbols) }
 

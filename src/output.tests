@@ -4,6 +4,7 @@ import random
 import ./format { Format }
 import ./helpers { read_number }
 import ./markup
+import ./note
 import ./numbering { Numbering }
 import ./settle
 import ./sheets
@@ -21,8 +22,20 @@ type Step =
   | chapter(Short, Long?)
   | section(Short, Short)
 
+// How many steps come before the contents, and the lengths of the words in its title.
+data Contents { after: u8, first: Short, second: Long? }
+
+data Title { text: Text, source_line: Int }
+
 // What the reader should come to next, and after how many blanks. A block starts with none.
-data Due { gap: Int?, what: What, target: Int? = none, title: Text? = none }
+data Due {
+  gap: Int?,
+  what: What,
+  target: Int? = none,
+  title: Title? = none,  // The first cell of a chapter or the contents has this.
+  is_in_contents: Bool = false,
+}
+
 type What = letter(u8) | number_of(Int) | entry_number(Int)
 
 // None of these is part of a page number in any style.
@@ -32,6 +45,7 @@ type Writer {
   source: Text = "",
   due: List<Due> = [],
   entries: List<Due> = [],
+  entries_at: Size = 0,
   targets: Int = 0,
   gap: Int? = none,
 }
@@ -61,22 +75,32 @@ fn Writer.heading(edit self, keyword: Str, first: Int, second: Int?) {
     @letters(count)
   }
 
-  if keyword != "contents" {
+  if keyword == "contents" {
+    for edit due in @due[start..] { due.is_in_contents = true }
+    @entries_at = @due.size
+  } else {
     @entries.extend(@due[start..])
     @entries.push(Due { gap: none, what: :entry_number(@targets) })
   }
 
   @due[start].target = @targets
-  if keyword != "section" { @due[start].title = Text(@source[title_start..]) }
+  if keyword != "section" {
+    @due[start].title = Title { text: @source[title_start..], source_line: @source.lines().size }
+  }
+
   @targets += 1
   @end_block()
 }
 
-fn write(steps: [Step]) -> Writer {
+fn write(steps: [Step], contents: Contents) -> Writer {
   target_count = 1 + steps.count(step => step is :mark(_) | :chapter(_, _) | :section(_, _))
   var writer = Writer {}
-  writer.heading("contents", 2, none)
-  for step in steps {
+  for at in 0..=steps.size {
+    if at == Int(contents.after) % (steps.size + 1) {
+      writer.heading("contents", contents.first, contents.second)
+    }
+
+    step = steps.get(at) else break
     match step {
       :word(count) => {
         writer.blanks(1)
@@ -106,7 +130,8 @@ fn write(steps: [Step]) -> Writer {
     }
   }
 
-  writer.due = writer.due[..2] + writer.entries + writer.due[2..]
+  entries = writer.entries.map(due => Due { ..due, is_in_contents: true })
+  writer.due = writer.due[..writer.entries_at] + entries + writer.due[writer.entries_at..]
   writer
 }
 
@@ -115,7 +140,9 @@ const number_cells = ascii_set("ABCDEFGHIJ0123456789VXLM")
 type Proofreader {
   due: List<Due>,
   next: Int = 0,
-  title: Text = "",
+  chapter: Title? = none,
+  contents: Title? = none,
+  lines_cut_short: Set<Int> = Set(),
   pages_of_targets: Map<Int, Int> = Map(),
   numbers_given: List<(Int, Int)> = [],
 }
@@ -134,7 +161,7 @@ fn Proofreader.read_row(edit self, row: [u8], page: Int, is_first_row: Bool) {
     if due.target is some(target) { @pages_of_targets[target] = page }
     if due.title is some(title) {
       expect is_first_row and at == 0
-      @title = title
+      if due.is_in_contents { @contents = title } else { @chapter = title }
     }
 
     match due.what {
@@ -152,17 +179,33 @@ fn Proofreader.read_row(edit self, row: [u8], page: Int, is_first_row: Bool) {
   }
 }
 
-fn proofread(file: Str, due: [Due], format: Format) {
+// What comes next, under the top line, decides the running head.
+fn Proofreader.read_top(edit self, row: Str, page: Int, width: Int) {
+  (before, some(number)) = row.cut_last(' ') else panic("a page number has blanks before it")
+  expect read_number(number) == page
+
+  due = @due[@next]
+  heading = if due.is_in_contents { @contents } else { @chapter }
+  var head = ""
+  if due.title is none and heading is some(title) {
+    head = copy title.text
+    while head.size + 3 + number.size > width {
+      head.truncate(head.find_last(' ') else 0)
+      _ = @lines_cut_short.add(title.source_line)
+    }
+  }
+
+  expect before.trim() == head
+}
+
+fn proofread(file: Str, message: Str, due: [Due], format: Format) {
   var reader = Proofreader { due: copy due }, page = Int(format.first_page)
   expect file.ends_with("\r\n\u{c}")
   for sheet in file.trim_suffix("\u{c}").split(0x0c) {
     rows = sheet.lines()
     expect 2 <= rows.size <= format.height and rows.all(row => row.size <= format.width)
+    reader.read_top(rows[0], page, format.width)
     for at, row in rows[1..] { reader.read_row(row, page, at == 0) }
-
-    top = rows[0].words().list()
-    expect read_number(top[top.size - 1]) == page
-    expect reader.title.words().list().first_items(top.size - 1) == top[..top.size - 1]
     page += 1
   }
 
@@ -170,14 +213,18 @@ fn proofread(file: Str, due: [Due], format: Format) {
   for (target, number) in reader.numbers_given {
     expect reader.pages_of_targets.get(target) == number
   }
+
+  (_, named) = message.cut_text("Running heads cut short:")
+  expect (named else "")
+    == reader.lines_cut_short.map(line => "\n  the heading at line {line}").join("")
 }
 
-fn check(steps: [Step], format: Format) -> settle.Layout {
-  writer = write(steps)
+fn check(steps: [Step], contents: Contents, format: Format) -> settle.Layout {
+  writer = write(steps, contents)
   book = markup.parse(writer.source, format.numbering)
   layout = settle.settle(book, format)
   file = encode(sheets.print(book, format, layout), :brf)
-  proofread(file.utf8_lossy(), writer.due, format)
+  proofread(file.utf8_lossy(), note.settled(book, format, layout), writer.due, format)
   layout
 }
 
@@ -191,8 +238,9 @@ table Start  | page: Int {
 
 type Extra = Int where 0 <= it <= 10
 
-test "a reader finds all of the text, and every number leads to its page" (
+test "a reader finds all of the text, and every number and running head is right" (
   steps: List<Step>,
+  contents: Contents,
   numbering: Numbering,
   start: Start,
   extra_width: Extra,
@@ -200,7 +248,8 @@ test "a reader finds all of the text, and every number leads to its page" (
 ) {
   // The lines are wide enough for any page number below 888.
   width = extra_width + if numbering == :roman { 18 } else { 10 }
-  _ = check(steps, Format { width, height: 2 + extra_height, numbering, first_page: start.page })
+  format = Format { width, height: 2 + extra_height, numbering, first_page: start.page }
+  _ = check(steps, contents, format)
 }
 
 test "so does a reader of long books with roman numerals, many of which flip" {
@@ -215,7 +264,8 @@ test "so does a reader of long books with roman numerals, many of which flip" {
       else => Step.word(1 + rng.below(7))
     })
 
-    layout = check(steps, Format { width: 18, height: 4, numbering: :roman })
+    contents = Contents { after: 0, first: 2, second: none }
+    layout = check(steps, contents, Format { width: 18, height: 4, numbering: :roman })
     if not layout.reserved_for.is_empty() { flipped += 1 }
   }
 

@@ -1,5 +1,5 @@
 // Turns a settled layout into rows of cells, with its running heads and page numbers.
-import ./book { Book, Symbol, Word, symbols_of }
+import ./book { Block, Book, Symbol, Word, heading_over, symbols_of }
 import ./braille { Cell, blank }
 import ./format { Format }
 import ./lines { Line, fits, symbols_in }
@@ -48,6 +48,20 @@ spec fn has_head_and_number(top: [u8], head: [Word], number: [u8]) -> Bool {
     and without_blanks(top) == spelled(symbols_of(head), []) + without_blanks(number)
 }
 
+// The title that belongs at the top of a page, which the page's first line decides. There's none
+// on the page where that heading starts.
+spec fn title_for(blocks: [Block], pages: [Page], at: Int) -> [Word] {
+  first = pages[at].lines[0].block
+  heading = heading_over(blocks, first) else return []
+  runs_on = at > 0 and pages[at - 1].lines.last()?.block == first
+  if heading == first and not runs_on { [] } else { blocks[heading].words }
+}
+
+// The head is the start of the title, and stops only at a word that wouldn't fit.
+spec fn is_cut_to_fit(head: [Word], title: [Word], room: Int) -> Bool {
+  head.is_prefix_of(title) and (head.size == title.size or span(title[..head.size + 1], []) > room)
+}
+
 pub fn print(book: Book, format: Format, layout: Layout) -> List<Sheet> {
   proved require is_finished(layout, book, format)
   claim result.size == layout.pages.size
@@ -92,7 +106,14 @@ fn numbers_of(found: [Size], format: Format) -> List<Row> {
 // The title of the page's chapter, or as many of its first words as fit. A chapter's first page has
 // none, since the heading itself is there.
 pub fn running_head(book: Book, format: Format, pages: [Page], at: Size) -> List<Word> {
+  require pages[at].lines[0].block < book.blocks.size and (at == 0 or pages[at - 1].lines.size > 0)
   claim result.is_prefix_of(book.titles[pages[at].chapter].words)
+  claim is_cut_to_fit(
+    result,
+    title_for(book.blocks, pages, at),
+    format.width - head_gap - format.number(at).size,
+  )
+
   claim result.is_empty() or span(result, []) + head_gap + format.number(at).size <= format.width
 
   title = book.titles[pages[at].chapter].words
