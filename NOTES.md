@@ -13,9 +13,12 @@
 1. No cell of my text is lost, doubled or reordered, even in a word longer than the line.
 2. Every reference and every entry in the contents gives the number of the page that it points to.
 3. No line is wider than my page, and no page has more lines than I said.
-4. A running head names the chapter that its page belongs to.
-5. The program never goes round forever. It settles the book, or stops and names the references.
-6. If anything is wrong, even in what Python proposes, I get no pages instead of wrong ones.
+4. A running head names the chapter that its page belongs to, and the contents' title heads only a
+   page that carries on the contents.
+5. No page that belongs to a chapter, other than its first, goes without a head when the title's
+   first word fits.
+6. The program never goes round forever. It settles the book, or stops and names the references.
+7. If anything is wrong, even in what Python proposes, I get no pages instead of wrong ones.
 
 ## Other rules
 - A paragraph starts in cell 3 and runs over in cell 1. A section's heading is in cell 5, after a
@@ -23,8 +26,13 @@
 - A heading is one line of the source, and can't hold a mark or a reference.
 - A heading stays on a page with the line after it, and an entry's lines stay together, unless
   they're longer than a page.
-- A chapter's first page has no running head, nor has any page before the first chapter.
-- A running head that doesn't fit loses whole words from its end, and the note says so.
+- The first line under a page's top line decides its running head. If that line is the contents'
+  heading or an entry, the head is the contents' title, even where other text follows on the page.
+  Otherwise it's the title of the latest chapter before that line, and with no chapter there's no head.
+- The page on which a chapter or the contents starts has no running head.
+- A running head that doesn't fit loses whole words from its end. The note names each heading whose
+  title was cut short on some page, and no other.
+- Text after the contents follows on the same page, and carries on any chapter that the contents is in.
 - A book has contents only if it asks for them, and at most once. An entry's title keeps clear of its
   page number, and guide dots are left out where fewer than two would fit.
 - A word is divided only if it's longer than the line that it would start, after the indent. A page

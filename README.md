@@ -58,16 +58,20 @@ proposes. Its lines are checked for width and content on every call, and a wrong
 - A reference prints the number of the page that holds its target, which is the number at the top of
   that page. So does an entry in the contents.
 - No line is wider than the page, and no page has too many lines.
-- A page holds one chapter, and any running head on it is the start of that chapter's title.
+- A page's running head is the contents' title if its first line is part of the contents, and
+  otherwise that of the latest chapter, with as many words as fit. There's none if no chapter has
+  begun, or if that heading starts on the page.
+- A page never runs on past a place where the book, as it was read, starts a new one.
 - Each pass that doesn't settle the book uses up something finite, so the passes can't go on forever.
   That's proved of the step between passes, and doesn't say how long a pass or Python takes.
 - No pages are written unless the layout has settled.
 
 ## What's only tested
-- Reading the markup, which includes where each target is and which chapter a paragraph is in.
+- Reading the markup, which includes where each target is, and that each chapter and the contents
+  starts a new page.
 - That the contents has an entry for each heading, which points to that heading.
 - How numbers are spelled, and turning rows into the file.
-- Blanks, indents, where lines and pages break, and how much of a title a running head shows.
+- Blanks, indents, where lines and pages break, and where a running head stands in its line.
 - That textwrap's lines pass the check, so that a good book does get its pages.
 - Which references are named for a flip, and the rest of the note. That reserving adds some room is
   checked on every flip.

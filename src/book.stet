@@ -23,7 +23,7 @@ pub table Kind  | first_indent: Size | runover_indent: Size | is_heading: Bool |
 pub data Block {
   kind: Kind,
   words: List<Word>,
-  chapter: Size,  // An index into the book's titles.
+  chapter: Size,  // Counts the headings so far that start a page.
   source_line: Int,
   has_marks: Bool,
   leads_to: Label? = none,  // Only an entry has this.
@@ -45,12 +45,31 @@ pub fn Block.references(self) -> List<Label> {
 // A heading or a mark. `position` counts the symbols of her text that come before it.
 pub data Target { name: Text?, source_line: Int, position: Size }
 
-pub data Title { words: List<Word>, source_line: Int }
+pub type Book {
+  pub readonly blocks: List<Block>,
+  pub readonly headings: List<Size?>,  // For each block, the index of the one that it comes under.
+  pub readonly targets: List<Target>,
+}
+  claim @headings.size == @blocks.size
+  claim every at, heading in @headings { heading == heading_over(@blocks, at) }
 
-pub data Book {
-  blocks: List<Block>,
-  titles: List<Title>,  // The first has no words, and is for what comes before any chapter.
-  targets: List<Target>,
+pub fn Book.new(take blocks: List<Block>, take targets: List<Target>) -> Book {
+  var headings = List<Size?>(), chapter: Size? = none, contents: Size? = none
+  for at, block in blocks {
+    invariant chapter == blocks[..at].find_last_where(each => each.kind == :chapter)
+    invariant contents == blocks[..at].find_last_where(each => each.kind == :contents)
+    invariant headings.size == at
+    invariant every before, heading in headings { heading == heading_over(blocks, before) }
+
+    if block.kind == :chapter { chapter = at }
+    if block.kind == :contents { contents = at }
+    headings.push(match block.kind {
+      :contents | :chapter_entry | :section_entry => contents
+      :paragraph | :chapter | :section => chapter
+    })
+  }
+
+  Book { blocks, headings, targets }
 }
 
 // The heading that a block comes under, or is. That's the contents' for that heading and its

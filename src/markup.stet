@@ -1,5 +1,5 @@
 // Reads a transcriber's file. Markup is written in braces, which aren't Braille ASCII.
-import ./book { Block, Book, Kind, Label, Symbol, Target, Title, Word }
+import ./book { Block, Book, Kind, Label, Symbol, Target, Word }
 import ./braille
 import ./contents { Listed }
 import ./numbering { Numbering }
@@ -16,7 +16,7 @@ type Reader {
   numbering: Numbering,
   line: Int = 0,
   blocks: List<Block> = [],
-  titles: List<Title> = [Title { words: [], source_line: 0 }],
+  chapter: Size = 0,
   drafts: List<Draft> = [],
   labels: Map<Text, Label> = Map(),
   position: Size = 0,
@@ -42,7 +42,7 @@ pub fn parse(source: [u8], numbering: Numbering = :upper) -> Book fails Mistake 
   if reader.blocks.is_empty() { fail Mistake { line: 1, reason: "the book has no text" } }
   if reader.contents_heading is some(at) { contents.insert(edit reader.blocks, at, reader.listed) }
   targets = reader.targets()
-  Book { blocks: take reader.blocks, titles: take reader.titles, targets }
+  Book(take reader.blocks, targets)
 }
 
 fn Reader.mistake(self, take reason: Text) -> Mistake { Mistake { line: @line, reason } }
@@ -94,7 +94,7 @@ fn Reader.read_heading(edit self, kind: Kind, tag: Tag) {
 
   @read_text(tag.rest.trim_chars(" "), kind)
   if @words.is_empty() { fail @mistake("this heading has no text") }
-  if kind != :section { @titles.push(Title { words: @words, source_line: @line }) }
+  if kind != :section { @chapter += 1 }
   @end_block(kind)
 }
 
@@ -167,7 +167,7 @@ fn Reader.end_block(edit self, kind: Kind) {
   @blocks.push(Block {
     kind,
     words: replace(edit @words, []),
-    chapter: @titles.size - 1,
+    chapter: @chapter,
     source_line: @first_line,
     has_marks: replace(edit @has_marks, false),
   })

@@ -26,7 +26,7 @@ test "either code is read, with any line ending and a byte-order mark" {
 test "each block belongs to the latest chapter" {
   book = parse("A\n\{chapter} B\n\{section} C\n\{chapter} D\nE")
   expect book.blocks.map(block => block.chapter) == [0, 1, 1, 2, 2]
-  expect book.titles.map(title => shown(title.words)) == ["", "B", "D"]
+  expect book.headings == [none, 1, 1, 3, 3]
 }
 
 test "a target is at the next symbol, and can be cited before or after" {
@@ -43,6 +43,7 @@ test "the contents lists every chapter and section, before it or after" {
     "4 section: S",
   ]
   expect parse(source).blocks.map(block => block.chapter) == [1, 2, 2, 2, 2, 2]
+  expect parse(source).headings == [0, 1, 1, 1, 0, 0]
   expect parse(source).blocks.filter_map(block => block.leads_to) == [0, 2]
 }
 

@@ -58,9 +58,9 @@ fn divided_words(book: Book, format: Format, layout: Layout) -> List<Text> {
 
 fn shortened_heads(book: Book, format: Format, layout: Layout) -> List<Text> {
   var items = List<Text>()
-  for at, page in layout.pages {
-    if sheets.opens_chapter(layout.pages, at) { continue }
-    title = book.titles[page.chapter]
+  for at in 0..layout.pages.size {
+    heading = sheets.continued_heading(book, layout.pages, at) else continue
+    title = book.blocks[heading]
     if sheets.running_head(book, format, layout.pages, at).size < title.words.size {
       items.push("the heading at line {title.source_line}")
     }

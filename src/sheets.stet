@@ -103,11 +103,8 @@ fn numbers_of(found: [Size], format: Format) -> List<Row> {
   found.map(page => format.number(page))
 }
 
-// The title of the page's chapter, or as many of its first words as fit. A chapter's first page has
-// none, since the heading itself is there.
+// The page's title, or as many of its first words as fit.
 pub fn running_head(book: Book, format: Format, pages: [Page], at: Size) -> List<Word> {
-  require pages[at].lines[0].block < book.blocks.size and (at == 0 or pages[at - 1].lines.size > 0)
-  claim result.is_prefix_of(book.titles[pages[at].chapter].words)
   claim is_cut_to_fit(
     result,
     title_for(book.blocks, pages, at),
@@ -116,8 +113,8 @@ pub fn running_head(book: Book, format: Format, pages: [Page], at: Size) -> List
 
   claim result.is_empty() or span(result, []) + head_gap + format.number(at).size <= format.width
 
-  title = book.titles[pages[at].chapter].words
-  if opens_chapter(pages, at) { return [] }
+  heading = continued_heading(book, pages, at) else return []
+  title = book.blocks[heading].words
   room = format.width - format.number(at).size - head_gap
   var count = 0
   while count < title.size and measure(title[..count + 1], []) <= room { count += 1 }
@@ -125,8 +122,12 @@ pub fn running_head(book: Book, format: Format, pages: [Page], at: Size) -> List
   copy title[..count]
 }
 
-pub fn opens_chapter(pages: [Page], at: Size) -> Bool {
-  at == 0 or pages[at - 1].chapter != pages[at].chapter
+// The heading that a page's first line comes under, if it started on an earlier page.
+pub fn continued_heading(book: Book, pages: [Page], at: Size) -> Size? {
+  first = pages[at].lines[0].block
+  heading = try book.headings[first]
+  starts_block = at == 0 or pages[at - 1].lines.last()?.block != first
+  if heading == first and starts_block { none } else { heading }
 }
 
 // The head is centered, unless that would bring it too near the number.
