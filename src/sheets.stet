@@ -124,6 +124,22 @@ pub fn running_head(book: Book, format: Format, pages: [Page], at: Size) -> List
 
 // The heading that a page's first line comes under, if it started on an earlier page.
 pub fn continued_heading(book: Book, pages: [Page], at: Size) -> Size? {
+  spec opening = pages[at].lines[0].block
+  spec is_story = book.blocks[opening].kind is :paragraph | :chapter | :section
+
+  // A reader in the story is never told that she's in the contents, or in a chapter that has ended
+  // or hasn't begun.
+  claim if is_story and result is some(named) {
+    named <= opening
+      and book.blocks[named].kind == :chapter
+      and every later in named + 1..=opening { book.blocks[later].kind != :chapter }
+  }
+
+  // Nor is she left with no heading, once a chapter has begun.
+  claim if result is none and book.blocks[opening].kind is :paragraph | :section {
+    every before in 0..opening { book.blocks[before].kind != :chapter }
+  }
+
   first = pages[at].lines[0].block
   heading = try book.headings[first]
   starts_block = at == 0 or pages[at - 1].lines.last()?.block != first
