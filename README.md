@@ -61,14 +61,13 @@ proposes. Its lines are checked for width and content on every call, and a wrong
 - A page's running head is the contents' title if its first line is part of the contents, and
   otherwise that of the latest chapter, with as many words as fit. There's none if no chapter has
   begun, or if that heading starts on the page.
-- A page never runs on past a place where the book, as it was read, starts a new one.
+- No page runs on past a forced break. Forcing one before each chapter and the contents is only tested.
 - Each pass that doesn't settle the book uses up something finite, so the passes can't go on forever.
   That's proved of the step between passes, and doesn't say how long a pass or Python takes.
 - No pages are written unless the layout has settled.
 
 ## What's only tested
-- Reading the markup, which includes where each target is, and that each chapter and the contents
-  starts a new page.
+- Reading the markup, which includes where each target is.
 - That the contents has an entry for each heading, which points to that heading.
 - How numbers are spelled, and turning rows into the file.
 - Blanks, indents, where lines and pages break, and where a running head stands in its line.

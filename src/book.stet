@@ -23,7 +23,7 @@ pub table Kind  | first_indent: Size | runover_indent: Size | is_heading: Bool |
 pub data Block {
   kind: Kind,
   words: List<Word>,
-  chapter: Size,  // Counts the headings so far that start a page.
+  division: Size,  // Each chapter and the contents starts a new one, on a new page.
   source_line: Int,
   has_marks: Bool,
   leads_to: Label? = none,  // Only an entry has this.

@@ -15,7 +15,7 @@ pub fn insert(edit blocks: List<Block>, at: Size, listed: [Listed]) {
   entries = listed.map(each => Block {
     ..blocks[each.heading],
     kind: each.kind,
-    chapter: blocks[at].chapter,
+    division: blocks[at].division,
     leads_to: each.label,
   })
 

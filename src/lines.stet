@@ -9,7 +9,7 @@ pub data Line {
   words: List<Word>,
   indent: Size,
   block: Size,
-  chapter: Size,
+  division: Size,
   is_entry: Bool,
   has_blank_above: Bool,  // The blank line is left out at the top of a page.
   stays_with_previous: Bool,
@@ -31,14 +31,14 @@ pub spec fn fits(line: Line, width: Int, rooms: [u16]) -> Bool {
   line.indent + span(line.words, rooms) <= width
 }
 
-pub spec fn has_its_chapter(line: Line, blocks: [Block]) -> Bool {
-  line.block < blocks.size and line.chapter == blocks[line.block].chapter
+pub spec fn has_its_division(line: Line, blocks: [Block]) -> Bool {
+  line.block < blocks.size and line.division == blocks[line.block].division
 }
 
 pub fn set_lines(blocks: [Block], width: Width, rooms: [u16]) -> List<Line> {
   claim if succeeds { text_in(result) == text_of(blocks) }
   claim if succeeds {
-    every line in result { fits(line, width, rooms) and has_its_chapter(line, blocks) }
+    every line in result { fits(line, width, rooms) and has_its_division(line, blocks) }
   }
 
   var lines = List<Line>()
@@ -55,7 +55,7 @@ fn set_block(blocks: [Block], index: Size, width: Width, rooms: [u16]) -> List<L
   }
 
   claim if succeeds {
-    every line in result { fits(line, width, rooms) and has_its_chapter(line, blocks) }
+    every line in result { fits(line, width, rooms) and has_its_division(line, blocks) }
   }
 
   block = blocks[index]
@@ -78,7 +78,7 @@ fn set_block(blocks: [Block], index: Size, width: Width, rooms: [u16]) -> List<L
   for at, words in wrapped {
     invariant symbols_in(lines) == symbols_of(wrapped[..at].flat_map(line => line))
     invariant every line in lines { line.is_entry == is_entry and fits(line, text_width, rooms) }
-    invariant every line in lines { has_its_chapter(line, blocks) }
+    invariant every line in lines { has_its_division(line, blocks) }
 
     lines.push(Line {
       words,
@@ -88,7 +88,7 @@ fn set_block(blocks: [Block], index: Size, width: Width, rooms: [u16]) -> List<L
         margins.indent(at)
       },
       block: index,
-      chapter: block.chapter,
+      division: block.division,
       is_entry,
       has_blank_above: at == 0 and is_set_off,
       stays_with_previous: if at == 0 { follows_heading } else { kind != :paragraph },

@@ -16,7 +16,7 @@ type Reader {
   numbering: Numbering,
   line: Int = 0,
   blocks: List<Block> = [],
-  chapter: Size = 0,
+  division: Size = 0,
   drafts: List<Draft> = [],
   labels: Map<Text, Label> = Map(),
   position: Size = 0,
@@ -94,7 +94,7 @@ fn Reader.read_heading(edit self, kind: Kind, tag: Tag) {
 
   @read_text(tag.rest.trim_chars(" "), kind)
   if @words.is_empty() { fail @mistake("this heading has no text") }
-  if kind != :section { @chapter += 1 }
+  if kind != :section { @division += 1 }
   @end_block(kind)
 }
 
@@ -167,7 +167,7 @@ fn Reader.end_block(edit self, kind: Kind) {
   @blocks.push(Block {
     kind,
     words: replace(edit @words, []),
-    chapter: @chapter,
+    division: @division,
     source_line: @first_line,
     has_marks: replace(edit @has_marks, false),
   })

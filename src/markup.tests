@@ -25,7 +25,7 @@ test "either code is read, with any line ending and a byte-order mark" {
 
 test "each block belongs to the latest chapter" {
   book = parse("A\n\{chapter} B\n\{section} C\n\{chapter} D\nE")
-  expect book.blocks.map(block => block.chapter) == [0, 1, 1, 2, 2]
+  expect book.blocks.map(block => block.division) == [0, 1, 1, 2, 2]
   expect book.headings == [none, 1, 1, 3, 3]
 }
 
@@ -42,7 +42,7 @@ test "the contents lists every chapter and section, before it or after" {
     "1 chapter: A", "2 contents: C", "1 chapter_entry: A", "4 section_entry: S", "3 paragraph: P",
     "4 section: S",
   ]
-  expect parse(source).blocks.map(block => block.chapter) == [1, 2, 2, 2, 2, 2]
+  expect parse(source).blocks.map(block => block.division) == [1, 2, 2, 2, 2, 2]
   expect parse(source).headings == [0, 1, 1, 1, 0, 0]
   expect parse(source).blocks.filter_map(block => block.leads_to) == [0, 2]
 }

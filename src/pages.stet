@@ -3,7 +3,7 @@ import ./book { Symbol, Target }
 import ./format { Height }
 import ./lines { Line, text_in }
 
-pub data Page { lines: List<Line>, chapter: Size }
+pub data Page { lines: List<Line> }
 
 pub spec fn lines_on(pages: [Page]) -> [Line] { pages.flat_map(page => page.lines) }
 
@@ -15,11 +15,11 @@ pub spec fn rows_for(lines: [Line]) -> Int {
   1 + lines.size + lines[1..].count(line => line.has_blank_above)
 }
 
-// A page isn't empty or too long, and all of its lines are from the chapter that it names.
+// A page isn't empty or too long, and all of its lines are from one division of the book.
 pub spec fn is_well_filled(page: Page, height: Int) -> Bool {
   page.lines.size > 0
     and rows_for(page.lines) <= height
-    and every line in page.lines { line.chapter == page.chapter }
+    and every line in page.lines { line.division == page.lines[0].division }
 }
 
 // The symbol at this position in her text is on this page, counting from 0.
@@ -36,7 +36,7 @@ pub fn fill(lines: [Line], height: Height) -> List<Page> {
   while done < lines.size {
     rest = lines[done..]
     count = lines_for_page(rest, height)
-    pages.push(Page { lines: copy rest[..count], chapter: rest[0].chapter })
+    pages.push(Page { lines: copy rest[..count] })
     done += count
   }
 
@@ -48,10 +48,10 @@ pub fn fill(lines: [Line], height: Height) -> List<Page> {
 fn lines_for_page(lines: [Line], height: Height) -> Size {
   require lines.size > 0
   claim 1 <= result <= lines.size and rows_for(lines[..result]) <= height
-  claim every line in lines[..result] { line.chapter == lines[0].chapter }
+  claim every line in lines[..result] { line.division == lines[0].division }
 
   var count = 1, rows = 2
-  while count < lines.size and lines[count].chapter == lines[0].chapter {
+  while count < lines.size and lines[count].division == lines[0].division {
     invariant 1 <= count <= lines.size and rows == rows_for(lines[..count]) and rows <= height
 
     rows += if lines[count].has_blank_above { 2 } else { 1 }
