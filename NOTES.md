@@ -1,14 +1,5 @@
 # Notes
 
-## Open questions
-- **Is a blank a cell of her text?** Here it is, inside a line of the source: two blanks between
-  words stay two. But the end of a line stands in for the blanks at which it breaks, and blanks at
-  either end of a source line are taken for the file's own layout.
-- **Should a divided word get a hyphen?** Here it doesn't, since a reader couldn't tell that cell
-  from one of hers. The note names each place, so that she can divide the word herself.
-- **Reserve room, or stop?** The spec allows either when the layout flips. Room is reserved unless
-  she asks the program to stop.
-
 ## Rules that must always hold
 1. No cell of my text is lost, doubled or reordered, even in a word longer than the line.
 2. Every reference and every entry in the contents gives the number of the page that it points to.
@@ -35,8 +26,11 @@
 - Text after the contents follows on the same page, and carries on any chapter that the contents is in.
 - A book has contents only if it asks for them, and at most once. An entry's title keeps clear of its
   page number, and guide dots are left out where fewer than two would fit.
+- Blanks inside a line of the source are kept, so two between words stay two. The end of a line stands
+  in for the blanks at which it breaks, and blanks at either end of a source line are left out.
 - A word is divided only if it's longer than the line that it would start, after the indent. A page
   number is never divided.
+- A divided word gets no hyphen. The note names each place, so that she can divide the word herself.
 - A mark needs some text after it in its paragraph. Where it stands between blanks, only those after
   it count.
 - A reference can't be followed directly by a cell that's a digit in the chosen style, since it would
