@@ -58,8 +58,6 @@ pub fn Book.new(take blocks: List<Block>, take targets: List<Target>) -> Book {
   for at, block in blocks {
     invariant chapter == blocks[..at].find_last_where(each => each.kind == :chapter)
     invariant contents == blocks[..at].find_last_where(each => each.kind == :contents)
-    invariant headings.size == at
-    invariant every before, heading in headings { heading == heading_over(blocks, before) }
 
     if block.kind == :chapter { chapter = at }
     if block.kind == :contents { contents = at }

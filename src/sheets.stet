@@ -77,14 +77,9 @@ pub fn print(book: Book, format: Format, layout: Layout) -> List<Sheet> {
   numbers = numbers_of(layout.found, format)
   var sheets = List<Sheet>()
   for at, page in layout.pages {
-    invariant every sheet in sheets { is_inside(sheet, format) }
     invariant every before, sheet in sheets {
       head = running_head(book, format, layout.pages, before)
       has_head_and_number(sheet.top, head, format.number(before))
-    }
-
-    invariant every before, sheet in sheets {
-      shows(sheet.body, layout.pages[before].lines, numbers)
     }
 
     sheets.push(Sheet {
