@@ -49,6 +49,10 @@ pub fn set_lines(blocks: [Block], width: Width, rooms: [u16]) -> List<Line> {
 
 fn set_block(blocks: [Block], index: Size, width: Width, rooms: [u16]) -> List<Line> {
   claim if succeeds { text_in(result) == own_text(blocks[index]) }
+  claim if succeeds {
+    every line in result { line.block == index }
+  }
+
   claim if succeeds and blocks[index].leads_to is some(label) {
     symbols_of(blocks[index].words).is_prefix_of(symbols_in(result))
       and symbols_in(result).last() == Symbol.reference(label)
