@@ -198,11 +198,44 @@ fn Proofreader.read_top(edit self, row: Str, page: Int, width: Int) {
   expect before.trim() == head
 }
 
-fn proofread(file: Str, message: Str, due: [Due], format: Format) {
+// The raised dots of each cell, in the order of Braille ASCII.
+const raised_dots = """
+  0 2346 5 3456 1246 146 12346 3 12356 23456 16 346 6 36 46 34
+  356 2 23 25 256 26 235 2356 236 35 156 56 126 123456 345 1456
+  4 1 12 14 145 15 124 1245 125 24 245 13 123 134 1345 135
+  1234 12345 1235 234 2345 136 1236 2456 1346 13456 1356 246 1256 12456 45 456
+  """
+
+// Unicode gives each dot a bit.
+const patterns: List<Int> = raised_dots.words().map(dots => {
+  0x2800 + dots.bytes.sum(dot => if dot == '0' { 0 } else { 1 << Int(dot - '1') })
+})
+
+fn read_cells(row: Str, code: Code) -> Text {
+  if code == :brf { return row }
+  var cells = ""
+  for character in row.chars {
+    at = patterns.find(Int(character)) else panic("a screen's rows hold only six-dot patterns")
+    cells.push_char(Char(u8(32 + at)))
+  }
+
+  cells
+}
+
+// The rows of each page, in Braille ASCII.
+fn read_pages(bytes: [u8], code: Code) -> List<List<Text>> {
+  file = bytes.utf8() else panic("the file is UTF-8")
+  row_end = if code == :brf { "\r\n" } else { "\n" }
+  page_end = "{row_end}\u{c}"
+  expect file.ends_with(page_end)
+  file.trim_suffix(page_end)
+    .split_text(page_end)
+    .map(page => { page.split_text(row_end).map(row => read_cells(row, code)) })
+}
+
+fn proofread(pages: [List<Text>], message: Str, due: [Due], format: Format) {
   var reader = Proofreader { due: copy due }, page = Int(format.first_page)
-  expect file.ends_with("\r\n\u{c}")
-  for sheet in file.trim_suffix("\u{c}").split(0x0c) {
-    rows = sheet.lines()
+  for rows in pages {
     expect 2 <= rows.size <= format.height and rows.all(row => row.size <= format.width)
     reader.read_top(rows[0], page, format.width)
     for at, row in rows[1..] { reader.read_row(row, page, at == 0) }
@@ -223,9 +256,20 @@ fn check(steps: [Step], contents: Contents, format: Format) -> settle.Layout {
   writer = write(steps, contents)
   book = markup.parse(writer.source, format.numbering)
   layout = settle.settle(book, format)
-  file = encode(sheets.print(book, format, layout), :brf)
-  proofread(file.utf8_lossy(), note.settled(book, format, layout), writer.due, format)
+  printed = sheets.print(book, format, layout)
+  pages = read_pages(encode(printed, :brf), :brf)
+  proofread(pages, note.settled(book, format, layout), writer.due, format)
+  expect read_pages(encode(printed, :unicode), :unicode) == pages
   layout
+}
+
+test "every cell reads back from either code" {
+  code = each(Code.brf, Code.unicode)
+  cells = Text(List.filled_by(63, at => u8('!' + at)).utf8_lossy())
+  book = markup.parse(each(cells, cells.lower_ascii(), braille.to_unicode(cells)))
+  format = Format { width: 65 }
+  file = encode(sheets.print(book, format, settle.settle(book, format)), code)
+  expect read_pages(file, code) == [["#A".pad_start(65), "  {cells}"]]
 }
 
 // Each of these is just before the numbers change length.
