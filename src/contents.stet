@@ -1,5 +1,5 @@
 // Builds the contents from a book's headings.
-import ./book { Block, Kind, Label, Symbol, Word }
+import ./book { Block, Kind, Label, Symbol, Word, symbols_of }
 import ./braille { Cell }
 
 const guide_dot: Cell = '"'
@@ -24,8 +24,18 @@ pub fn insert(edit blocks: List<Block>, at: Size, listed: [Listed]) {
   blocks.append(rest)
 }
 
+// An entry reads as its title, any guide dots and then one page number.
+pub spec fn is_entry_for(symbols: [Symbol], title: [Symbol], label: Label) -> Bool {
+  title.size < symbols.size
+    and title.is_prefix_of(symbols)
+    and symbols[symbols.size - 1] == :reference(label)
+    and every at in title.size..symbols.size - 1 { symbols[at] == :cell(guide_dot) }
+}
+
 // What follows an entry's title: `gap` cells of blanks and guide dots, and then its page number.
 pub fn leader(label: Label, gap: Size) -> List<Word> {
+  claim is_entry_for(symbols_of(result), [], label)
+
   number: List<Symbol> = [:reference(label)]
   dots = gap - 2
   if dots < fewest_guide_dots { return [Word { gap, symbols: number }] }

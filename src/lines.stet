@@ -1,6 +1,6 @@
 // Sets a book's blocks as lines, and says how they may be spread over pages.
 import ./book { Block, Label, Symbol, Word, own_text, symbols_of, text_of }
-import ./contents
+import ./contents { is_entry_for }
 import ./format { Width }
 import ./rooms { measure, measure_symbol, span }
 import ./wrap { Margins }
@@ -35,14 +35,48 @@ pub spec fn has_its_division(line: Line, blocks: [Block]) -> Bool {
   line.block < blocks.size and line.division == blocks[line.block].division
 }
 
+pub spec fn lines_from(block: Int, lines: [Line]) -> [Line] {
+  lines.filter(line => line.block == block)
+}
+
+// These lines hold all of a block and nothing else, except that an entry gains its page number.
+pub spec fn is_set_from(lines: [Line], block: Block) -> Bool {
+  (every line in lines { line.is_entry == (block.leads_to is not none) })
+    and if block.leads_to is some(label) {
+      is_entry_for(symbols_in(lines), symbols_of(block.words), label)
+    } else {
+      symbols_in(lines) == symbols_of(block.words)
+    }
+}
+
+// Each block has lines of its own, and they're in the order of the blocks.
+pub spec fn follow_blocks(lines: [Line], blocks: [Block]) -> Bool {
+  (every at, block in blocks { is_set_from(lines_from(at, lines), block) })
+    and every later, line in lines {
+      every at in 0..later { lines[at].block <= line.block }
+    }
+}
+
 pub fn set_lines(blocks: [Block], width: Width, rooms: [u16]) -> List<Line> {
   claim if succeeds { text_in(result) == text_of(blocks) }
+  claim if succeeds { follow_blocks(result, blocks) }
   claim if succeeds {
     every line in result { fits(line, width, rooms) and has_its_division(line, blocks) }
   }
 
   var lines = List<Line>()
-  for at in 0..blocks.size { lines.append(set_block(blocks, at, width, rooms)) }
+  for at in 0..blocks.size {
+    invariant every line in lines { line.block < at }
+    invariant follow_blocks(lines, blocks[..at])
+
+    added = set_block(blocks, at, width, rooms)
+    prove lines_from(at, lines + added) == added
+    prove every earlier in 0..at {
+      lines_from(earlier, lines + added) == lines_from(earlier, lines)
+    }
+
+    lines.append(added)
+  }
 
   lines
 }
@@ -53,11 +87,7 @@ fn set_block(blocks: [Block], index: Size, width: Width, rooms: [u16]) -> List<L
     every line in result { line.block == index }
   }
 
-  claim if succeeds and blocks[index].leads_to is some(label) {
-    symbols_of(blocks[index].words).is_prefix_of(symbols_in(result))
-      and symbols_in(result).last() == Symbol.reference(label)
-  }
-
+  claim if succeeds { is_set_from(result, blocks[index]) }
   claim if succeeds {
     every line in result { fits(line, width, rooms) and has_its_division(line, blocks) }
   }
@@ -115,8 +145,7 @@ fn has_blank_between(above: Block, below: Block) -> Bool {
 // Finishes an entry's last line, with its number's room against the right margin.
 fn with_page_number(line: Line, label: Label, width: Width, rooms: [u16]) -> Line {
   claim fits(result, width, rooms) and result == Line { ..line, words: result.words }
-  claim symbols_of(line.words).is_prefix_of(symbols_of(result.words))
-  claim symbols_of(result.words).last() == Symbol.reference(label)
+  claim is_entry_for(symbols_of(result.words), symbols_of(line.words), label)
 
   gap = width - line.indent - measure(line.words, rooms) - rooms[label]
   Line { ..line, words: line.words + contents.leader(label, gap) }

@@ -2,7 +2,7 @@
 import ./book { Book, text_of }
 import ./flips { Attempt, Culprit }
 import ./format { Format }
-import ./lines { fits, has_its_division, set_lines }
+import ./lines { fits, follow_blocks, has_its_division, set_lines }
 import ./pages { Page, is_on_page, is_well_filled, lines_on, text_on }
 import ./search { OnFlip, Search }
 
@@ -18,6 +18,7 @@ pub data NumberTooLong { page: Size }
 
 pub spec fn is_finished(layout: Layout, book: Book, format: Format) -> Bool {
   text_on(layout.pages) == text_of(book.blocks)
+    and follow_blocks(lines_on(layout.pages), book.blocks)
     and (every page in layout.pages { is_well_filled(page, format.height) })
     and (every line in lines_on(layout.pages) { fits(line, format.width, layout.rooms) })
     and (every line in lines_on(layout.pages) { has_its_division(line, book.blocks) })
