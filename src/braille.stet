@@ -9,8 +9,16 @@ pub const blank: u8 = ' '
 const by_dots = ` A1B'K2L@CIF/MSP"E3H9O6R^DJG>NTQ,*5<-U8V.%[$+X!&;:4\0Z7(_?W]#Y)=`
 const first_pattern = 0x2800
 
+// The Braille ASCII for a character that's a cell.
+pub spec fn cell_for(code: Int) -> Int {
+  if first_pattern <= code < first_pattern + 64 { return by_dots[code - first_pattern] }
+  if 'a' <= code <= 'z' { code - 'a' + 'A' } else { code }
+}
+
 // Reads Braille ASCII, with letters in either case, or a Unicode pattern of up to six dots.
 pub fn cell_of(character: Char) -> Cell? {
+  claim if result is some(cell) { cell == cell_for(Int(character)) }
+
   code = Int(character)
   if character is 'a'..='z' { return Cell.of(code - Int('a') + Int('A')) }
   if by_dots.get(code - first_pattern) is some(byte) { return Cell.of(byte) }

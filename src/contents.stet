@@ -1,5 +1,5 @@
 // Builds the contents from a book's headings.
-import ./book { Block, Kind, Label, Symbol, Word, symbols_of }
+import ./book { Block, Kind, Label, Symbol, Word, symbols_of, text_of }
 import ./braille { Cell }
 
 const guide_dot: Cell = '"'
@@ -12,6 +12,8 @@ pub data Listed { heading: Size, label: Label, kind: Kind }
 
 // Adds the entries after the contents' own heading, which is `blocks[at]`.
 pub fn insert(edit blocks: List<Block>, at: Size, listed: [Listed]) {
+  claim text_of(blocks) == text_of(old blocks)
+
   entries = listed.map(each => Block {
     ..blocks[each.heading],
     kind: each.kind,

@@ -1,8 +1,11 @@
 // Reads a transcriber's file. Markup is written in braces, which aren't Braille ASCII.
-import ./book { Block, Book, Kind, Label, Symbol, Target, Word }
+import ./book { Block, Book, Kind, Label, Symbol, Target, Word, symbols_of, text_of }
 import ./braille
 import ./contents { Listed }
 import ./numbering { Numbering }
+import ./source {
+  Piece, is_read_from, lines_of, pieces_in, pieces_on, places_of, tag_piece, text_among,
+}
 
 pub data Mistake { line: Int, reason: Text }
 
@@ -28,11 +31,59 @@ type Reader {
   gap: Size = 1,
   has_marks: Bool = false,
   waiting_mark_line: Int? = none,
+  pieces: ProofOnly<List<Piece>> = proof_only([]),  // All that has been read.
+}
+  claim has_text(text_of(@blocks) + symbols_of(@words), @drafts, text_among(@pieces))
+  claim @position == text_among(@pieces).size
+  claim are_indexed(@drafts, @labels)
+  claim every name: Text {
+    places_of(name, @pieces) == drafted_places(name, @drafts, @labels)
+  }
+
+spec fn has_text(text: [Symbol], drafts: [Draft], written: [Piece]) -> Bool {
+  text.size == written.size and every at, symbol in text {
+    is_known(symbol, drafts) and written[at] == piece_for(symbol, drafts)
+  }
 }
 
-pub fn parse(source: [u8], numbering: Numbering = :upper) -> Book fails Mistake {
+spec fn is_known(symbol: Symbol, drafts: [Draft]) -> Bool {
+  if symbol is :reference(label) {
+    label < drafts.size and drafts[label].name is not none
+  } else {
+    true
+  }
+}
+
+spec fn piece_for(symbol: Symbol, drafts: [Draft]) -> Piece {
+  match symbol {
+    :cell(cell) => :cell(cell)
+    :reference(label) => :reference(drafts.get(label)?.name)
+  }
+}
+
+spec fn are_indexed(drafts: [Draft], labels: Map<Text, Label>) -> Bool {
+  (every name, label in labels { label < drafts.size and drafts[label].name == name })
+    and every label, draft in drafts {
+      if draft.name is some(name) { labels.get(name) is some(known) and known == label }
+    }
+}
+
+spec fn drafted_places(name: Text, drafts: [Draft], labels: Map<Text, Label>) -> [Int] {
+  label = labels.get(name) else return []
+  if drafts.get(label) is some(draft) and draft.position is some(position) {
+    [Int(position)]
+  } else {
+    []
+  }
+}
+
+pub fn parse(file: [u8], numbering: Numbering = :upper) -> Book fails Mistake {
+  claim if succeeds { is_read_from(result, file) }
+
   var reader = Reader { numbering }
-  for bytes in (source.strip_prefix("\u{feff}") else source).split('\n') {
+  for bytes in (file.strip_prefix("\u{feff}") else file).split('\n') {
+    invariant reader.pieces + pieces_on(_rest.remaining()) == pieces_on(lines_of(file))
+
     reader.line += 1
     text = bytes.utf8() else fail reader.mistake("this line isn't UTF-8")
     reader.read_line(text.trim_suffix("\r").replace("\u{2800}", " ").trim_chars(" "))
@@ -40,14 +91,17 @@ pub fn parse(source: [u8], numbering: Numbering = :upper) -> Book fails Mistake 
 
   reader.end_block(:paragraph)
   if reader.blocks.is_empty() { fail Mistake { line: 1, reason: "the book has no text" } }
-  if reader.contents_heading is some(at) { contents.insert(edit reader.blocks, at, reader.listed) }
   targets = reader.targets()
-  Book(take reader.blocks, targets)
+  var blocks = take reader.blocks
+  if reader.contents_heading is some(at) { contents.insert(edit blocks, at, reader.listed) }
+  Book(blocks, targets)
 }
 
 fn Reader.mistake(self, take reason: Text) -> Mistake { Mistake { line: @line, reason } }
 
 fn Reader.read_line(edit self, text: Str) {
+  claim if succeeds { @pieces == old @pieces + pieces_in(text) }
+
   if text.is_empty() { return @end_block(:paragraph) }
   if text.starts_with("\{") {
     tag = read_tag(text, @line)
@@ -66,6 +120,12 @@ fn Reader.read_line(edit self, text: Str) {
 const name_bytes = ascii_set_where(c => c.is_letter() or c.is_digit() or c is '-' | '_')
 
 fn read_tag(text: Str, line: Int) -> Tag {
+  proved require text.starts_with("\{")
+  claim if succeeds and result.keyword == "comment" { pieces_in(text).is_empty() }
+  claim if succeeds and result.keyword != "comment" {
+    pieces_in(text) == [tag_piece(result.keyword, result.name)] + pieces_in(result.rest)
+  }
+
   (inside, some(rest)) = text[1..].cut('}')
     else fail Mistake { line, reason: "a \{ isn't closed on its line" }
 
@@ -82,6 +142,10 @@ fn is_name(text: Str) -> Bool {
 }
 
 fn Reader.read_heading(edit self, kind: Kind, tag: Tag) {
+  claim if succeeds {
+    @pieces == old @pieces + [Piece.target(tag.name)] + pieces_in(tag.rest)
+  }
+
   @end_block(:paragraph)
   label = @add_target(tag.name)
   if kind == :contents {
@@ -92,17 +156,22 @@ fn Reader.read_heading(edit self, kind: Kind, tag: Tag) {
     @listed.push(Listed { heading: @blocks.size, label, kind: entry })
   }
 
-  @read_text(tag.rest.trim_chars(" "), kind)
+  @read_text(tag.rest, kind)
   if @words.is_empty() { fail @mistake("this heading has no text") }
   if kind != :section { @division += 1 }
   @end_block(kind)
 }
 
 fn Reader.read_text(edit self, text: Str, kind: Kind) {
+  claim if succeeds { @pieces == old @pieces + pieces_in(text) }
+
   var rest = text
   @gap = 1
   while rest.chars.first() is some(character) {
+    invariant @pieces + pieces_in(rest) == old @pieces + pieces_in(text)
+
     if character == ' ' {
+      proof blanks_are_skipped(rest, rest.skip(0, " "))
       @gap = rest.skip(0, " ")
       rest = rest[@gap..]
     } else if character == '{' {
@@ -122,6 +191,13 @@ fn Reader.read_text(edit self, text: Str, kind: Kind) {
   }
 }
 
+proof fn blanks_are_skipped(text: [u8], count: Int) {
+  require 0 <= count <= text.size, every at in 0..count { text[at] == ' ' }
+  claim pieces_in(text[count..]) == pieces_in(text)
+
+  if count > 0 { blanks_are_skipped(text[1..], count - 1) }
+}
+
 fn Reader.touches_reference(self) -> Bool {
   @gap == 0 and @words.last() is some(word) and word.symbols.last() is some(:reference(_))
 }
@@ -135,6 +211,9 @@ fn not_a_cell(character: Char) -> Text {
 }
 
 fn Reader.add_inline(edit self, tag: Tag) {
+  claim if succeeds { tag.keyword != "comment" }
+  claim if succeeds { @pieces == old @pieces + [tag_piece(tag.keyword, tag.name)] }
+
   match (tag.keyword, tag.name) {
     ("ref", some(name)) => @add_symbol(:reference(@label_for(name)))
     ("mark", some(_)) => {
@@ -150,15 +229,22 @@ fn Reader.add_inline(edit self, tag: Tag) {
 }
 
 fn Reader.add_symbol(edit self, symbol: Symbol) {
+  proved require is_known(symbol, @drafts)
+  claim @pieces == old @pieces + [piece_for(symbol, old @drafts)]
+
   if @words.is_empty() { @first_line = @line }
   if @gap > 0 { @words.push(Word { gap: @gap, symbols: [] }) }
   @words[@words.size - 1].symbols.push(symbol)
+  @pieces = proof_only(@pieces + [piece_for(symbol, @drafts)])
   @position += 1
   @gap = 0
   @waiting_mark_line = none
 }
 
 fn Reader.end_block(edit self, kind: Kind) {
+  claim @pieces == old @pieces
+  claim if succeeds { @words.is_empty() }
+
   if @waiting_mark_line is some(line) {
     fail Mistake { line, reason: "a mark needs some text after it in its paragraph" }
   }
@@ -174,6 +260,8 @@ fn Reader.end_block(edit self, kind: Kind) {
 }
 
 fn Reader.label_for(edit self, name: Str?) -> Label {
+  claim @pieces == old @pieces and result < @drafts.size and @drafts[result].name == name
+
   if name is some(known) and @labels.get(known) is some(label) { return label }
   label = Label(@drafts.size)
   @drafts.push(Draft { name, source_line: @line })
@@ -183,16 +271,26 @@ fn Reader.label_for(edit self, name: Str?) -> Label {
 
 // Adds a target at the next symbol.
 fn Reader.add_target(edit self, name: Str?) -> Label {
+  claim if succeeds { @pieces == old @pieces + [Piece.target(name)] }
+
   label = @label_for(name)
   if @drafts[label].position is not none {
     fail @mistake("this name is already used on line {@drafts[label].source_line}")
   }
 
   @drafts[label] = Draft { name, source_line: @line, position: @position }
+  @pieces = proof_only(@pieces + [Piece.target(name)])
   label
 }
 
 fn Reader.targets(self) -> List<Target> {
+  claim if succeeds { result.size == @drafts.size }
+  claim if succeeds {
+    every label, draft in @drafts {
+      result[label].name == draft.name and draft.position == result[label].position
+    }
+  }
+
   @drafts.map(draft => {
     position = draft.position else {
       name = draft.name else panic("only a reference leaves a target without a position")

@@ -1,0 +1,73 @@
+// What a transcriber's file says, for claims. None of it is built, and the reader in markup.stet is
+// proved against it. It refuses nothing, since it's only asked about files that were accepted.
+import ./book { Book, Symbol, Target, text_of }
+import ./braille { cell_for }
+
+pub spec type Piece = cell(Int) | reference(List<u8>?) | target(List<u8>?)
+
+// The book has every cell and reference of the file, once and in order, and nothing else. Each
+// name is given once in the file, and its target is just there.
+pub spec fn is_read_from(book: Book, file: [u8]) -> Bool {
+  pieces = pieces_on(lines_of(file))
+  (text, written) = (text_of(book.blocks), text_among(pieces))
+  text.size == written.size
+    and (every at, symbol in text { is_read_as(written[at], symbol, book.targets) })
+    and every target in book.targets {
+      if target.name is some(name) { places_of(name, pieces) == [Int(target.position)] }
+    }
+}
+
+spec fn is_read_as(piece: Piece, symbol: Symbol, targets: [Target]) -> Bool {
+  match symbol {
+    :cell(cell) => piece == :cell(cell)
+    :reference(label) => targets.get(label) is some(target)
+      and target.name is some(name)
+      and piece == :reference(some(name.bytes))
+  }
+}
+
+pub spec fn lines_of(file: [u8]) -> [List<u8>] {
+  (file.strip_prefix("\u{feff}") else file).parts('\n')
+}
+
+pub spec fn pieces_on(lines: [List<u8>]) -> [Piece] {
+  lines.flat_map(line => pieces_in(tidied(line)))
+}
+
+// A line without its ending or its outer blanks, and with one way of writing a blank.
+pub spec fn tidied(line: [u8]) -> [u8] {
+  (line.strip_suffix("\r") else line).replace("\u{2800}", " ").trim_chars(" ")
+}
+
+// Every character is a cell, unless it's a blank, or in a tag or a comment.
+pub spec fn pieces_in(text: [u8]) -> [Piece] {
+  decreases text.size
+
+  if text.is_empty() { return [] }
+  if text[0] == ' ' { return pieces_in(text[1..]) }
+  if text[0] == '{' and text[1..].cut('}') is (inside, some(rest)) {
+    (keyword, name) = inside.cut(' ')
+    if keyword == "comment" { return [] }
+    return [tag_piece(keyword, name)] + pieces_in(rest)
+  }
+
+  if not utf8_whole(text, 0) { return [] }
+  [Piece.cell(cell_for(utf8_point(text, 0)))] + pieces_in(text[utf8_width(text[0])..])
+}
+
+pub spec fn tag_piece(keyword: [u8], name: [u8]?) -> Piece {
+  if keyword == "ref" { :reference(name) } else { :target(name) }
+}
+
+// The pieces that are printed.
+pub spec fn text_among(pieces: [Piece]) -> [Piece] {
+  pieces.filter(piece => piece is not :target(_))
+}
+
+// For each mark or heading with this name, how much text comes before it.
+pub spec fn places_of(name: [u8], pieces: [Piece]) -> [Int] {
+  last = pieces.last() else return []
+  earlier = pieces[..pieces.size - 1]
+  places_of(name, earlier)
+    + if last == :target(some(name)) { [text_among(earlier).size] } else { [] }
+}
