@@ -52,8 +52,12 @@ pub type Book {
 }
   claim @headings.size == @blocks.size
   claim every at, heading in @headings { heading == heading_over(@blocks, at) }
+  claim lists_every_heading(@blocks, @targets)
+  claim are_divided(@blocks)
 
 pub fn Book.new(take blocks: List<Block>, take targets: List<Target>) -> Book {
+  proved require lists_every_heading(blocks, targets) and are_divided(blocks)
+
   var headings = List<Size?>(), chapter: Size? = none, contents: Size? = none
   for at, block in blocks {
     invariant chapter == blocks[..at].find_last_where(each => each.kind == :chapter)
@@ -77,6 +81,56 @@ pub spec fn heading_over(blocks: [Block], at: Int) -> Int? {
     blocks[..at + 1].find_last_where(block => block.kind == :contents)
   } else {
     blocks[..at + 1].find_last_where(block => block.kind == :chapter)
+  }
+}
+
+// A heading, and how many symbols of her text come before it.
+pub spec data Title { kind: Kind, start: Int, symbols: List<Symbol> }
+
+pub spec fn titles_of(blocks: [Block]) -> [Title] {
+  last = blocks.last() else return []
+  earlier = blocks[..blocks.size - 1]
+  if not last.kind.is_heading { return titles_of(earlier) }
+  title = Title { kind: last.kind, start: text_of(earlier).size, symbols: symbols_of(last.words) }
+  titles_of(earlier) + [title]
+}
+
+pub spec fn titles_to_list(blocks: [Block]) -> [Title] {
+  titles_of(blocks).filter(title => title.kind != :contents)
+}
+
+// The contents' heading is followed by an entry for each chapter and section, in order. There are
+// no other entries.
+pub spec fn lists_every_heading(blocks: [Block], targets: [Target]) -> Bool {
+  contents = blocks.find_where(block => block.kind == :contents) else return has_no_entries(blocks)
+  titles = titles_to_list(blocks)
+  end = contents + 1 + titles.size
+  end <= blocks.size
+    and has_no_entries(blocks[..contents + 1] + blocks[end..])
+    and every at, title in titles { lists(blocks[contents + 1 + at], title, targets) }
+}
+
+pub spec fn has_no_entries(blocks: [Block]) -> Bool {
+  every block in blocks {
+    block.leads_to is none and block.kind is not :chapter_entry | :section_entry
+  }
+}
+
+// The entry repeats this title, and leads to where it starts.
+pub spec fn lists(entry: Block, title: Title, targets: [Target]) -> Bool {
+  entry.kind == (if title.kind == :chapter { :chapter_entry } else { :section_entry })
+    and symbols_of(entry.words) == title.symbols
+    and entry.leads_to is some(label)
+    and label < targets.size
+    and targets[label].position == title.start
+}
+
+// A chapter or the contents is never in the same division as anything before it.
+pub spec fn are_divided(blocks: [Block]) -> Bool {
+  every later, block in blocks {
+    if block.kind is :chapter | :contents {
+      every at in 0..later { blocks[at].division < block.division }
+    }
   }
 }
 

@@ -1,7 +1,10 @@
 // Reads a transcriber's file. Markup is written in braces, which aren't Braille ASCII.
-import ./book { Block, Book, Kind, Label, Symbol, Target, Word, symbols_of, text_of }
+import ./book {
+  Block, Book, Kind, Label, Symbol, Target, Word, are_divided, has_no_entries, symbols_of, text_of,
+  titles_to_list,
+}
 import ./braille
-import ./contents { Listed }
+import ./contents { Listed, are_listed }
 import ./numbering { Numbering }
 import ./source {
   Piece, is_read_from, lines_of, pieces_in, pieces_on, places_of, tag_piece, text_among,
@@ -39,6 +42,26 @@ type Reader {
   claim every name: Text {
     places_of(name, @pieces) == drafted_places(name, @drafts, @labels)
   }
+  claim has_no_entries(@blocks)
+  claim every block in @blocks { block.division <= @division }
+
+// This holds between lines, but not while a heading is being read.
+spec fn Reader.knows_its_headings(self) -> Bool {
+  titles = titles_to_list(@blocks)
+  are_divided(@blocks)
+    and @contents_heading == @blocks.find_where(block => block.kind == :contents)
+    and are_listed(@listed, @blocks)
+    and every at, each in @listed {
+      each.label < @drafts.size and @drafts[each.label].position == titles[at].start
+    }
+}
+
+// A target that has been placed never moves.
+spec fn keeps_places(drafts: [Draft], before: [Draft]) -> Bool {
+  before.size <= drafts.size and every label, draft in before {
+    draft.position is none or drafts[label].position == draft.position
+  }
+}
 
 spec fn has_text(text: [Symbol], drafts: [Draft], written: [Piece]) -> Bool {
   text.size == written.size and every at, symbol in text {
@@ -83,6 +106,7 @@ pub fn parse(file: [u8], numbering: Numbering = :upper) -> Book fails Mistake {
   var reader = Reader { numbering }
   for bytes in (file.strip_prefix("\u{feff}") else file).split('\n') {
     invariant reader.pieces + pieces_on(_rest.remaining()) == pieces_on(lines_of(file))
+    invariant reader.knows_its_headings()
 
     reader.line += 1
     text = bytes.utf8() else fail reader.mistake("this line isn't UTF-8")
@@ -100,6 +124,8 @@ pub fn parse(file: [u8], numbering: Numbering = :upper) -> Book fails Mistake {
 fn Reader.mistake(self, take reason: Text) -> Mistake { Mistake { line: @line, reason } }
 
 fn Reader.read_line(edit self, text: Str) {
+  proved require @knows_its_headings()
+  claim if succeeds { @knows_its_headings() }
   claim if succeeds { @pieces == old @pieces + pieces_in(text) }
 
   if text.is_empty() { return @end_block(:paragraph) }
@@ -142,6 +168,8 @@ fn is_name(text: Str) -> Bool {
 }
 
 fn Reader.read_heading(edit self, kind: Kind, tag: Tag) {
+  proved require kind.is_heading and @knows_its_headings()
+  claim if succeeds { @knows_its_headings() }
   claim if succeeds {
     @pieces == old @pieces + [Piece.target(tag.name)] + pieces_in(tag.rest)
   }
@@ -163,12 +191,14 @@ fn Reader.read_heading(edit self, kind: Kind, tag: Tag) {
 }
 
 fn Reader.read_text(edit self, text: Str, kind: Kind) {
+  claim keeps_places(@drafts, old @drafts)
   claim if succeeds { @pieces == old @pieces + pieces_in(text) }
 
   var rest = text
   @gap = 1
   while rest.chars.first() is some(character) {
     invariant @pieces + pieces_in(rest) == old @pieces + pieces_in(text)
+    invariant keeps_places(@drafts, old @drafts)
 
     if character == ' ' {
       proof blanks_are_skipped(rest, rest.skip(0, " "))
@@ -242,6 +272,11 @@ fn Reader.add_symbol(edit self, symbol: Symbol) {
 }
 
 fn Reader.end_block(edit self, kind: Kind) {
+  proved require kind is not :chapter_entry | :section_entry
+  claim if succeeds and kind == :paragraph and (old self).knows_its_headings() {
+    @knows_its_headings()
+  }
+
   claim @pieces == old @pieces
   claim if succeeds { @words.is_empty() }
 

@@ -1,8 +1,9 @@
 // Lays a book out again and again, until each page number takes the room that was left for it.
-import ./book { Book, text_of }
+import ./book { Book, text_of, titles_to_list }
+import ./contents { is_entry_for }
 import ./flips { Attempt, Culprit }
 import ./format { Format }
-import ./lines { fits, follow_blocks, has_its_division, set_lines }
+import ./lines { fits, follow_blocks, has_its_division, lines_from, set_lines, symbols_in }
 import ./pages { Page, is_on_page, is_well_filled, lines_on, text_on }
 import ./search { OnFlip, Search }
 
@@ -29,6 +30,33 @@ pub spec fn is_finished(layout: Layout, book: Book, format: Format) -> Bool {
       is_on_page(target.position, layout.found[label], layout.pages)
         and format.number(layout.found[label]).size <= layout.rooms[label]
     }
+}
+
+// If there's a contents, each chapter and section has an entry on the pages, and that entry ends
+// with the number of the page that the heading starts on.
+pub proof fn entries_lead_to_their_headings(layout: Layout, book: Book, format: Format) {
+  require is_finished(layout, book, format)
+  claim if book.blocks.find_where(block => block.kind == :contents) is some(contents) {
+    every at, title in titles_to_list(book.blocks) {
+      entry = symbols_in(lines_from(contents + 1 + at, lines_on(layout.pages)))
+      entry.last() is some(:reference(label))
+        and is_entry_for(entry, title.symbols, label)
+        and is_on_page(title.start, layout.found[label], layout.pages)
+    }
+  }
+}
+
+// Nothing is above the heading of a chapter or the contents on its page.
+pub proof fn chapters_start_their_pages(layout: Layout, book: Book, format: Format, at: Size) {
+  require is_finished(layout, book, format), at < layout.pages.size
+  claim every line in layout.pages[at].lines {
+    if book.blocks[line.block].kind is :chapter | :contents {
+      layout.pages[at].lines[0].block == line.block
+    }
+  }
+
+  prove lines_on(layout.pages)
+    == lines_on(layout.pages[..at]) + layout.pages[at].lines + lines_on(layout.pages[at + 1..])
 }
 
 pub fn settle(book: Book, format: Format, on_flip: OnFlip = :reserve) -> Layout {
