@@ -1,13 +1,14 @@
 // Reads a transcriber's file. Markup is written in braces, which aren't Braille ASCII.
 import ./book {
   Block, Book, Kind, Label, Symbol, Target, Word, are_divided, has_no_entries, symbols_of, text_of,
-  titles_to_list,
+  titles_of, titles_to_list,
 }
 import ./braille
 import ./contents { Listed, are_listed }
 import ./numbering { Numbering }
 import ./source {
-  Piece, is_read_from, lines_of, pieces_in, pieces_on, places_of, tag_piece, text_among,
+  HeadingLine, Piece, has_headings_of, heading_in, headings_on, stretches_of, is_read_from,
+  lines_of, pieces_in, pieces_on, places_of, tag_piece, text_among,
 }
 
 pub data Mistake { line: Int, reason: Text }
@@ -56,6 +57,8 @@ spec fn Reader.knows_its_headings(self) -> Bool {
     }
 }
 
+spec fn Reader.heading_lines(self) -> [HeadingLine] { stretches_of(titles_of(@blocks)) }
+
 // A target that has been placed never moves.
 spec fn keeps_places(drafts: [Draft], before: [Draft]) -> Bool {
   before.size <= drafts.size and every label, draft in before {
@@ -101,11 +104,14 @@ spec fn drafted_places(name: Text, drafts: [Draft], labels: Map<Text, Label>) ->
 }
 
 pub fn parse(file: [u8], numbering: Numbering = :upper) -> Book fails Mistake {
-  claim if succeeds { is_read_from(result, file) }
+  claim if succeeds { is_read_from(result, file) and has_headings_of(result, file) }
 
+  spec lines = lines_of(file)
   var reader = Reader { numbering }
   for bytes in (file.strip_prefix("\u{feff}") else file).split('\n') {
-    invariant reader.pieces + pieces_on(_rest.remaining()) == pieces_on(lines_of(file))
+    invariant 0 <= reader.line <= lines.size and _rest.remaining() == lines[reader.line..]
+    invariant reader.pieces == pieces_on(lines[..reader.line])
+    invariant reader.heading_lines() == headings_on(lines[..reader.line])
     invariant reader.knows_its_headings()
 
     reader.line += 1
@@ -127,6 +133,9 @@ fn Reader.read_line(edit self, text: Str) {
   proved require @knows_its_headings()
   claim if succeeds { @knows_its_headings() }
   claim if succeeds { @pieces == old @pieces + pieces_in(text) }
+  claim if succeeds {
+    @heading_lines() == (old self).heading_lines() + heading_in(text, old @position)
+  }
 
   if text.is_empty() { return @end_block(:paragraph) }
   if text.starts_with("\{") {
@@ -172,6 +181,12 @@ fn Reader.read_heading(edit self, kind: Kind, tag: Tag) {
   claim if succeeds { @knows_its_headings() }
   claim if succeeds {
     @pieces == old @pieces + [Piece.target(tag.name)] + pieces_in(tag.rest)
+  }
+
+  claim if succeeds {
+    size = text_among(pieces_in(tag.rest)).size
+    @heading_lines()
+      == (old self).heading_lines() + [HeadingLine { kind, start: old @position, size }]
   }
 
   @end_block(:paragraph)

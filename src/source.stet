@@ -1,6 +1,6 @@
 // What a transcriber's file says, for claims. None of it is built, and the reader in markup.stet is
 // proved against it. It refuses nothing, since it's only asked about files that were accepted.
-import ./book { Book, Symbol, Target, text_of }
+import ./book { Book, Kind, Symbol, Target, Title, text_of, titles_of }
 import ./braille { cell_for }
 
 pub spec type Piece = cell(Int) | reference(List<u8>?) | target(List<u8>?)
@@ -24,6 +24,37 @@ spec fn is_read_as(piece: Piece, symbol: Symbol, targets: [Target]) -> Bool {
       and target.name is some(name)
       and piece == :reference(some(name.bytes))
   }
+}
+
+// A line that starts with a heading's tag, and the stretch of her text that's on it.
+pub spec data HeadingLine { kind: Kind, start: Int, size: Int }
+
+// The book's headings are the file's, and each has just the text of its line.
+pub spec fn has_headings_of(book: Book, file: [u8]) -> Bool {
+  stretches_of(titles_of(book.blocks)) == headings_on(lines_of(file))
+}
+
+pub spec fn stretches_of(titles: [Title]) -> [HeadingLine] {
+  titles.map(title => HeadingLine {
+    kind: title.kind,
+    start: title.start,
+    size: title.symbols.size,
+  })
+}
+
+pub spec fn headings_on(lines: [List<u8>]) -> [HeadingLine] {
+  last = lines.last() else return []
+  earlier = lines[..lines.size - 1]
+  headings_on(earlier) + heading_in(tidied(last), text_among(pieces_on(earlier)).size)
+}
+
+pub spec fn heading_in(line: [u8], start: Int) -> [HeadingLine] {
+  if not line.starts_with("\{") { return [] }
+  keyword = line[1..].cut('}').0.cut(' ').0
+  size = text_among(pieces_in(line)).size
+  if keyword == "chapter" { return [HeadingLine { kind: :chapter, start, size }] }
+  if keyword == "section" { return [HeadingLine { kind: :section, start, size }] }
+  if keyword == "contents" { [HeadingLine { kind: :contents, start, size }] } else { [] }
 }
 
 pub spec fn lines_of(file: [u8]) -> [List<u8>] {
