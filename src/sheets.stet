@@ -1,6 +1,6 @@
 // Turns a settled layout into rows of cells, with its running heads and page numbers.
 import ./book { Block, Book, Symbol, Word, heading_over, symbols_of }
-import ./braille { Cell, blank }
+import ./braille { Cell, CellOrBlank, blank }
 import ./format { Format }
 import ./lines { Line, fits, symbols_in }
 import ./pages { Page, lines_on, rows_for }
@@ -10,7 +10,7 @@ import ./settle { Layout, is_finished }
 // The fewest blanks between a running head and the page number.
 const head_gap = 3
 
-pub type Row = List<u8>
+pub type Row = List<CellOrBlank>
 
 pub data Sheet { top: Row, body: List<Row> }
 
@@ -83,7 +83,11 @@ pub fn print(book: Book, format: Format, layout: Layout) -> List<Sheet> {
     }
 
     sheets.push(Sheet {
-      top: top_row(running_head(book, format, layout.pages, at), format.number(at), format.width),
+      top: top_row(
+        running_head(book, format, layout.pages, at),
+        number_row(at, format),
+        format.width,
+      ),
       body: body_rows(page.lines, numbers, proof_only(layout.rooms), format.width),
     })
   }
@@ -95,7 +99,13 @@ fn numbers_of(found: [Size], format: Format) -> List<Row> {
   claim result.size == found.size
   claim every label, page in found { result[label] == format.number(page) }
 
-  found.map(page => format.number(page))
+  found.map(page => number_row(page, format))
+}
+
+fn number_row(page: Size, format: Format) -> Row {
+  claim result == format.number(page)
+
+  format.number(page).map(cell => CellOrBlank(cell))
 }
 
 // The page's title, or as many of its first words as fit.
@@ -142,7 +152,7 @@ pub fn continued_heading(book: Book, pages: [Page], at: Size) -> Size? {
 }
 
 // The head is centered, unless that would bring it too near the number.
-fn top_row(head: [Word], number: [u8], width: Size) -> Row {
+fn top_row(head: [Word], number: [CellOrBlank], width: Size) -> Row {
   proved require number.size <= width
   proved require head.is_empty() or span(head, []) + head_gap + number.size <= width
   claim result.size == width and has_head_and_number(result, head, number)
@@ -174,7 +184,7 @@ fn body_rows(lines: [Line], numbers: [Row], rooms: ProofOnly<List<u16>>, width: 
 }
 
 // Moves an entry's page number to the right margin, in case it didn't need all of its room.
-fn align_number(row: [u8], width: Size) -> Row {
+fn align_number(row: [CellOrBlank], width: Size) -> Row {
   claim result.size == width and without_blanks(result) == without_blanks(row)
 
   at = row.find_last(blank) else panic("an entry has a blank before its page number")

@@ -4,7 +4,7 @@ import ./settle
 fn printed(source: Str, format: Format) -> List<List<Text>> {
   book = markup.parse(source)
   print(book, format, settle.settle(book, format)).map(sheet => {
-    ([sheet.top] + sheet.body).map(row => Text(row.utf8_lossy()))
+    ([sheet.top] + sheet.body).map(row => row.map(cell => u8(cell)).into_text_lossy())
   })
 }
 
