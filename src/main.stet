@@ -9,14 +9,46 @@ import ./format { FirstPage, Format, Height, Width }
 import ./markup
 import ./note
 import ./numbering { Numbering }
-import ./output { Code }
+import ./output { Code, is_file_of }
 import ./search { OnFlip }
-import ./settle { Layout }
-import ./sheets
+import ./settle { Layout, is_finished }
+import ./sheets { are_printed_from }
+import ./source { has_headings_of, is_read_from }
 import ./wrap
 
 // Nothing is written unless the layout has settled.
 claim before io.save_or_print { settle.settle returned _ }
+
+// What's written is the book in her file, laid out and encoded as her options ask.
+claim before add_pages(_, bytes) {
+  any cli.read<Options>(_, _, _, _, _) returned options {
+    any io.read(path, _) returned file {
+      path == options.book.path() and any markup.parse(_, _) returned book {
+        is_read_from(book, file)
+          and has_headings_of(book, file)
+          and is_embossed(bytes, book, options)
+      }
+    }
+  }
+}
+
+spec fn is_embossed(bytes: [u8], book: Book, options: Options) -> Bool {
+  format = Format {
+    width: options.width,
+    height: options.height,
+    numbering: options.numbering,
+    first_page: options.first_page,
+  }
+
+  any settle.settle(_, _, _) returned layout {
+    any sheets.print(_, _, _) returned printed {
+      is_finished(layout, book, format)
+        and are_printed_from(printed, book, format, layout)
+        and is_file_of(bytes, printed, options.code)
+    }
+  }
+}
+
 claim never uses files except [files.read, io.save_or_print]
 claim never uses Stdout except [io.save_or_print, cli.read, cli.report]
 
@@ -53,7 +85,7 @@ table Trouble | exit_code: u8 {
 data Failure { trouble: Trouble, message: Text }
 
 fn read_book(options: Options) -> Book {
-  source = {
+  file = {
     if options.out is some(out) and io.is_same_file(options.book.path(), out.path()) {
       fail Failure { trouble: :setup, message: "--out would overwrite the book" }
     }
@@ -63,7 +95,7 @@ fn read_book(options: Options) -> Book {
     fail Failure { trouble: :setup, message: "{e}" }
   }
 
-  markup.parse(source, options.numbering) catch e {
+  markup.parse(file, options.numbering) catch e {
     fail Failure { trouble: :book, message: "line {e.line}: {e.reason}" }
   }
 }
@@ -88,6 +120,11 @@ fn lay_out(book: Book, format: Format, on_flip: OnFlip) -> Layout {
 }
 
 fn run(options: Options) {
+  // The pages are written once, where she asked for them, and a failure to write isn't passed over.
+  claim add_pages.calls.size <= 1
+  claim if succeeds { add_pages returned _ and io.save_or_print returned _ }
+  claim before io.save_or_print(out, _) { out == options.out?.path() }
+
   format = Format {
     width: options.width,
     height: options.height,
@@ -98,12 +135,15 @@ fn run(options: Options) {
   book = read_book(options)
   layout = lay_out(book, format, options.on_flip)
   bytes = output.encode(sheets.print(book, format, layout), options.code)
-  io.save_or_print(options.out?.path(), add => add(bytes)) catch e {
+  io.save_or_print(options.out?.path(), add => add_pages(add, bytes)) catch e {
     fail Failure { trouble: :output, message: "the pages couldn't be written: {e}" }
   }
 
   io.print_error(note.settled(book, format, layout))
 }
+
+// A claim can name this call, though it can't name one of `add`.
+fn add_pages(add: fn([u8]) fails io.Error, bytes: [u8]) { add(bytes) }
 
 fn main() -> u8 {
   options = cli.read<Options>("paginate") catch e { return cli.report(e) }

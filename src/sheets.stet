@@ -62,17 +62,18 @@ spec fn is_cut_to_fit(head: [Word], title: [Word], room: Int) -> Bool {
   head.is_prefix_of(title) and (head.size == title.size or span(title[..head.size + 1], []) > room)
 }
 
+pub spec fn are_printed_from(sheets: [Sheet], book: Book, format: Format, layout: Layout) -> Bool {
+  sheets.size == layout.pages.size and every at, sheet in sheets {
+    head = running_head(book, format, layout.pages, at)
+    is_inside(sheet, format)
+      and has_head_and_number(sheet.top, head, format.number(at))
+      and shows(sheet.body, layout.pages[at].lines, numbers_of(layout.found, format))
+  }
+}
+
 pub fn print(book: Book, format: Format, layout: Layout) -> List<Sheet> {
   proved require is_finished(layout, book, format)
-  claim result.size == layout.pages.size
-  claim every sheet in result { is_inside(sheet, format) }
-  claim every at, sheet in result {
-    has_head_and_number(sheet.top, running_head(book, format, layout.pages, at), format.number(at))
-  }
-
-  claim every at, sheet in result {
-    shows(sheet.body, layout.pages[at].lines, numbers_of(layout.found, format))
-  }
+  claim are_printed_from(result, book, format, layout)
 
   numbers = numbers_of(layout.found, format)
   var sheets = List<Sheet>()
