@@ -31,15 +31,30 @@ pub data Block {
 
 // The labels that a block refers to, once each.
 pub fn Block.references(self) -> List<Label> {
+  claim every label: Label { result.has(label) == refers_to(self, label) }
+
   var labels = Set<Label>()
   if @leads_to is some(label) { labels.add(label) }
-  for word in @words {
-    for symbol in word.symbols {
+  for at, word in @words {
+    invariant every label: Label {
+      labels.has(label) == (@leads_to == label or symbols_of(@words[..at]).has(:reference(label)))
+    }
+
+    for done, symbol in word.symbols {
+      invariant every label: Label {
+        seen = symbols_of(@words[..at]) + word.symbols[..done]
+        labels.has(label) == (@leads_to == label or seen.has(:reference(label)))
+      }
+
       if symbol is :reference(label) { labels.add(label) }
     }
   }
 
   labels.keys()
+}
+
+pub spec fn refers_to(block: Block, label: Label) -> Bool {
+  block.leads_to == label or symbols_of(block.words).has(:reference(label))
 }
 
 // A heading or a mark. `position` counts the symbols of her text that come before it.

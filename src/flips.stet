@@ -1,6 +1,6 @@
 // Notices that a layout keeps flipping, and works out which references are responsible.
-import ./book { Block, Label }
-import ./lines { Line }
+import ./book { Block, Label, refers_to, symbols_of }
+import ./lines { Line, lines_from }
 
 // One pass that didn't settle the book.
 pub data Attempt {
@@ -12,20 +12,88 @@ pub data Attempt {
 // A reference whose changing length moves lines, and the pages that its target was seen on.
 pub data Culprit { label: Label, block: Size, pages: List<Size> }
 
+// Between some two passes the reference changes length, and between some two its block gains or
+// loses a line, or has a mark and breaks at other places.
+spec fn is_responsible(label: Label, at: Int, blocks: [Block], flip: [Attempt]) -> Bool {
+  0 <= at < blocks.size
+    and refers_to(blocks[at], label)
+    and (any one in flip {
+      any other in flip { one.rooms.get(label) != other.rooms.get(label) }
+    })
+    and any one in flip {
+      any other in flip {
+        (before, after) = (one.breaks.get(at) else [], other.breaks.get(at) else [])
+        before.size != after.size or (blocks[at].has_marks and before != after)
+      }
+    }
+}
+
+// Every reference that's responsible is named and no other, with just the pages that it led to.
+pub spec fn are_culprits_of(culprits: [Culprit], blocks: [Block], flip: [Attempt]) -> Bool {
+  are_responsible(culprits, blocks, flip) and leave_none_out(culprits, blocks.size, blocks, flip)
+}
+
+spec fn are_responsible(culprits: [Culprit], blocks: [Block], flip: [Attempt]) -> Bool {
+  every culprit in culprits {
+    is_responsible(culprit.label, culprit.block, blocks, flip)
+      and are_pages_of(culprit.pages, culprit.label, flip)
+  }
+}
+
+spec fn leave_none_out(culprits: [Culprit], end: Int, blocks: [Block], flip: [Attempt]) -> Bool {
+  every at in 0..end {
+    every label: Label {
+      if is_responsible(label, at, blocks, flip) { names(culprits, label, at) }
+    }
+  }
+}
+
+spec fn are_pages_of(pages: [Size], label: Label, flip: [Attempt]) -> Bool {
+  (every page in pages {
+    any attempt in flip { attempt.found.get(label) == page }
+  }) and every attempt in flip { attempt.found.get(label) is some(page) and pages.has(page) }
+}
+
+spec fn names(culprits: [Culprit], label: Label, at: Int) -> Bool {
+  any culprit in culprits { culprit.label == label and culprit.block == at }
+}
+
 pub fn breaks_of(lines: [Line], block_count: Size) -> List<List<Size>> {
+  claim result.size == block_count
+  claim every at, counts in result {
+    counts == lines_from(at, lines).map(line => symbols_of(line.words).size)
+  }
+
   var breaks = List.filled(block_count, List<Size>())
-  for line in lines {
-    breaks[line.block].push(line.words.sum(word => word.symbols.size))
+  for done, line in lines {
+    invariant breaks.size == block_count and every at, counts in breaks {
+      counts == lines_from(at, lines[..done]).map(each => symbols_of(each.words).size)
+    }
+
+    prove every at in 0..block_count {
+      lines_from(at, lines[..done + 1])
+        == lines_from(at, lines[..done]) + if at == line.block { [line] } else { [] }
+    }
+
+    breaks[line.block].push(count_symbols(line))
   }
 
   breaks
+}
+
+fn count_symbols(line: Line) -> Size {
+  claim result == symbols_of(line.words).size
+
+  line.words.sum(word => word.symbols.size)
 }
 
 // Returns the first attempt of the flip, if there is one. A layout depends only on its rooms, so
 // rooms that were tried before will lead round the same circle. But a circle can be far too long to
 // wait for, so once patience has run out, the later half of the attempts stands in for it.
 pub fn find_flip(attempts: [Attempt], next_rooms: [u16], is_out_of_patience: Bool) -> Size? {
-  claim if is_out_of_patience { result is not none }
+  claim (result is not none)
+    == (is_out_of_patience or attempts.any(attempt => attempt.rooms == next_rooms))
+  claim if result is some(start) and not is_out_of_patience { attempts[start].rooms == next_rooms }
 
   if attempts.find_where(attempt => attempt.rooms == next_rooms) is some(at) { return at }
   if is_out_of_patience { attempts.size / 2 } else { none }
@@ -34,22 +102,39 @@ pub fn find_flip(attempts: [Attempt], next_rooms: [u16], is_out_of_patience: Boo
 // Many references may change length in a flip. This leaves out those that only follow along,
 // because their paragraphs take the same lines either way.
 pub fn blame(blocks: [Block], flip: [Attempt]) -> List<Culprit> {
+  claim are_culprits_of(result, blocks, flip)
+
   first = flip[0]
   var culprits = List<Culprit>()
   for at, block in blocks {
+    invariant are_responsible(culprits, blocks, flip) and leave_none_out(culprits, at, blocks, flip)
+
     if not flip.any(attempt => moves_lines(block, first.breaks[at], attempt.breaks[at])) {
       continue
     }
 
-    for label in block.references() {
+    labels = block.references()
+    for done, label in labels {
+      invariant are_responsible(culprits, blocks, flip)
+        and leave_none_out(culprits, at, blocks, flip)
+      invariant every earlier in labels[..done] {
+        if is_responsible(earlier, at, blocks, flip) { names(culprits, earlier, at) }
+      }
+
       if flip.all(attempt => attempt.rooms[label] == first.rooms[label]) { continue }
-      var pages = flip.map(attempt => attempt.found[label]).sorted()
-      pages.dedup()
-      culprits.push(Culprit { label, block: at, pages })
+      culprits.push(Culprit { label, block: at, pages: pages_seen(label, flip) })
     }
   }
 
   culprits
+}
+
+fn pages_seen(label: Label, flip: [Attempt]) -> List<Size> {
+  claim are_pages_of(result, label, flip)
+
+  var pages = flip.map(attempt => attempt.found[label]).sorted()
+  pages.dedup()
+  pages
 }
 
 // Breaking a block at other places can only change a page if it has a mark, or gains or loses a

@@ -1,6 +1,6 @@
 // Chooses how much room the next pass leaves for each page number.
 import ./book { Block }
-import ./flips { Attempt, Culprit }
+import ./flips { Attempt, Culprit, are_culprits_of }
 
 // How many passes may go by without the numbers getting longer overall, before that counts as a
 // flip. The other passes need no limit, since numbers can't get longer forever.
@@ -18,6 +18,12 @@ pub type Search {
   patience_left: Size = patience,
 }
   claim @rooms.size == @reserved.size and @patience_left > 0
+  claim covers(@rooms, @reserved)
+    and every attempt in @attempts { covers(attempt.rooms, @reserved) }
+
+spec fn covers(rooms: [u16], reserved: [u16]) -> Bool {
+  rooms.size == reserved.size and every label, room in rooms { reserved[label] <= room }
+}
 
 // The first pass guesses that every number has the same length.
 pub fn Search.new(label_count: Size, guess: u16) -> Search {
@@ -45,10 +51,23 @@ pub fn Search.advance(
   on_flip: OnFlip,
 ) {
   require lengths.size == @rooms.size
+  proved require attempt.rooms == @rooms
   claim @rooms.size == old @rooms.size
   claim if succeeds { is_nearer_the_end(self, old self) }
   claim if on_flip == :reserve { succeeds }
   claim if on_flip == :stop { @reserved == old @reserved }
+
+  // A stop names some references, and they're the ones responsible in the latest passes.
+  claim if fails KeepsFlipping(flip) {
+    passes = old @attempts + [old attempt]
+    flip.culprits.size > 0
+      and any start in 0..passes.size { are_culprits_of(flip.culprits, blocks, passes[start..]) }
+  }
+
+  // No room is reserved for a reference without its being named.
+  claim every label, room in @reserved {
+    room == old @reserved[label] or any culprit in @culprits { culprit.label == label }
+  }
 
   @attempts.push(attempt)
   next = rooms_for(lengths, @reserved)
@@ -64,13 +83,11 @@ pub fn Search.advance(
   }
 
   culprits = flips.blame(blocks, @attempts[start..])
+  if culprits.is_empty() { panic("pages only move when some reference changes length") }
   if on_flip == :stop { fail KeepsFlipping { culprits } }
 
   reserved = reserve(@reserved, culprits, @attempts[start..])
-  if headroom(reserved) >= headroom(@reserved) {
-    panic("in any flip, some reference is longer than the room that's reserved for it")
-  }
-
+  proof more_room_leaves_less(reserved, @reserved, culprits[0].label)
   @culprits.append(culprits)
   @attempts.clear()
   (@rooms, @reserved, @patience_left) = (rooms_for(lengths, reserved), reserved, patience)
@@ -88,7 +105,16 @@ pub spec fn is_nearer_the_end(after: Search, before: Search) -> Bool {
 
 // Gives each culprit the most room that it took during the flip.
 fn reserve(reserved: [u16], culprits: [Culprit], flip: [Attempt]) -> List<u16> {
-  claim result.size == reserved.size
+  proved require every attempt in flip { covers(attempt.rooms, reserved) }
+  proved require every culprit in culprits { culprit.label < reserved.size }
+  claim covers(result, reserved)
+  claim every culprit in culprits {
+    every attempt in flip { attempt.rooms[culprit.label] <= result[culprit.label] }
+  }
+
+  claim every label, room in result {
+    room == reserved[label] or any culprit in culprits { culprit.label == label }
+  }
 
   var more = copy reserved
   for culprit in culprits {
@@ -111,6 +137,11 @@ spec fn unused(rooms: [u16]) -> Int {
   claim result >= 0
 
   rooms.sum(room => 65_535 - room)
+}
+
+proof fn more_room_leaves_less(more: [u16], less: [u16], label: Int) {
+  require covers(more, less), 0 <= label < more.size, less[label] < more[label]
+  claim unused(more) < unused(less)
 }
 
 // How much these rooms could still grow.

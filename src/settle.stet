@@ -5,7 +5,7 @@ import ./flips { Attempt, Culprit }
 import ./format { Format }
 import ./lines { fits, follow_blocks, has_its_division, lines_from, set_lines, symbols_in }
 import ./pages { Page, is_on_page, is_well_filled, lines_on, text_on }
-import ./search { OnFlip, Search }
+import ./search { KeepsFlipping, OnFlip, Search }
 
 pub data Layout {
   pages: List<Page>,
@@ -61,6 +61,7 @@ pub proof fn chapters_start_their_pages(layout: Layout, book: Book, format: Form
 
 pub fn settle(book: Book, format: Format, on_flip: OnFlip = :reserve) -> Layout {
   claim if succeeds { is_finished(result, book, format) }
+  claim if fails KeepsFlipping(flip) { on_flip == :stop and flip.culprits.size > 0 }
 
   var state = Search(book.targets.size, number_length(0, format)), passes = List<List<Size>>()
   loop {

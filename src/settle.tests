@@ -1,6 +1,5 @@
 import ./helpers { flipping_book }
 import ./markup
-import ./search { KeepsFlipping }
 
 const roman = Format { width: 11, height: 2, numbering: :roman, first_page: 7 }
 
