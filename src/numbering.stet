@@ -24,8 +24,24 @@ const roman_parts: List<(Int, Text)> = [
   (1, "I"),
 ]
 
+// A number sign and then each print digit, which is lowered or else one of the letters A to J.
+pub spec fn reads_as(cells: [Cell], number: Int, numbering: Numbering) -> Bool {
+  digits = signed_decimal(number)
+  cells.size == 1 + digits.size and cells[0] == '#' and every at, digit in digits {
+    cell = Int(cells[1 + at])
+    if numbering == :lower {
+      cell == digit
+    } else if digit == '0' {
+      cell == 'J'
+    } else {
+      cell - 'A' == digit - '1'
+    }
+  }
+}
+
 pub fn Numbering.numeral(self, number: Int) -> List<Cell> {
   require number >= 1
+  claim self == :roman or reads_as(result, number, self)
 
   var cells: List<Cell> = [@sign]
   match self {
