@@ -1,6 +1,5 @@
-// Makes up books, and proofreads the finished file as a reader would. The proofreader is written
-// from the rules in NOTES.md, and calls none of the program's code.
-import random
+// Proofreads the finished files of made-up books as a reader would. The proofreader is written from
+// the rules in NOTES.md, and calls none of the program's code.
 import ./format { Format }
 import ./helpers { read_number }
 import ./markup
@@ -8,132 +7,7 @@ import ./note
 import ./numbering { Numbering }
 import ./settle
 import ./sheets
-
-type Short = Int where 1 <= it <= 7
-type Long = Int where 8 <= it <= 40
-
-type Step =
-  | word(Short)
-  | long_word(Long)
-  | reference(target: u8, is_joined: Bool)
-  | mark(is_joined: Bool)
-  | wide_gap(Short)
-  | paragraph
-  | chapter(Short, Long?)
-  | section(Short, Short)
-
-// How many steps come before the contents, and the lengths of the words in its title.
-data Contents { after: u8, first: Short, second: Long? }
-
-data Title { text: Text, source_line: Int }
-
-// What the reader should come to next, and after how many blanks. A block starts with none.
-data Due {
-  gap: Int?,
-  what: What,
-  target: Int? = none,
-  title: Title? = none,  // The first cell of a chapter or the contents has this.
-  is_in_contents: Bool = false,
-}
-
-type What = letter(u8) | number_of(Int) | entry_number(Int)
-
-// None of these is part of a page number in any style.
-const letters = "KNOPQRSTUWYZ"
-
-type Writer {
-  source: Text = "",
-  due: List<Due> = [],
-  entries: List<Due> = [],
-  entries_at: Size = 0,
-  targets: Int = 0,
-  gap: Int? = none,
-}
-
-fn Writer.letters(edit self, count: Int) {
-  for _ in 0..count {
-    letter = letters[@due.size % letters.size]
-    @source.push(letter)
-    @due.push(Due { gap: @gap, what: :letter(letter) })
-    @gap = 0
-  }
-}
-
-fn Writer.blanks(edit self, count: Int) {
-  if @gap == 0 { (@source, @gap) = (@source + " ".repeat(count), count) }
-}
-
-fn Writer.end_block(edit self) { (@source, @gap) = (@source + "\n\n", none) }
-
-fn Writer.heading(edit self, keyword: Str, first: Int, second: Int?) {
-  @end_block()
-  @source.add("\{{keyword} t{@targets}}")
-  (start, title_start) = (@due.size, @source.size)
-  @letters(first)
-  if second is some(count) {
-    @blanks(1)
-    @letters(count)
-  }
-
-  if keyword == "contents" {
-    for edit due in @due[start..] { due.is_in_contents = true }
-    @entries_at = @due.size
-  } else {
-    @entries.extend(@due[start..])
-    @entries.push(Due { gap: none, what: :entry_number(@targets) })
-  }
-
-  @due[start].target = @targets
-  if keyword != "section" {
-    @due[start].title = Title { text: @source[title_start..], source_line: @source.lines().size }
-  }
-
-  @targets += 1
-  @end_block()
-}
-
-fn write(steps: [Step], contents: Contents) -> Writer {
-  target_count = 1 + steps.count(step => step is :mark(_) | :chapter(_, _) | :section(_, _))
-  var writer = Writer {}
-  for at in 0..=steps.size {
-    if at == Int(contents.after) % (steps.size + 1) {
-      writer.heading("contents", contents.first, contents.second)
-    }
-
-    step = steps.get(at) else break
-    match step {
-      :word(count) => {
-        writer.blanks(1)
-        writer.letters(count)
-      }
-      :long_word(count) => {
-        writer.blanks(1)
-        writer.letters(count)
-      }
-      :reference(target, is_joined) => {
-        if not is_joined { writer.blanks(1) }
-        writer.source.add("\{ref t{target % target_count}}")
-        writer.due.push(Due { gap: writer.gap, what: :number_of(target % target_count) })
-        writer.gap = 0
-      }
-      :mark(is_joined) => {
-        if not is_joined { writer.blanks(1) }
-        writer.source.add("\{mark t{writer.targets}}")
-        writer.letters(1)
-        writer.due[writer.due.size - 1].target = writer.targets
-        writer.targets += 1
-      }
-      :wide_gap(count) => writer.blanks(count)
-      :paragraph => writer.end_block()
-      :chapter(first, second) => writer.heading("chapter", first, second)
-      :section(first, second) => writer.heading("section", first, second)
-    }
-  }
-
-  entries = writer.entries.map(due => Due { ..due, is_in_contents: true })
-  writer.due = writer.due[..writer.entries_at] + entries + writer.due[writer.entries_at..]
-  writer
-}
+import ./writer { Contents, Due, Extra, Start, Step, Title, long_book, small_format, write }
 
 const number_cells = ascii_set("ABCDEFGHIJ0123456789VXLM")
 
@@ -253,12 +127,12 @@ fn proofread(pages: [List<Text>], message: Str, due: [Due], format: Format) {
 }
 
 fn check(steps: [Step], contents: Contents, format: Format) -> settle.Layout {
-  writer = write(steps, contents)
-  book = markup.parse(writer.source, format.numbering)
+  made = write(steps, contents)
+  book = markup.parse(made.source, format.numbering)
   layout = settle.settle(book, format)
   printed = sheets.print(book, format, layout)
   pages = read_pages(encode(printed, :brf), :brf)
-  proofread(pages, note.settled(book, format, layout), writer.due, format)
+  proofread(pages, note.settled(book, format, layout), made.due, format)
   expect read_pages(encode(printed, :unicode), :unicode) == pages
   layout
 }
@@ -272,16 +146,6 @@ test "every cell reads back from either code" {
   expect read_pages(file, code) == [["#A".pad_start(65), "  {cells}"]]
 }
 
-// Each of these is just before the numbers change length.
-table Start  | page: Int {
-  one        | 1
-  seven      | 7
-  seventeen  | 17
-  ninety_six | 96
-}
-
-type Extra = Int where 0 <= it <= 10
-
 test "a reader finds all of the text, and every number and running head is right" (
   steps: List<Step>,
   contents: Contents,
@@ -290,26 +154,14 @@ test "a reader finds all of the text, and every number and running head is right
   extra_width: Extra,
   extra_height: Extra,
 ) {
-  // The lines are wide enough for any page number below 888.
-  width = extra_width + if numbering == :roman { 18 } else { 10 }
-  format = Format { width, height: 2 + extra_height, numbering, first_page: start.page }
-  _ = check(steps, contents, format)
+  _ = check(steps, contents, small_format(numbering, start, extra_width, extra_height))
 }
 
 test "so does a reader of long books with roman numerals, many of which flip" {
   var flipped = 0
   for seed in 0..40 {
-    var rng = random.new(seed)
-    steps = List.filled_by(400, _ => match rng.below(20) {
-      0..=4 => Step.reference(u8(rng.below(256)), rng.below(3) == 0)
-      5 | 6 => Step.mark(rng.below(3) == 0)
-      7 | 8 => Step.paragraph
-      9 if rng.below(3) == 0 => Step.section(3, 1 + rng.below(7))
-      else => Step.word(1 + rng.below(7))
-    })
-
     contents = Contents { after: 0, first: 2, second: none }
-    layout = check(steps, contents, Format { width: 18, height: 4, numbering: :roman })
+    layout = check(long_book(seed), contents, Format { width: 18, height: 4, numbering: :roman })
     if not layout.reserved_for.is_empty() { flipped += 1 }
   }
 

@@ -1,0 +1,163 @@
+// Makes up books, and remembers what a reader should find in them.
+import random
+import ./format { Format }
+import ./numbering { Numbering }
+
+pub type Short = Int where 1 <= it <= 7
+pub type Long = Int where 8 <= it <= 40
+
+pub type Step =
+  | word(Short)
+  | long_word(Long)
+  | reference(target: u8, is_joined: Bool)
+  | mark(is_joined: Bool)
+  | wide_gap(Short)
+  | paragraph
+  | chapter(Short, Long?)
+  | section(Short, Short)
+
+// How many steps come before the contents, and the lengths of the words in its title.
+pub data Contents { after: u8, first: Short, second: Long? }
+
+pub data Title { text: Text, source_line: Int }
+
+// What the reader should come to next, and after how many blanks. A block starts with none.
+pub data Due {
+  gap: Int?,
+  what: What,
+  target: Int? = none,
+  title: Title? = none,  // The first cell of a chapter or the contents has this.
+  is_in_contents: Bool = false,
+}
+
+pub type What = letter(u8) | number_of(Int) | entry_number(Int)
+
+// None of these is part of a page number in any style.
+const letters = "KNOPQRSTUWYZ"
+
+pub type Writer {
+  pub source: Text = "",
+  pub due: List<Due> = [],
+  entries: List<Due> = [],
+  entries_at: Size = 0,
+  targets: Int = 0,
+  gap: Int? = none,
+}
+
+fn Writer.letters(edit self, count: Int) {
+  for _ in 0..count {
+    letter = letters[@due.size % letters.size]
+    @source.push(letter)
+    @due.push(Due { gap: @gap, what: :letter(letter) })
+    @gap = 0
+  }
+}
+
+fn Writer.blanks(edit self, count: Int) {
+  if @gap == 0 { (@source, @gap) = (@source + " ".repeat(count), count) }
+}
+
+fn Writer.end_block(edit self) { (@source, @gap) = (@source + "\n\n", none) }
+
+fn Writer.heading(edit self, keyword: Str, first: Int, second: Int?) {
+  @end_block()
+  @source.add("\{{keyword} t{@targets}}")
+  (start, title_start) = (@due.size, @source.size)
+  @letters(first)
+  if second is some(count) {
+    @blanks(1)
+    @letters(count)
+  }
+
+  if keyword == "contents" {
+    for edit due in @due[start..] { due.is_in_contents = true }
+    @entries_at = @due.size
+  } else {
+    @entries.extend(@due[start..])
+    @entries.push(Due { gap: none, what: :entry_number(@targets) })
+  }
+
+  @due[start].target = @targets
+  if keyword != "section" {
+    @due[start].title = Title { text: @source[title_start..], source_line: @source.lines().size }
+  }
+
+  @targets += 1
+  @end_block()
+}
+
+pub fn write(steps: [Step], contents: Contents) -> Writer {
+  target_count = 1 + steps.count(step => step is :mark(_) | :chapter(_, _) | :section(_, _))
+  var writer = Writer {}
+  for at in 0..=steps.size {
+    if at == Int(contents.after) % (steps.size + 1) {
+      writer.heading("contents", contents.first, contents.second)
+    }
+
+    step = steps.get(at) else break
+    match step {
+      :word(count) => {
+        writer.blanks(1)
+        writer.letters(count)
+      }
+      :long_word(count) => {
+        writer.blanks(1)
+        writer.letters(count)
+      }
+      :reference(target, is_joined) => {
+        if not is_joined { writer.blanks(1) }
+        writer.source.add("\{ref t{target % target_count}}")
+        writer.due.push(Due { gap: writer.gap, what: :number_of(target % target_count) })
+        writer.gap = 0
+      }
+      :mark(is_joined) => {
+        if not is_joined { writer.blanks(1) }
+        writer.source.add("\{mark t{writer.targets}}")
+        writer.letters(1)
+        writer.due[writer.due.size - 1].target = writer.targets
+        writer.targets += 1
+      }
+      :wide_gap(count) => writer.blanks(count)
+      :paragraph => writer.end_block()
+      :chapter(first, second) => writer.heading("chapter", first, second)
+      :section(first, second) => writer.heading("section", first, second)
+    }
+  }
+
+  entries = writer.entries.map(due => Due { ..due, is_in_contents: true })
+  writer.due = writer.due[..writer.entries_at] + entries + writer.due[writer.entries_at..]
+  writer
+}
+
+// Each of these is just before the numbers change length.
+pub table Start | page: Int {
+  one           | 1
+  seven         | 7
+  seventeen     | 17
+  ninety_six    | 96
+}
+
+pub type Extra = Int where 0 <= it <= 10
+
+pub fn small_format(
+  numbering: Numbering,
+  start: Start,
+  extra_width: Extra,
+  extra_height: Extra,
+) -> Format {
+  // The lines are wide enough for any page number below 888.
+  width = extra_width + if numbering == :roman { 18 } else { 10 }
+  Format { width, height: 2 + extra_height, numbering, first_page: start.page }
+}
+
+// It's so full of references that it often flips, with roman numerals.
+pub fn long_book(seed: Int) -> List<Step> {
+  var rng = random.new(seed)
+  List.filled_by(400, _ => match rng.below(20) {
+    0..=4 => Step.reference(u8(rng.below(256)), rng.below(3) == 0)
+    5 | 6 => Step.mark(rng.below(3) == 0)
+    7 | 8 => Step.paragraph
+    9 if rng.below(3) == 0 => Step.section(3, 1 + rng.below(7))
+    else => Step.word(1 + rng.below(7))
+  })
+}
