@@ -12,6 +12,7 @@ pub type Step =
   | reference(target: u8, is_joined: Bool)
   | mark(is_joined: Bool)
   | wide_gap(Short)
+  | line_break(has_comment: Bool)
   | paragraph
   | chapter(Short, Long?)
   | section(Short, Short)
@@ -21,10 +22,15 @@ pub data Contents { after: u8, first: Short, second: Long? }
 
 pub data Title { text: Text, source_line: Int }
 
+pub type Style = paragraph | chapter | section | contents | chapter_entry | section_entry
+
+pub data Opening { style: Style, source_line: Int }
+
 // What the reader should come to next, and after how many blanks. A block starts with none.
 pub data Due {
   gap: Int?,
   what: What,
+  opens: Opening? = none,  // The first cell of each block has this.
   target: Int? = none,
   title: Title? = none,  // The first cell of a chapter or the contents has this.
   is_in_contents: Bool = false,
@@ -44,12 +50,23 @@ pub type Writer {
   gap: Int? = none,
 }
 
+fn Writer.line(self) -> Int { @source.count("\n") + 1 }
+
+fn Writer.add_due(edit self, what: What) {
+  var due = Due { gap: @gap, what }
+  if @gap is none {
+    due.opens = Opening { style: :paragraph, source_line: @line() }
+  }
+
+  @due.push(due)
+  @gap = 0
+}
+
 fn Writer.letters(edit self, count: Int) {
   for _ in 0..count {
     letter = letters[@due.size % letters.size]
     @source.push(letter)
-    @due.push(Due { gap: @gap, what: :letter(letter) })
-    @gap = 0
+    @add_due(:letter(letter))
   }
 }
 
@@ -59,9 +76,9 @@ fn Writer.blanks(edit self, count: Int) {
 
 fn Writer.end_block(edit self) { (@source, @gap) = (@source + "\n\n", none) }
 
-fn Writer.heading(edit self, keyword: Str, first: Int, second: Int?) {
+fn Writer.heading(edit self, style: Style, first: Int, second: Int?) {
   @end_block()
-  @source.add("\{{keyword} t{@targets}}")
+  @source.add("\{{style.name} t{@targets}}")
   (start, title_start) = (@due.size, @source.size)
   @letters(first)
   if second is some(count) {
@@ -69,17 +86,20 @@ fn Writer.heading(edit self, keyword: Str, first: Int, second: Int?) {
     @letters(count)
   }
 
-  if keyword == "contents" {
+  @due[start].opens = Opening { style, source_line: @line() }
+  if style == :contents {
     for edit due in @due[start..] { due.is_in_contents = true }
     @entries_at = @due.size
   } else {
-    @entries.extend(@due[start..])
+    entry: Style = if style == :chapter { :chapter_entry } else { :section_entry }
+    @entries.push(Due { ..@due[start], opens: Opening { style: entry, source_line: @line() } })
+    @entries.extend(@due[start + 1..])
     @entries.push(Due { gap: none, what: :entry_number(@targets) })
   }
 
   @due[start].target = @targets
-  if keyword != "section" {
-    @due[start].title = Title { text: @source[title_start..], source_line: @source.lines().size }
+  if style != :section {
+    @due[start].title = Title { text: @source[title_start..], source_line: @line() }
   }
 
   @targets += 1
@@ -91,7 +111,7 @@ pub fn write(steps: [Step], contents: Contents) -> Writer {
   var writer = Writer {}
   for at in 0..=steps.size {
     if at == Int(contents.after) % (steps.size + 1) {
-      writer.heading("contents", contents.first, contents.second)
+      writer.heading(:contents, contents.first, contents.second)
     }
 
     step = steps.get(at) else break
@@ -107,8 +127,7 @@ pub fn write(steps: [Step], contents: Contents) -> Writer {
       :reference(target, is_joined) => {
         if not is_joined { writer.blanks(1) }
         writer.source.add("\{ref t{target % target_count}}")
-        writer.due.push(Due { gap: writer.gap, what: :number_of(target % target_count) })
-        writer.gap = 0
+        writer.add_due(:number_of(target % target_count))
       }
       :mark(is_joined) => {
         if not is_joined { writer.blanks(1) }
@@ -118,9 +137,13 @@ pub fn write(steps: [Step], contents: Contents) -> Writer {
         writer.targets += 1
       }
       :wide_gap(count) => writer.blanks(count)
+      :line_break(has_comment) => if writer.gap is not none and not writer.source.ends_with("\n") {
+        writer.source.add(if has_comment { "\n\{comment} K \{ref t0}\n" } else { "\n" })
+        writer.gap = 1
+      }
       :paragraph => writer.end_block()
-      :chapter(first, second) => writer.heading("chapter", first, second)
-      :section(first, second) => writer.heading("section", first, second)
+      :chapter(first, second) => writer.heading(:chapter, first, second)
+      :section(first, second) => writer.heading(:section, first, second)
     }
   }
 
