@@ -1,9 +1,12 @@
 // A slow and plain paginator, written from README.md and NOTES.md, which the program has to match
-// cell for cell. It starts from what the writer meant, and calls neither the program nor Python.
+// cell for cell, and word for word in its note. It starts from what the writer meant, and calls
+// neither the program nor Python.
 import ./format { Format }
 import ./markup
+import ./note
 import ./numbering { Numbering }
 import ./output
+import ./search { KeepsFlipping }
 import ./settle
 import ./sheets
 import ./writer { Contents, Due, Extra, Start, Step, Style, long_book, small_format, write }
@@ -288,6 +291,86 @@ fn Model.file(self) -> Text {
   file
 }
 
+fn Model.page_list(self, pages: [Int], separator: Str) -> Text {
+  pages.map(page => "{@format.first_page + page}").join(separator)
+}
+
+fn listed(items: [Text]) -> Text { items.map(item => "\n  {item}").join("") }
+
+fn section(title: Str, items: [Text]) -> Text {
+  if items.is_empty() { "" } else { "\n{title}{listed(items)}" }
+}
+
+fn Model.culprits(self, flips: [Flip], names: [Text]) -> List<Text> {
+  var items = List<Text>()
+  for each in flips.flat_map(flip => flip.blamed) {
+    part = @parts[each.part]
+    what = if part.style == :paragraph {
+      "the reference to {names[each.target]} in the paragraph at line {part.source_line}"
+    } else {
+      "the contents entry for {names[each.target]}"
+    }
+
+    _ = items.push_unique("{what}: page {@page_list(each.pages, " or ")}")
+  }
+
+  items
+}
+
+fn Model.shifts(self, names: [Text]) -> List<Text> {
+  var items = List<Text>()
+  for target, name in names {
+    pages = @passes.map(pass => pass.found[target]).chunks_by(page => page).map(run => run[0])
+    if pages.size > 1 { items.push("{name}: page {@page_list(pages, " -> ")}") }
+  }
+
+  items
+}
+
+fn Model.divided_words(self) -> List<Text> {
+  var items = List<Text>()
+  for page, rows in @last().pages {
+    for row in rows.filter(each => each.text[0].gap == 0) {
+      part = @parts[row.part]
+      what = if part.is_heading() {
+        "heading"
+      } else if part.style == :paragraph {
+        "paragraph"
+      } else {
+        "contents entry for the heading"
+      }
+
+      _ = items.push_unique(
+        "a word in the {what} at line {part.source_line}: page {@page_list([page], "")}"
+      )
+    }
+  }
+
+  items
+}
+
+fn Model.heads_cut_short(self) -> List<Text> {
+  var items = List<Text>()
+  for page, rows in @last().pages {
+    heading = @parts[@heading_over(rows[0]) else continue]
+    if @running_head(rows[0], page) != spell(heading.text, []) {
+      _ = items.push_unique("the heading at line {heading.source_line}")
+    }
+  }
+
+  items
+}
+
+fn Model.note(self, names: [Text]) -> Text {
+  (pages, passes, shifts) = (@last().pages.size, @passes.size, @shifts(names))
+  "{pages.with_noun("page", "pages")}, settled in {passes.with_noun("pass", "passes")}."
+    + (if shifts.is_empty() { " Nothing shifted." } else { "" })
+    + section("Shifted between passes:", shifts)
+    + section("The layout kept flipping, so room was reserved for:", @culprits(@flips, names))
+    + section("Divided, as longer than the line:", @divided_words())
+    + section("Running heads cut short:", @heads_cut_short())
+}
+
 fn compare(steps: [Step], contents: Contents, format: Format) -> Model {
   made = write(steps, contents)
   model = paginate(made.due, format)
@@ -299,6 +382,17 @@ fn compare(steps: [Step], contents: Contents, format: Format) -> Model {
 
   layout = settle.settle(book, format)
   expect output.encode(sheets.print(book, format, layout), :brf).into_text_lossy() == model.file()
+
+  names = List.filled_by(made.target_lines.size, at => "t{at} (line {made.target_lines[at]})")
+  expect note.settled(book, format, layout) == model.note(names)
+  if model.flips.is_empty() {
+    expect settle.settle(book, format, :stop) == layout
+  } else {
+    expect settle.settle(book, format, :stop) fails KeepsFlipping(flip)
+      and note.flipping(book, format, flip.culprits)
+        == "the layout keeps flipping, because of:{listed(model.culprits(model.flips[..1], names))}"
+  }
+
   model
 }
 

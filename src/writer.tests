@@ -47,6 +47,7 @@ pub type Writer {
   entries: List<Due> = [],
   entries_at: Size = 0,
   targets: Int = 0,
+  pub target_lines: List<Int> = [],
   gap: Int? = none,
 }
 
@@ -102,6 +103,7 @@ fn Writer.heading(edit self, style: Style, first: Int, second: Int?) {
     @due[start].title = Title { text: @source[title_start..], source_line: @line() }
   }
 
+  @target_lines.push(@line())
   @targets += 1
   @end_block()
 }
@@ -134,6 +136,7 @@ pub fn write(steps: [Step], contents: Contents) -> Writer {
         writer.source.add("\{mark t{writer.targets}}")
         writer.letters(1)
         writer.due[writer.due.size - 1].target = writer.targets
+        writer.target_lines.push(writer.line())
         writer.targets += 1
       }
       :wide_gap(count) => writer.blanks(count)
