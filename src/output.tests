@@ -146,6 +146,16 @@ test "every cell reads back from either code" {
   expect read_pages(file, code) == [["#A".pad_start(65), "  {cells}"]]
 }
 
+// False if a page's number was too long. model.tests checks just when that's so.
+fn is_proofread(steps: [Step], contents: Contents, format: Format) -> Bool {
+  _ = check(steps, contents, format) catch settle.NumberTooLong(long) {
+    expect format.first_page + long.page >= 888
+    return false
+  }
+
+  true
+}
+
 test "a reader finds all of the text, and every number and running head is right" (
   steps: List<Step>,
   contents: Contents,
@@ -154,7 +164,13 @@ test "a reader finds all of the text, and every number and running head is right
   extra_width: Extra,
   extra_height: Extra,
 ) {
-  _ = check(steps, contents, small_format(numbering, start, extra_width, extra_height))
+  _ = is_proofread(steps, contents, small_format(numbering, start, extra_width, extra_height))
+}
+
+test "a book can outgrow the numbers that its lines have room for" {
+  contents = Contents { after: 0, first: 1, second: none }
+  steps = List.filled(200, Step.section(7, 7))
+  expect not is_proofread(steps, contents, small_format(:lower, :seven, 0, 0))
 }
 
 test "so does a reader of long books with roman numerals, many of which flip" {
