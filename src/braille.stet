@@ -44,7 +44,6 @@ pub fn to_unicode(cells: [u8]) -> Text {
     invariant are_patterns_of(text, cells[..at]) and every byte in text.bytes { byte >= 0x80 }
 
     dots = by_dots.find(cell) else panic("rows hold only Braille ASCII")
-    proof utf8_push(text, first_pattern + dots)
     text.push_char(Char.of(u32(first_pattern + dots)) else panic("every pattern is a character"))
   }
 

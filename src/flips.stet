@@ -70,11 +70,6 @@ pub fn breaks_of(lines: [Line], block_count: Size) -> List<List<Size>> {
       counts == lines_from(at, lines[..done]).map(each => symbols_of(each.words).size)
     }
 
-    prove every at in 0..block_count {
-      lines_from(at, lines[..done + 1])
-        == lines_from(at, lines[..done]) + if at == line.block { [line] } else { [] }
-    }
-
     breaks[line.block].push(count_symbols(line))
   }
 

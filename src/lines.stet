@@ -70,7 +70,6 @@ pub fn set_lines(blocks: [Block], width: Width, rooms: [u16]) -> List<Line> {
     invariant follow_blocks(lines, blocks[..at])
 
     added = set_block(blocks, at, width, rooms)
-    prove lines_from(at, lines + added) == added
     prove every earlier in 0..at {
       lines_from(earlier, lines + added) == lines_from(earlier, lines)
     }

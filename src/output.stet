@@ -40,11 +40,7 @@ pub fn encode(sheets: [Sheet], code: Code) -> List<u8> {
   claim is_file_of(result, sheets, code)
 
   var file = List<u8>()
-  for at, sheet in sheets {
-    invariant is_file_of(file, sheets[..at], code)
-
-    add_ended(edit file, encode_sheet(sheet, code), form_feed)
-  }
+  for sheet in sheets { add_ended(edit file, encode_sheet(sheet, code), form_feed) }
 
   file
 }
@@ -54,11 +50,7 @@ fn encode_sheet(sheet: Sheet, code: Code) -> List<u8> {
 
   var page = List<u8>()
   add_ended(edit page, encode_row(sheet.top, code), '\n')
-  for at, row in sheet.body {
-    invariant is_page_of(page, [sheet.top] + sheet.body[..at], code) and not page.has(form_feed)
-
-    add_ended(edit page, encode_row(row, code), '\n')
-  }
+  for row in sheet.body { add_ended(edit page, encode_row(row, code), '\n') }
 
   page
 }
@@ -77,12 +69,7 @@ fn add_ended(edit bytes: List<u8>, part: [u8], end: u8) {
   claim bytes == old bytes + part + [end]
   claim ended_parts(bytes, end) == ended_parts(old bytes, end) + [part]
 
-  proof parts_join(bytes + part, end, [])
-  proof parts_one(part, end)
-  proof if not bytes.is_empty() {
-    parts_join(bytes[..bytes.size - 1], end, part)
-    parts_join(bytes[..bytes.size - 1], end, [])
-  }
+  proof if not bytes.is_empty() { parts_join(bytes[..bytes.size - 1], end, []) }
 
   bytes.extend(part)
   bytes.push(end)

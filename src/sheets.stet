@@ -78,11 +78,6 @@ pub fn print(book: Book, format: Format, layout: Layout) -> List<Sheet> {
   numbers = numbers_of(layout.found, format)
   var sheets = List<Sheet>()
   for at, page in layout.pages {
-    invariant every before, sheet in sheets {
-      head = running_head(book, format, layout.pages, before)
-      has_head_and_number(sheet.top, head, format.number(before))
-    }
-
     sheets.push(Sheet {
       top: top_row(
         running_head(book, format, layout.pages, at),
@@ -200,8 +195,6 @@ fn print_words(words: [Word], indent: Size, numbers: [Row], rooms: ProofOnly<Lis
 
   var row = blanks(indent)
   for at, word in words {
-    invariant row.size <= indent + span(words[..at], rooms)
-
     if at > 0 { row.append(blanks(word.gap)) }
     row.append(print_symbols(word.symbols, numbers, rooms))
   }
