@@ -1,4 +1,6 @@
 // Reads a transcriber's file. Markup is written in braces, which aren't Braille ASCII.
+part proofs/markup
+
 import ./book {
   Block, Book, Kind, Label, Symbol, Target, Word, are_divided, has_no_entries, symbols_of, text_of,
   titles_of, titles_to_list,
@@ -7,8 +9,8 @@ import ./braille
 import ./contents { Listed, are_listed }
 import ./numbering { Numbering }
 import ./source {
-  HeadingLine, Piece, has_headings_of, heading_in, headings_on, stretches_of, is_read_from,
-  lines_of, pieces_in, pieces_on, places_of, tag_piece, text_among,
+  HeadingLine, Piece, has_headings_of, heading_in, headings_on, is_read_from, lines_of, pieces_in,
+  pieces_on, places_of, stretches_of, tag_piece, text_among,
 }
 
 pub data Mistake { line: Int, reason: Text }
@@ -45,63 +47,6 @@ type Reader {
   }
   claim has_no_entries(@blocks)
   claim every block in @blocks { block.division <= @division }
-
-// This holds between lines, but not while a heading is being read.
-spec fn Reader.knows_its_headings(self) -> Bool {
-  titles = titles_to_list(@blocks)
-  are_divided(@blocks)
-    and @contents_heading == @blocks.find_where(block => block.kind == :contents)
-    and are_listed(@listed, @blocks)
-    and every at, each in @listed {
-      each.label < @drafts.size and @drafts[each.label].position == titles[at].start
-    }
-}
-
-spec fn Reader.heading_lines(self) -> [HeadingLine] { stretches_of(titles_of(@blocks)) }
-
-// A target that has been placed never moves.
-spec fn keeps_places(drafts: [Draft], before: [Draft]) -> Bool {
-  before.size <= drafts.size and every label, draft in before {
-    draft.position is none or drafts[label].position == draft.position
-  }
-}
-
-spec fn has_text(text: [Symbol], drafts: [Draft], written: [Piece]) -> Bool {
-  text.size == written.size and every at, symbol in text {
-    is_known(symbol, drafts) and written[at] == piece_for(symbol, drafts)
-  }
-}
-
-spec fn is_known(symbol: Symbol, drafts: [Draft]) -> Bool {
-  if symbol is :reference(label) {
-    label < drafts.size and drafts[label].name is not none
-  } else {
-    true
-  }
-}
-
-spec fn piece_for(symbol: Symbol, drafts: [Draft]) -> Piece {
-  match symbol {
-    :cell(cell) => :cell(cell)
-    :reference(label) => :reference(drafts.get(label)?.name)
-  }
-}
-
-spec fn are_indexed(drafts: [Draft], labels: Map<Text, Label>) -> Bool {
-  (every name, label in labels { label < drafts.size and drafts[label].name == name })
-    and every label, draft in drafts {
-      if draft.name is some(name) { labels.get(name) is some(known) and known == label }
-    }
-}
-
-spec fn drafted_places(name: Text, drafts: [Draft], labels: Map<Text, Label>) -> [Int] {
-  label = labels.get(name) else return []
-  if drafts.get(label) is some(draft) and draft.position is some(position) {
-    [Int(position)]
-  } else {
-    []
-  }
-}
 
 pub fn parse(file: [u8], numbering: Numbering = :upper) -> Book fails Mistake {
   claim if succeeds { is_read_from(result, file) and has_headings_of(result, file) }
@@ -234,13 +179,6 @@ fn Reader.read_text(edit self, text: Str, kind: Kind) {
       rest = rest[character.utf8_size()..]
     }
   }
-}
-
-proof fn blanks_are_skipped(text: [u8], count: Int) {
-  require 0 <= count <= text.size, every at in 0..count { text[at] == ' ' }
-  claim pieces_in(text[count..]) == pieces_in(text)
-
-  if count > 0 { blanks_are_skipped(text[1..], count - 1) }
 }
 
 fn Reader.touches_reference(self) -> Bool {
