@@ -39,6 +39,9 @@ pub fn Search.is_settled(self, lengths: [u16]) -> Bool {
     every label, length in lengths { length <= @rooms[label] }
   }
 
+  // A book whose numbers all take just their room is never laid out again.
+  claim if lengths == @rooms { result }
+
   @rooms == rooms_for(lengths, @reserved)
 }
 
@@ -128,7 +131,7 @@ fn reserve(reserved: [u16], culprits: [Culprit], flip: [Attempt]) -> List<u16> {
 
 fn rooms_for(lengths: [u16], reserved: [u16]) -> List<u16> {
   claim result.size == lengths.size
-  claim every label, length in lengths { length <= result[label] }
+  claim every label, length in lengths { result[label] == max(length, reserved[label]) }
 
   List.filled_by(lengths.size, label => max(lengths[label], reserved[label]))
 }

@@ -3,7 +3,8 @@
 import ./book { Book, Kind, Symbol, Target, Title, text_of, titles_of }
 import ./braille { cell_for }
 
-pub spec type Piece = cell(Int) | reference(List<u8>?) | target(List<u8>?)
+// No symbol matches bytes that are unreadable, so a file that has any can't be accepted.
+pub spec type Piece = cell(Int) | reference(List<u8>?) | target(List<u8>?) | unreadable
 
 // The book has every cell and reference of the file, once and in order, and nothing else. Each
 // name is given once in the file, and its target is just there.
@@ -82,7 +83,7 @@ pub spec fn pieces_in(text: [u8]) -> [Piece] {
     return [tag_piece(keyword, name)] + pieces_in(rest)
   }
 
-  if not utf8_whole(text, 0) { return [] }
+  if not utf8_whole(text, 0) { return [Piece.unreadable] }
   [Piece.cell(cell_for(utf8_point(text, 0)))] + pieces_in(text[utf8_width(text[0])..])
 }
 
