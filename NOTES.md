@@ -21,6 +21,7 @@
   heading or an entry, the head is the contents' title, even where other text follows on the page.
   Otherwise it's the title of the latest chapter before that line, and with no chapter there's no head.
 - The page on which a chapter or the contents starts has no running head.
+- A running head is centered, or moved left to keep three blanks before the page number.
 - A running head that doesn't fit loses whole words from its end. The note names each heading whose
   title was cut short on some page, and no other.
 - Text after the contents follows on the same page, and carries on any chapter that the contents is in.
@@ -30,7 +31,10 @@
   in for the blanks at which it breaks, and blanks at either end of a source line are left out.
 - A word is divided only if it's longer than the line that it would start, after the indent. A page
   number is never divided.
-- A divided word gets no hyphen. The note names each place, so that she can divide the word herself.
+- A divided word gets no hyphen. The note names its paragraph, heading or entry, once for each page
+  on which the word carries on, so that she can divide it herself.
+- The pieces of a divided word are wrapped as if they were words, so the first can end a line that
+  has already begun.
 - A mark needs some text after it in its paragraph. Where it stands between blanks, only those after
   it count.
 - A reference can't be followed directly by a cell that's a digit in the chosen style, since it would
@@ -41,7 +45,8 @@
 - The first pass guesses that every number is as long as the first page's. The note's shifts are
   measured from that pass, and its page numbers are in print digits whatever the style.
 - The layout counts as flipping when a pass would repeat an earlier one, or when 20 passes since room
-  was last reserved have left the numbers no longer overall.
+  was last reserved have left the numbers no longer overall. The flip is then the passes of the
+  circle, or else the later half of those since room was last reserved.
 - A reference is responsible for a flip if its length changes, and its paragraph or entry gains or
   loses a line, or has a mark and breaks at other places.
 - Reserved room leaves no hole in a paragraph. The line just ends a little earlier.

@@ -50,30 +50,51 @@ line ends a paragraph. A name has letters, digits, `-` and `_`.
 | `{ref NAME}` | Becomes the number of the page that the heading or mark starts on. |
 
 ## What's proved
-These hold from the book as it was read to the rows of each page, whatever Python's textwrap
-proposes. Its lines are checked for width and content on every call, and a wrong one stops the run.
+These hold from the bytes of the book's file to the bytes that are written, in either code and
+whatever Python's textwrap proposes. They're about a run that writes its pages. src/source.stet says
+how the proofs understand the markup, and the claims at the top of src/main.stet join the stages.
 
-- Every cell with dots in the text is printed once and in order, even in a word longer than the line.
-  The contents and running heads are copies, and don't count.
-- A reference prints the number of the page that holds its target, which is the number at the top of
-  that page. So does an entry in the contents.
-- No line is wider than the page, and no page has too many lines.
+- Every cell with dots in the file, outside tags and comments, is printed once and in order, even in
+  a word longer than the line. The contents and running heads are copies, and don't count.
+- A reference prints the number of the page that its mark or heading starts on, which is the number
+  at the top of that page. In `upper` and `lower`, that number has the right digits.
+- The book's headings are the file's, each with the text of its line. If there's a contents, each
+  chapter and section has one entry there, in order, with its title and the number of its own page.
+- No line is wider than the page, and no page has too many lines. The file has just those lines and
+  pages, and nothing else.
 - A page's running head is the contents' title if its first line is part of the contents, and
   otherwise that of the latest chapter, with as many words as fit. There's none if no chapter has
   begun, or if that heading starts on the page.
-- No page runs on past a forced break. Forcing one before each chapter and the contents is only tested.
+- Each chapter and the contents starts a page.
+- No pages are written unless the layout has settled, and they go where `--out` says.
+
+These are proved of the step between passes.
+
 - Each pass that doesn't settle the book uses up something finite, so the passes can't go on forever.
-  That's proved of the step between passes, and doesn't say how long a pass or Python takes.
-- No pages are written unless the layout has settled.
+  That doesn't say how long a pass or Python takes.
+- A stop names every reference that's responsible in some run of the latest passes and no other, with
+  the pages that it led to. Room is only reserved for a reference that's listed for the note.
+
+## What's checked on every run
+- textwrap's lines are checked for width and content, and a wrong one stops the run.
+- Each flip has at least one reference that's responsible. If it had none, the program would panic
+  and write no pages.
 
 ## What's only tested
-- Reading the markup, which includes where each target is.
-- That the contents has an entry for each heading, which points to that heading.
-- How numbers are spelled, and turning rows into the file.
-- Blanks, indents, where lines and pages break, and where a running head stands in its line.
-- That textwrap's lines pass the check, so that a good book does get its pages.
-- Which references are named for a flip, and the rest of the note. That reserving adds some room is
-  checked on every flip.
+- That a good book gets its pages: that its markup is accepted, and textwrap's lines pass the check.
+  So is most of what's refused, and the messages.
+- Roman numerals, and the table that pairs Braille ASCII with Unicode's patterns.
+- Blanks, indents, where paragraphs end, where lines and pages break, and where a running head stands
+  in its line. The proofs ignore blanks, so they wouldn't notice two words that ran together.
+- Which passes make up a flip, which paragraphs count as having a mark, and the words of the note and
+  of a stop, including what shifted and the line numbers.
+- The one line of src/main.stet that hands the proved bytes to the file, where a proof wouldn't see a
+  second write, and that `--out` is replaced whole or not at all.
 
-Two proofreaders that share no code with the program read the finished files of made-up books, the
-largest with about 4,000 pages. A book of 1,200 pages takes about a second.
+Made-up books are checked in three ways, by code that shares nothing with the program:
+- src/output.tests reads the finished file as a reader would, in both codes.
+- src/model.tests is a slow, plain paginator. The program has to match its pages, its note and the
+  references that it names, on books that flip in circles and books that wander.
+- test/large.py proofreads the built program's largest books, one with about 4,000 pages.
+
+A book of 1,200 pages takes about a second.
