@@ -90,6 +90,8 @@ pub fn Search.advance(
   if on_flip == :stop { fail KeepsFlipping { culprits } }
 
   reserved = reserve(@reserved, culprits, @attempts[start..])
+
+  // A culprit took two lengths in the flip, so the longer is more than was reserved for it.
   proof more_room_leaves_less(reserved, @reserved, culprits[0].label)
   @culprits.append(culprits)
   @attempts.clear()
