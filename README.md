@@ -52,7 +52,7 @@ line ends a paragraph. A name has letters, digits, `-` and `_`.
 ## What's proved
 These hold from the bytes of the book's file to the bytes that are written, in either code and
 whatever Python's textwrap proposes. They're about a run that writes its pages. src/source.stet says
-how the proofs understand the markup, and the claims at the top of src/main.stet join the stages.
+how the proofs understand the markup, and the claims in src/main.stet join the stages.
 
 - Every cell with dots in the file, outside tags and comments, is printed once and in order, even in
   a word longer than the line. The contents and running heads are copies, and don't count.

@@ -22,13 +22,7 @@ claim before io.save_or_print { settle.settle returned _ }
 // What's written is the book in her file, laid out and encoded as her options ask.
 claim before add_pages(_, bytes) {
   any cli.read<Options>(_, _, _, _, _) returned options {
-    any io.read(path, _) returned file {
-      path == options.book.path() and any markup.parse(_, _) returned book {
-        is_read_from(book, file)
-          and has_headings_of(book, file)
-          and is_embossed(bytes, book, options)
-      }
-    }
+    any read_book(asked) returned book { asked == options and is_embossed(bytes, book, options) }
   }
 }
 
@@ -40,7 +34,7 @@ spec fn is_embossed(bytes: [u8], book: Book, options: Options) -> Bool {
     first_page: options.first_page,
   }
 
-  any settle.settle(_, _, _) returned layout {
+  any lay_out(_, _, _) returned layout {
     any sheets.print(_, _, _) returned printed {
       is_finished(layout, book, format)
         and are_printed_from(printed, book, format, layout)
@@ -85,6 +79,12 @@ table Trouble | exit_code: u8 {
 data Failure { trouble: Trouble, message: Text }
 
 fn read_book(options: Options) -> Book {
+  claim if succeeds {
+    any io.read(path, _) returned file {
+      path == options.book.path() and is_read_from(result, file) and has_headings_of(result, file)
+    }
+  }
+
   file = {
     if options.out is some(out) and io.is_same_file(options.book.path(), out.path()) {
       fail Failure { trouble: :setup, message: "--out would overwrite the book" }
@@ -101,6 +101,8 @@ fn read_book(options: Options) -> Book {
 }
 
 fn lay_out(book: Book, format: Format, on_flip: OnFlip) -> Layout {
+  claim if succeeds { is_finished(result, book, format) }
+
   settle.settle(book, format, on_flip) catch e {
     fail match e {
       settle.NumberTooLong(long) => Failure {
