@@ -43,6 +43,15 @@ test "a mistake in the book is reported, and nothing is written" with scenarios 
   })
 }
 
+test "a comment doesn't hide a chapter whose lines have another ending" with scenarios {
+  (ending, code) = each(("\r", "000D"), ("\u{c}", "000C"), ("\u{2028}", "2028"))
+  pasted = ["\{comment} From the old disk", "\{chapter} TWO", "BBB"].join(ending)
+  with_book("\{chapter} ONE\nAAA\n{pasted}\n", () => {
+    expect run_command("book")
+      == refused(1, "line 3: a comment can't hold U+{code}, so end its line with LF or CR LF")
+  })
+}
+
 test "a reference is checked against the numbering that was asked for" with scenarios {
   with_book(`{mark a}A {ref a}4`, () => {
     expect run_command("book").exit_code == 0
