@@ -10,7 +10,7 @@ import ./contents { Listed, are_listed }
 import ./numbering { Numbering }
 import ./source {
   HeadingLine, Piece, has_headings_of, heading_in, headings_on, is_read_from, lines_of, pieces_in,
-  pieces_on, places_of, stretches_of, tag_piece, text_among,
+  pieces_on, pieces_on_line, places_of, stretches_of, tag_piece, text_among,
 }
 
 pub data Mistake { line: Int, reason: Text }
@@ -77,7 +77,7 @@ fn Reader.mistake(self, take reason: Text) -> Mistake { Mistake { line: @line, r
 fn Reader.read_line(edit self, text: Str) {
   proved require @knows_its_headings()
   claim if succeeds { @knows_its_headings() }
-  claim if succeeds { @pieces == old @pieces + pieces_in(text) }
+  claim if succeeds { @pieces == old @pieces + pieces_on_line(text) }
   claim if succeeds {
     @heading_lines() == (old self).heading_lines() + heading_in(text, old @position)
   }
@@ -101,8 +101,7 @@ const name_bytes = ascii_set_where(c => c.is_letter() or c.is_digit() or c is '-
 
 fn read_tag(text: Str, line: Int) -> Tag {
   proved require text.starts_with("\{")
-  claim if succeeds and result.keyword == "comment" { pieces_in(text).is_empty() }
-  claim if succeeds and result.keyword != "comment" {
+  claim if succeeds {
     pieces_in(text) == [tag_piece(result.keyword, result.name)] + pieces_in(result.rest)
   }
 
@@ -194,7 +193,6 @@ fn not_a_cell(character: Char) -> Text {
 }
 
 fn Reader.add_inline(edit self, tag: Tag) {
-  claim if succeeds { tag.keyword != "comment" }
   claim if succeeds { @pieces == old @pieces + [tag_piece(tag.keyword, tag.name)] }
 
   match (tag.keyword, tag.name) {

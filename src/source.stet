@@ -50,12 +50,16 @@ pub spec fn headings_on(lines: [List<u8>]) -> [HeadingLine] {
 }
 
 pub spec fn heading_in(line: [u8], start: Int) -> [HeadingLine] {
-  if not line.starts_with("\{") { return [] }
-  keyword = line[1..].cut('}').0.cut(' ').0
+  keyword = opening_keyword(line)
   size = text_among(pieces_in(line)).size
   if keyword == "chapter" { return [HeadingLine { kind: :chapter, start, size }] }
   if keyword == "section" { return [HeadingLine { kind: :section, start, size }] }
   if keyword == "contents" { [HeadingLine { kind: :contents, start, size }] } else { [] }
+}
+
+// The keyword of the tag that a line starts with, or nothing.
+spec fn opening_keyword(line: [u8]) -> [u8] {
+  if line.starts_with("\{") { line[1..].cut('}').0.cut(' ').0 } else { [] }
 }
 
 pub spec fn lines_of(file: [u8]) -> [List<u8>] {
@@ -63,7 +67,29 @@ pub spec fn lines_of(file: [u8]) -> [List<u8>] {
 }
 
 pub spec fn pieces_on(lines: [List<u8>]) -> [Piece] {
-  lines.flat_map(line => pieces_in(tidied(line)))
+  lines.flat_map(line => pieces_on_line(tidied(line)))
+}
+
+// A comment begins its line, and hides nothing that an editor could show on a later one.
+pub spec fn pieces_on_line(line: [u8]) -> [Piece] {
+  pieces_in(if opening_keyword(line) == "comment" { later_lines(line) } else { line })
+}
+
+// All of the text from its first line break on.
+pub spec fn later_lines(text: [u8]) -> [u8] {
+  decreases text.size
+
+  if text.is_empty() or starts_with_break(text) { text } else { later_lines(text[1..]) }
+}
+
+// Unicode's mandatory breaks, apart from LF.
+spec fn starts_with_break(text: [u8]) -> Bool {
+  text.starts_with("\u{b}")
+    or text.starts_with("\u{c}")
+    or text.starts_with("\r")
+    or text.starts_with("\u{85}")
+    or text.starts_with("\u{2028}")
+    or text.starts_with("\u{2029}")
 }
 
 // A line without its ending or its outer blanks, and with one way of writing a blank.
@@ -71,7 +97,7 @@ pub spec fn tidied(line: [u8]) -> [u8] {
   (line.strip_suffix("\r") else line).replace("\u{2800}", " ").trim_chars(" ")
 }
 
-// Every character is a cell, unless it's a blank, or in a tag or a comment.
+// Every character is a cell, unless it's a blank, or in a tag.
 pub spec fn pieces_in(text: [u8]) -> [Piece] {
   decreases text.size
 
@@ -79,7 +105,6 @@ pub spec fn pieces_in(text: [u8]) -> [Piece] {
   if text[0] == ' ' { return pieces_in(text[1..]) }
   if text[0] == '{' and text[1..].cut('}') is (inside, some(rest)) {
     (keyword, name) = inside.cut(' ')
-    if keyword == "comment" { return [] }
     return [tag_piece(keyword, name)] + pieces_in(rest)
   }
 
