@@ -41,6 +41,8 @@
   read as another page. In `lower` that includes most punctuation, so put an indicator between them.
 - The lower-case forms `` ` ``, `{`, `|`, `}` and `~` aren't read as cells, since braces are markup.
   They're refused, as are tabs, form feeds, eight-dot cells and a book with no text.
+- A line of the source ends with LF or CR LF. Any other line break, such as CR alone, a form feed or
+  U+2028, is refused even in a comment, where it could hide her text.
 - A page number may take all but six cells of a line. A longer one, in any pass, stops the program.
 - The first pass guesses that every number is as long as the first page's. The note's shifts are
   measured from that pass, and its page numbers are in print digits whatever the style.

@@ -9,8 +9,8 @@ import ./braille
 import ./contents { Listed, are_listed }
 import ./numbering { Numbering }
 import ./source {
-  HeadingLine, Piece, has_headings_of, heading_in, headings_on, is_read_from, lines_of, pieces_in,
-  pieces_on, pieces_on_line, places_of, stretches_of, tag_piece, text_among,
+  HeadingLine, Piece, has_headings_of, heading_in, headings_on, is_read_from, later_lines, lines_of,
+  pieces_in, pieces_on, pieces_on_line, places_of, stretches_of, tag_piece, text_among,
 }
 
 pub data Mistake { line: Int, reason: Text }
@@ -86,7 +86,7 @@ fn Reader.read_line(edit self, text: Str) {
   if text.starts_with("\{") {
     tag = read_tag(text, @line)
     match tag.keyword {
-      "comment" => return
+      "comment" => return @check_comment(text)
       "contents" => return @read_heading(:contents, tag)
       "chapter" => return @read_heading(:chapter, tag)
       "section" => return @read_heading(:section, tag)
@@ -95,6 +95,26 @@ fn Reader.read_line(edit self, text: Str) {
   }
 
   @read_text(text, :paragraph)
+}
+
+// An editor may show a new line after any of these, so a comment that had one could hide her text.
+const line_breaks = ['\u{b}', '\u{c}', '\r', '\u{85}', '\u{2028}', '\u{2029}']
+
+fn Reader.check_comment(self, text: Str) {
+  claim if succeeds { later_lines(text).is_empty() }
+
+  var rest = text
+  while rest.chars.first() is some(character) {
+    invariant later_lines(rest) == later_lines(text)
+
+    if line_breaks.has(character) {
+      fail @mistake(
+        "a comment can't hold {code_point(character)}, so end its line with LF or CR LF"
+      )
+    }
+
+    rest = rest[character.utf8_size()..]
+  }
 }
 
 const name_bytes = ascii_set_where(c => c.is_letter() or c.is_digit() or c is '-' | '_')
@@ -188,9 +208,11 @@ fn not_a_cell(character: Char) -> Text {
   if character is '`' | '|' | '}' | '~' {
     "{character} isn't Braille ASCII, so write {Char(u8(Int(character) - 32))} for that cell"
   } else {
-    "U+{Int(character).hex(4).upper_ascii()} isn't a six-dot braille cell"
+    "{code_point(character)} isn't a six-dot braille cell"
   }
 }
+
+fn code_point(character: Char) -> Text { "U+{Int(character).hex(4).upper_ascii()}" }
 
 fn Reader.add_inline(edit self, tag: Tag) {
   claim if succeeds { @pieces == old @pieces + [tag_piece(tag.keyword, tag.name)] }

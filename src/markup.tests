@@ -14,6 +14,14 @@ test "a blank line or a heading ends a paragraph, and a comment doesn't" {
     == ["1 paragraph: A B", "5 paragraph: C", "6 chapter: D E", "7 paragraph: F", "8 section: G"]
 }
 
+test "a comment can hold any character but a line break" {
+  for code in 0..0x3000 {
+    character = Char.of(u32(code)) else panic("these are all characters")
+    is_accepted = refusal("A\n\{comment} B{character}C\r\n") == "accepted"
+    expect is_accepted == (code is not 0x0b..=0x0d | 0x85 | 0x2028 | 0x2029)
+  }
+}
+
 test "blanks are kept inside a line" {
   expect outline("  A   B  \n  C") == ["1 paragraph: A   B C"]
 }
