@@ -9,8 +9,9 @@ import ./braille
 import ./contents { Listed, are_listed }
 import ./numbering { Numbering }
 import ./source {
-  HeadingLine, Piece, has_headings_of, heading_in, headings_on, is_read_from, later_lines, lines_of,
-  pieces_in, pieces_on, pieces_on_line, places_of, stretches_of, tag_piece, text_among,
+  HeadingLine, Piece, has_headings_of, heading_in, headings_on, is_read_from, is_spelled_as_name,
+  later_lines, lines_of, pieces_in, pieces_on, pieces_on_line, places_of, stretches_of, tag_piece,
+  text_among,
 }
 
 pub data Mistake { line: Int, reason: Text }
@@ -121,6 +122,7 @@ const name_bytes = ascii_set_where(c => c.is_letter() or c.is_digit() or c is '-
 
 fn read_tag(text: Str, line: Int) -> Tag {
   proved require text.starts_with("\{")
+  claim if succeeds and result.name is some(name) { is_spelled_as_name(name) }
   claim if succeeds {
     pieces_in(text) == [tag_piece(result.keyword, result.name)] + pieces_in(result.rest)
   }
@@ -215,6 +217,7 @@ fn not_a_cell(character: Char) -> Text {
 fn code_point(character: Char) -> Text { "U+{Int(character).hex(4).upper_ascii()}" }
 
 fn Reader.add_inline(edit self, tag: Tag) {
+  proved require if tag.name is some(name) { is_spelled_as_name(name) }
   claim if succeeds { @pieces == old @pieces + [tag_piece(tag.keyword, tag.name)] }
 
   match (tag.keyword, tag.name) {

@@ -64,6 +64,7 @@ test "each mistake is refused with its line" {
   expect refusal("h|se") == `1: | isn't Braille ASCII, so write \ for that cell`
   expect refusal(`n{`) == `1: a { isn't closed on its line`
   expect refusal(`{page}`) == `1: there's no markup called {page}`
+  expect refusal(`p{}s`) == `1: there's no markup called {}`
   expect refusal(`A {ref}`) == `1: {ref} needs a name`
   expect refusal(`{ref a b}`) == `1: {ref a b} needs a name that has only letters, digits, - and _`
   expect refusal(`A {chapter} B`) == `1: {chapter} has to begin its line`

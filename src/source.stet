@@ -112,8 +112,16 @@ pub spec fn pieces_in(text: [u8]) -> [Piece] {
   [Piece.cell(cell_for(utf8_point(text, 0)))] + pieces_in(text[utf8_width(text[0])..])
 }
 
+// Some files use braces for cells, so whatever is between two may be her text unless it's a tag.
 pub spec fn tag_piece(keyword: [u8], name: [u8]?) -> Piece {
-  if keyword == "ref" { :reference(name) } else { :target(name) }
+  if name is some(written) and not is_spelled_as_name(written) { return :unreadable }
+  if keyword == "ref" { return :reference(name) }
+  is_heading = keyword == "chapter" or keyword == "section" or keyword == "contents"
+  if is_heading or keyword == "mark" { :target(name) } else { :unreadable }
+}
+
+pub spec fn is_spelled_as_name(text: [u8]) -> Bool {
+  every byte in text { byte is 'a'..='z' | 'A'..='Z' | '0'..='9' | '-' | '_' }
 }
 
 // The pieces that are printed.
