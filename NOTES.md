@@ -51,5 +51,7 @@
   circle, or else the later half of those since room was last reserved.
 - A reference is responsible for a flip if its length changes, and its paragraph or entry gains or
   loses a line, or has a mark and breaks at other places.
-- Reserved room leaves no hole in a paragraph. The line just ends a little earlier.
+- Room is reserved in every reference and entry that leads to the same mark or heading as one that's
+  responsible. It leaves no hole in a paragraph, and the line just ends a little earlier. It counts
+  toward a word's length, so a word that would have fitted without it can be divided.
 - `--out` is replaced whole or not at all, and can't be the book itself.

@@ -31,7 +31,7 @@ The sample flips at this size, since v is shorter than iv:
 
 It exits with 1 for a mistake in the book or a page number that doesn't fit, 2 for a wrong option or
 a book that can't be read, 3 if the pages can't be written, 4 if it stopped at a flip, and 5 if it
-refused the lines that Python proposed.
+refused the lines that Python proposed. If Python itself dies, it exits with 101 and writes no pages.
 
 ## Marking up a book
 Write cells in Braille ASCII, with letters in either case, or as six-dot Unicode braille. A blank
@@ -73,7 +73,9 @@ These are proved of the step between passes.
 - Each pass that doesn't settle the book uses up something finite, so the passes can't go on forever.
   That doesn't say how long a pass or Python takes.
 - A stop names every reference that's responsible in some run of the latest passes and no other, with
-  the pages that it led to. Room is only reserved for a reference that's listed for the note.
+  the pages that it led to. NOTES.md says what counts as responsible.
+- Room is only reserved for the number of a mark or heading that's listed for the note. Every
+  reference to it then gets that room, though the note lists only those responsible.
 
 ## What's checked on every run
 - textwrap's lines are checked for width and content, and a wrong one stops the run.
@@ -86,6 +88,7 @@ These are proved of the step between passes.
 - Roman numerals, and the table that pairs Braille ASCII with Unicode's patterns.
 - Blanks, indents, where paragraphs end, where lines and pages break, and where a running head stands
   in its line. The proofs ignore blanks, so they wouldn't notice two words that ran together.
+- That the step between passes is taken after each one, with the `--on-flip` that was asked for.
 - Which passes make up a flip, which paragraphs count as having a mark, and the words of the note and
   of a stop, including what shifted and the line numbers.
 - The one line of src/main.stet that hands the proved bytes to the file, where a proof wouldn't see a
@@ -97,4 +100,5 @@ Made-up books are checked in three ways, by code that shares nothing with the pr
   references that it names, on books that flip in circles and books that wander.
 - test/large.py proofreads the built program's largest books, one with about 4,000 pages.
 
-A book of 1,200 pages takes about a second.
+A book of 1,200 pages takes about a second. With roman numerals, thousands of references and no
+headings to absorb a shift, it can take over a hundred passes, and ten seconds or more.
