@@ -1,5 +1,17 @@
 # Notes
 
+## Open questions
+- **Should a book that's only slow to settle count as flipping?** Here it does, after 20 passes that
+  leave the numbers no longer. That stops, or reserves room in, some books that would have settled
+  exactly, such as one of 2,400 pages in roman numerals whose 36,000 references all point back. The
+  alternative is to wait while the first page that changes keeps moving later, which takes longer.
+- **Should a stop name a reference that only follows the flip?** Here it does, if its paragraph gains
+  or loses a line, even when that comes after every mark and heading and so can't move one. The
+  alternative is to name only those that come before some target that moves, for a shorter list.
+- **Should an entry's word be divided when it would fit beside the word before it?** Here it can be, if
+  it's too long for a runover line. At 16 cells, the entry for `A BBBBBBBBBBB` carries two cells
+  over, though all of it would fit on one line. The alternative is to try the line that's begun first.
+
 ## Rules that must always hold
 1. No cell of my text is lost, doubled or reordered, even in a word longer than the line.
 2. Every reference and every entry in the contents gives the number of the page that it points to.
