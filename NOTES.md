@@ -4,7 +4,8 @@
 - **Should a book that's only slow to settle count as flipping?** Here it does, after 20 passes that
   leave the numbers no longer. That stops, or reserves room in, some books that would have settled
   exactly, such as one of 2,400 pages in roman numerals whose 36,000 references all point back. The
-  alternative is to wait while the first page that changes keeps moving later, which takes longer.
+  alternative is to wait while the first page that changes keeps moving later. With no limit, that
+  book settles in 49 passes, against 58 with room reserved.
 - **Should a stop name a reference that only follows the flip?** Here it does, if its paragraph gains
   or loses a line, even when that comes after every mark and heading and so can't move one. The
   alternative is to name only those that come before some target that moves, for a shorter list.
