@@ -1,21 +1,17 @@
 # Notes
 
 ## Open questions
-- **Should a book that's only slow to settle count as flipping?** Here it does, after 20 passes that
-  leave the numbers no longer. That stops, or reserves room in, some books that would have settled
-  exactly, such as one of 2,400 pages in roman numerals whose 36,000 references all point back. The
-  alternative is to wait while the first page that changes keeps moving later. With no limit, that
-  book settles in 49 passes, against 58 with room reserved.
-- **Should a stop name a reference that only follows the flip?** Here it does, if its paragraph gains
-  or loses a line, even when that comes after every mark and heading and so can't move one. The
-  alternative is to name only those that come before some target that moves, for a shorter list.
-- **Should an entry's word be divided when it would fit beside the word before it?** Here it can be, if
-  it's too long for a runover line. At 16 cells, the entry for `A BBBBBBBBBBB` carries two cells
-  over, though all of it would fit on one line. The alternative is to try the line that's begun first.
+- **Should two references that touch be refused in roman numerals, if the second is a full number?**
+  Here they are, with exit 1, since `;I` and then `V#BP;II` would read as page iv. The alternative is
+  to print something between them, which would add a cell that she didn't write.
+- **Should room for a full number be reserved in every reference to its target?** Here it is, as in any
+  flip, so a reference that's always plain can end its line early, and an entry can lose guide dots.
+  The alternative is to reserve it only in the references responsible.
 
 ## Rules that must always hold
-1. No cell of my text is lost, doubled or reordered, even in a word longer than the line.
-2. Every reference and every entry in the contents gives the number of the page that it points to.
+1. No cell of my text is lost, doubled or reordered, even in a word longer than the line. Read in
+   order, the volumes hold every cell once.
+2. Every reference and every entry in a contents leads to the right page of the right volume.
 3. No line is wider than my page, and no page has more lines than I said.
 4. A running head names the chapter that its page belongs to, and the contents' title heads only a
    page that carries on the contents.
@@ -23,6 +19,7 @@
    first word fits.
 6. The program never goes round forever. It settles the book, or stops and names the references.
 7. If anything is wrong, even in what Python proposes, I get no pages instead of wrong ones.
+8. No volume is empty, or has more pages than I said.
 
 ## Other rules
 - A paragraph starts in cell 3 and runs over in cell 1. A section's heading is in cell 5, after a
@@ -42,8 +39,8 @@
   page number, and guide dots are left out where fewer than two would fit.
 - Blanks inside a line of the source are kept, so two between words stay two. The end of a line stands
   in for the blanks at which it breaks, and blanks at either end of a source line are left out.
-- A word is divided only if it's longer than the line that it would start, after the indent. A page
-  number is never divided.
+- A word is divided only if it's longer than the line that it would start, after the indent. In an
+  entry that's so even if it would fit on the line already begun. A page number is never divided.
 - A divided word gets no hyphen. The note names its paragraph, heading or entry, once for each page
   on which the word carries on, so that she can divide it herself.
 - The pieces of a divided word are wrapped as if they were words, so the first can end a line that
@@ -52,19 +49,45 @@
   it count.
 - A reference can't be followed directly by a cell that's a digit in the chosen style, since it would
   read as another page. In `lower` that includes most punctuation, so put an indicator between them.
+  In `roman` it includes the `V` of a reference that's printed in full.
 - The lower-case forms `` ` ``, `{`, `|`, `}` and `~` aren't read as cells, since braces are markup.
   They're refused, as are tabs, form feeds, eight-dot cells and a book with no text.
 - A line of the source ends with LF or CR LF. Any other line break, such as CR alone, a form feed or
   U+2028, is refused even in a comment, where it could hide her text.
-- A page number may take all but six cells of a line. A longer one, in any pass, stops the program.
-- The first pass guesses that every number is as long as the first page's. The note's shifts are
-  measured from that pass, and its page numbers are in print digits whatever the style.
+- A page number may take all but six cells of a line. A longer one, in any pass, stops the program. A
+  full number only counts where it's printed.
+- The first pass guesses that every number is as long as the first page's plain one. The note's shifts
+  are measured from that pass, and its page numbers are in print digits whatever the style.
 - The layout counts as flipping when a pass would repeat an earlier one, or when 20 passes since room
   was last reserved have left the numbers no longer overall. The flip is then the passes of the
-  circle, or else the later half of those since room was last reserved.
+  circle, or else the later half of those since room was last reserved. So a book that's only slow to
+  settle counts as flipping.
 - A reference is responsible for a flip if its length changes, and its paragraph or entry gains or
-  loses a line, or has a mark and breaks at other places.
+  loses a line, or breaks at other places and either has a mark or, in some pass, lies in two volumes.
+  That can include one that only follows the flip. An entry in a volume's own contents counts too.
 - Room is reserved in every reference and entry that leads to the same mark or heading as one that's
   responsible. It leaves no hole in a paragraph, and the line just ends a little earlier. It counts
   toward a word's length, so a word that would have fitted without it can be divided.
 - `--out` is replaced whole or not at all, and can't be the book itself.
+
+## Other rules, with `--volume-pages`
+- The book is first laid out without the option. If that fails or gives more than N pages, the passes
+  start afresh in volumes, and the note only counts those.
+- The half of N that a volume has to keep includes its own contents, as that is once the pages have
+  been given back. Half of 5 is 3 pages.
+- A volume that holds the book's contents, and isn't the first, still opens with its own.
+- The book's contents, or text before the first chapter, is cut between volumes as a chapter is.
+- Each reference is plain or full by the page that it's printed on, even if its paragraph or entry
+  begins in another volume.
+- A running head keeps its three blanks before a full number, so it can be shorter on that page.
+- Only the settled layout is refused for having no room beside a volume's own contents.
+- The note names each chapter whose lines are in more than one volume, and the book's contents if its
+  lines are. Its count of pages includes the volumes' own contents.
+- The note gives a page as `volume 2, page 13` if any pass had several volumes. A stop does if any pass
+  of the flip had.
+- Every volume is written to a hidden file before any old one is replaced, and the old ones are put
+  back if one then can't be. A kill or a power cut can leave hidden files, and some volumes old and
+  some new, but each is whole.
+- A volume's file may be a link to a file, which is then replaced. It can't be a pipe, a device, a
+  link that leads nowhere or a link to another volume's file, which all exit with 3.
+- `--out` itself may be the book, since that name isn't written.
