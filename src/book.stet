@@ -4,8 +4,14 @@ import ./braille { Cell }
 // An index into a book's targets.
 pub type Label = u32
 
-// One of her cells, or the number of the page that a target is on.
-pub type Symbol = cell(Cell) | reference(Label)
+// Tells apart the references and entries of a book, since two that lead to the same target can be
+// printed in different volumes, and so differ in length.
+pub type Slot = u32
+
+// The number of the page that a target is on.
+pub data Reference { label: Label, slot: Slot }
+
+pub type Symbol = cell(Cell) | reference(Reference)
 
 // `gap` counts the blanks before the word, which are left out at the start of a line.
 pub data Word { gap: Size, symbols: List<Symbol> }
@@ -26,35 +32,34 @@ pub data Block {
   division: Size,  // Each chapter and the contents starts a new one, on a new page.
   source_line: Int,
   has_marks: Bool,
-  leads_to: Label? = none,  // Only an entry has this.
+  leads_to: Reference? = none,  // Only an entry has this.
 }
 
-// The labels that a block refers to, once each.
-pub fn Block.references(self) -> List<Label> {
-  claim every label: Label { result.has(label) == refers_to(self, label) }
+pub fn Block.references(self) -> List<Reference> {
+  claim every reference: Reference { result.has(reference) == refers_to(self, reference) }
 
-  var labels = Set<Label>()
-  if @leads_to is some(label) { labels.add(label) }
+  var found = List<Reference>()
+  if @leads_to is some(reference) { found.push(reference) }
   for at, word in @words {
-    invariant every label: Label {
-      labels.has(label) == (@leads_to == label or symbols_of(@words[..at]).has(:reference(label)))
+    invariant every each: Reference {
+      found.has(each) == (@leads_to == each or symbols_of(@words[..at]).has(:reference(each)))
     }
 
     for done, symbol in word.symbols {
-      invariant every label: Label {
+      invariant every each: Reference {
         seen = symbols_of(@words[..at]) + word.symbols[..done]
-        labels.has(label) == (@leads_to == label or seen.has(:reference(label)))
+        found.has(each) == (@leads_to == each or seen.has(:reference(each)))
       }
 
-      if symbol is :reference(label) { labels.add(label) }
+      if symbol is :reference(reference) { found.push(reference) }
     }
   }
 
-  labels.keys()
+  found
 }
 
-pub spec fn refers_to(block: Block, label: Label) -> Bool {
-  block.leads_to == label or symbols_of(block.words).has(:reference(label))
+pub spec fn refers_to(block: Block, reference: Reference) -> Bool {
+  block.leads_to == reference or symbols_of(block.words).has(:reference(reference))
 }
 
 // A heading or a mark. `position` counts the symbols of her text that come before it.
@@ -64,13 +69,14 @@ pub type Book {
   pub readonly blocks: List<Block>,
   pub readonly headings: List<Size?>,  // For each block, the index of the one that it comes under.
   pub readonly targets: List<Target>,
+  pub readonly slot_count: Size,
 }
   claim @headings.size == @blocks.size
   claim every at, heading in @headings { heading == heading_over(@blocks, at) }
   claim lists_every_heading(@blocks, @targets)
   claim are_divided(@blocks)
 
-pub fn Book.new(take blocks: List<Block>, take targets: List<Target>) -> Book {
+pub fn Book.new(take blocks: List<Block>, take targets: List<Target>, slot_count: Size) -> Book {
   proved require lists_every_heading(blocks, targets) and are_divided(blocks)
 
   var headings = List<Size?>(), chapter: Size? = none, contents: Size? = none
@@ -86,7 +92,7 @@ pub fn Book.new(take blocks: List<Block>, take targets: List<Target>) -> Book {
     })
   }
 
-  Book { blocks, headings, targets }
+  Book { blocks, headings, targets, slot_count }
 }
 
 // The heading that a block comes under, or is. That's the contents' for that heading and its
@@ -135,9 +141,9 @@ pub spec fn has_no_entries(blocks: [Block]) -> Bool {
 pub spec fn lists(entry: Block, title: Title, targets: [Target]) -> Bool {
   entry.kind == (if title.kind == :chapter { :chapter_entry } else { :section_entry })
     and symbols_of(entry.words) == title.symbols
-    and entry.leads_to is some(label)
-    and label < targets.size
-    and targets[label].position == title.start
+    and entry.leads_to is some(reference)
+    and reference.label < targets.size
+    and targets[reference.label].position == title.start
 }
 
 // A chapter or the contents is never in the same division as anything before it.

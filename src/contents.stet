@@ -1,6 +1,6 @@
 // Builds the contents from a book's headings.
 import ./book {
-  Block, Kind, Label, Symbol, Target, Word, are_divided, has_no_entries, lists_every_heading,
+  Block, Kind, Reference, Symbol, Target, Word, are_divided, has_no_entries, lists_every_heading,
   symbols_of, text_of, titles_of, titles_to_list,
 }
 import ./braille { Cell }
@@ -11,7 +11,7 @@ const guide_dot: Cell = '"'
 const fewest_guide_dots = 2
 
 // A chapter or a section, which gets an entry of this kind.
-pub data Listed { heading: Size, label: Label, kind: Kind }
+pub data Listed { heading: Size, reference: Reference, kind: Kind }
 
 // Each chapter and section is listed once, in order.
 pub spec fn are_listed(listed: [Listed], blocks: [Block]) -> Bool {
@@ -26,7 +26,8 @@ pub spec fn are_listed(listed: [Listed], blocks: [Block]) -> Bool {
 pub spec fn lead_to_titles(listed: [Listed], blocks: [Block], targets: [Target]) -> Bool {
   titles = titles_to_list(blocks)
   listed.size == titles.size and every at, each in listed {
-    each.label < targets.size and targets[each.label].position == titles[at].start
+    each.reference.label < targets.size
+      and targets[each.reference.label].position == titles[at].start
   }
 }
 
@@ -44,7 +45,7 @@ pub fn insert(edit blocks: List<Block>, at: Size, listed: [Listed]) {
     ..blocks[each.heading],
     kind: each.kind,
     division: blocks[at].division,
-    leads_to: each.label,
+    leads_to: each.reference,
   })
 
   rest = blocks.split_off(at + 1)
@@ -68,18 +69,18 @@ proof fn entries_are_not_titles(before: [Block], entries: [Block], after: [Block
 }
 
 // An entry reads as its title, any guide dots and then one page number.
-pub spec fn is_entry_for(symbols: [Symbol], title: [Symbol], label: Label) -> Bool {
+pub spec fn is_entry_for(symbols: [Symbol], title: [Symbol], reference: Reference) -> Bool {
   title.size < symbols.size
     and title.is_prefix_of(symbols)
-    and symbols[symbols.size - 1] == :reference(label)
+    and symbols[symbols.size - 1] == :reference(reference)
     and every at in title.size..symbols.size - 1 { symbols[at] == :cell(guide_dot) }
 }
 
 // What follows an entry's title: `gap` cells of blanks and guide dots, and then its page number.
-pub fn leader(label: Label, gap: Size) -> List<Word> {
-  claim is_entry_for(symbols_of(result), [], label)
+pub fn leader(reference: Reference, gap: Size) -> List<Word> {
+  claim is_entry_for(symbols_of(result), [], reference)
 
-  number: List<Symbol> = [:reference(label)]
+  number: List<Symbol> = [:reference(reference)]
   dots = gap - 2
   if dots < fewest_guide_dots { return [Word { gap, symbols: number }] }
   [

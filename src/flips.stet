@@ -1,24 +1,27 @@
 // Notices that a layout keeps flipping, and works out which references are responsible.
-import ./book { Block, Label, refers_to, symbols_of }
+import ./book { Block, Label, Reference, refers_to, symbols_of }
 import ./lines { Line, lines_from }
+import ./rooms { Rooms, room_for }
 
 // One pass that didn't settle the book.
 pub data Attempt {
-  rooms: List<u16>,
+  rooms: Rooms,
   found: List<Size>,         // The page of each target.
   breaks: List<List<Size>>,  // For each block, how many symbols are on each of its lines.
 }
 
 // A reference whose changing length moves lines, and the pages that its target was seen on.
-pub data Culprit { label: Label, block: Size, pages: List<Size> }
+pub data Culprit { reference: Reference, block: Size, pages: List<Size> }
 
 // Between some two passes the reference changes length, and between some two its block gains or
 // loses a line, or has a mark and breaks at other places.
-spec fn is_responsible(label: Label, at: Int, blocks: [Block], flip: [Attempt]) -> Bool {
+spec fn is_responsible(reference: Reference, at: Int, blocks: [Block], flip: [Attempt]) -> Bool {
   0 <= at < blocks.size
-    and refers_to(blocks[at], label)
+    and refers_to(blocks[at], reference)
     and (any one in flip {
-      any other in flip { one.rooms.get(label) != other.rooms.get(label) }
+      any other in flip {
+        room_for(reference, one.rooms) != room_for(reference, other.rooms)
+      }
     })
     and any one in flip {
       any other in flip {
@@ -35,15 +38,15 @@ pub spec fn are_culprits_of(culprits: [Culprit], blocks: [Block], flip: [Attempt
 
 spec fn are_responsible(culprits: [Culprit], blocks: [Block], flip: [Attempt]) -> Bool {
   every culprit in culprits {
-    is_responsible(culprit.label, culprit.block, blocks, flip)
-      and are_pages_of(culprit.pages, culprit.label, flip)
+    is_responsible(culprit.reference, culprit.block, blocks, flip)
+      and are_pages_of(culprit.pages, culprit.reference.label, flip)
   }
 }
 
 spec fn leave_none_out(culprits: [Culprit], end: Int, blocks: [Block], flip: [Attempt]) -> Bool {
   every at in 0..end {
-    every label: Label {
-      if is_responsible(label, at, blocks, flip) { names(culprits, label, at) }
+    every reference: Reference {
+      if is_responsible(reference, at, blocks, flip) { names(culprits, reference, at) }
     }
   }
 }
@@ -54,8 +57,8 @@ spec fn are_pages_of(pages: [Size], label: Label, flip: [Attempt]) -> Bool {
   }) and every attempt in flip { attempt.found.get(label) is some(page) and pages.has(page) }
 }
 
-spec fn names(culprits: [Culprit], label: Label, at: Int) -> Bool {
-  any culprit in culprits { culprit.label == label and culprit.block == at }
+spec fn names(culprits: [Culprit], reference: Reference, at: Int) -> Bool {
+  any culprit in culprits { culprit.reference == reference and culprit.block == at }
 }
 
 pub fn breaks_of(lines: [Line], block_count: Size) -> List<List<Size>> {
@@ -85,7 +88,7 @@ fn count_symbols(line: Line) -> Size {
 // Returns the first attempt of the flip, if there is one. A layout depends only on its rooms, so
 // rooms that were tried before will lead round the same circle. But a circle can be far too long to
 // wait for, so once patience has run out, the later half of the attempts stands in for it.
-pub fn find_flip(attempts: [Attempt], next_rooms: [u16], is_out_of_patience: Bool) -> Size? {
+pub fn find_flip(attempts: [Attempt], next_rooms: Rooms, is_out_of_patience: Bool) -> Size? {
   claim (result is not none)
     == (is_out_of_patience or attempts.any(attempt => attempt.rooms == next_rooms))
   claim if result is some(start) and not is_out_of_patience { attempts[start].rooms == next_rooms }
@@ -108,16 +111,16 @@ pub fn blame(blocks: [Block], flip: [Attempt]) -> List<Culprit> {
       continue
     }
 
-    labels = block.references()
-    for done, label in labels {
+    references = block.references()
+    for done, reference in references {
       invariant are_responsible(culprits, blocks, flip)
         and leave_none_out(culprits, at, blocks, flip)
-      invariant every earlier in labels[..done] {
+      invariant every earlier in references[..done] {
         if is_responsible(earlier, at, blocks, flip) { names(culprits, earlier, at) }
       }
 
-      if flip.all(attempt => attempt.rooms[label] == first.rooms[label]) { continue }
-      culprits.push(Culprit { label, block: at, pages: pages_seen(label, flip) })
+      if flip.all(attempt => attempt.rooms.at(reference) == first.rooms.at(reference)) { continue }
+      culprits.push(Culprit { reference, block: at, pages: pages_seen(reference.label, flip) })
     }
   }
 

@@ -1,5 +1,6 @@
 // What the tests of several modules share.
-import ./book { Word }
+import ./book { Book, Word }
+import ./rooms { Rooms }
 
 table roman_value(letter: u8) -> Int {
   'I'  => 1
@@ -37,12 +38,20 @@ pub fn shown(words: [Word]) -> Text {
     for symbol in word.symbols {
       text.add(match symbol {
         :cell(cell) => "{Char(u8(cell))}"
-        :reference(label) => "\{{label}}"
+        :reference(reference) => "\{{reference.label}}"
       })
     }
   }
 
   text
+}
+
+// The same room for every number in a book.
+pub fn even_rooms(book: Book, room: u16) -> Rooms {
+  Rooms {
+    by_label: List.filled(book.targets.size, room),
+    by_slot: List.filled(book.slot_count, u16(0)),
+  }
 }
 
 // With 11 cells, 2 lines and roman numerals from vii, this book has no exact layout. If the

@@ -1,8 +1,8 @@
 // Sets a book's blocks as lines, and says how they may be spread over pages.
-import ./book { Block, Label, Symbol, Word, own_text, symbols_of, text_of }
+import ./book { Block, Reference, Symbol, Word, own_text, symbols_of, text_of }
 import ./contents { is_entry_for }
 import ./format { Width }
-import ./rooms { measure, measure_symbol, span }
+import ./rooms { Rooms, measure, measure_symbol, span }
 import ./wrap { Margins }
 
 pub data Line {
@@ -27,7 +27,7 @@ pub spec fn text_in(lines: [Line]) -> [Symbol] {
   lines.flat_map(line => if line.is_entry { [] } else { symbols_of(line.words) })
 }
 
-pub spec fn fits(line: Line, width: Int, rooms: [u16]) -> Bool {
+pub spec fn fits(line: Line, width: Int, rooms: Rooms) -> Bool {
   line.indent + span(line.words, rooms) <= width
 }
 
@@ -42,8 +42,8 @@ pub spec fn lines_from(block: Int, lines: [Line]) -> [Line] {
 // These lines hold all of a block and nothing else, except that an entry gains its page number.
 pub spec fn is_set_from(lines: [Line], block: Block) -> Bool {
   (every line in lines { line.is_entry == (block.leads_to is not none) })
-    and if block.leads_to is some(label) {
-      is_entry_for(symbols_in(lines), symbols_of(block.words), label)
+    and if block.leads_to is some(reference) {
+      is_entry_for(symbols_in(lines), symbols_of(block.words), reference)
     } else {
       symbols_in(lines) == symbols_of(block.words)
     }
@@ -57,7 +57,7 @@ pub spec fn follow_blocks(lines: [Line], blocks: [Block]) -> Bool {
     }
 }
 
-pub fn set_lines(blocks: [Block], width: Width, rooms: [u16]) -> List<Line> {
+pub fn set_lines(blocks: [Block], width: Width, rooms: Rooms) -> List<Line> {
   claim if succeeds { text_in(result) == text_of(blocks) }
   claim if succeeds { follow_blocks(result, blocks) }
   claim if succeeds {
@@ -80,7 +80,7 @@ pub fn set_lines(blocks: [Block], width: Width, rooms: [u16]) -> List<Line> {
   lines
 }
 
-fn set_block(blocks: [Block], index: Size, width: Width, rooms: [u16]) -> List<Line> {
+fn set_block(blocks: [Block], index: Size, width: Width, rooms: Rooms) -> List<Line> {
   claim if succeeds { text_in(result) == own_text(blocks[index]) }
   claim if succeeds {
     every line in result { line.block == index }
@@ -98,7 +98,12 @@ fn set_block(blocks: [Block], index: Size, width: Width, rooms: [u16]) -> List<L
   follows_heading = index > 0 and blocks[index - 1].kind.is_heading
 
   // An entry's title keeps clear of the column of page numbers.
-  text_width = if block.leads_to is some(label) { width - rooms[label] - 1 } else { width }
+  text_width = if block.leads_to is some(reference) {
+    width - rooms.at(reference) - 1
+  } else {
+    width
+  }
+
   margins = Margins {
     width: text_width,
     first_indent: kind.first_indent,
@@ -128,9 +133,9 @@ fn set_block(blocks: [Block], index: Size, width: Width, rooms: [u16]) -> List<L
     })
   }
 
-  if block.leads_to is some(label) {
+  if block.leads_to is some(reference) {
     last = lines.pop() else panic("a heading has at least one word")
-    lines.push(with_page_number(last, label, width, rooms))
+    lines.push(with_page_number(last, reference, width, rooms))
   }
 
   lines
@@ -142,17 +147,17 @@ fn has_blank_between(above: Block, below: Block) -> Bool {
 }
 
 // Finishes an entry's last line, with its number's room against the right margin.
-fn with_page_number(line: Line, label: Label, width: Width, rooms: [u16]) -> Line {
+fn with_page_number(line: Line, reference: Reference, width: Width, rooms: Rooms) -> Line {
   claim fits(result, width, rooms) and result == Line { ..line, words: result.words }
-  claim is_entry_for(symbols_of(result.words), symbols_of(line.words), label)
+  claim is_entry_for(symbols_of(result.words), symbols_of(line.words), reference)
 
-  gap = width - line.indent - measure(line.words, rooms) - rooms[label]
-  Line { ..line, words: line.words + contents.leader(label, gap) }
+  gap = width - line.indent - measure(line.words, rooms) - rooms.at(reference)
+  Line { ..line, words: line.words + contents.leader(reference, gap) }
 }
 
 // Cuts each word that's longer than its line into parts that fit. A page number is one symbol, so
 // it's never cut.
-fn divide_long_words(words: [Word], margins: Margins, rooms: [u16]) -> List<Word> {
+fn divide_long_words(words: [Word], margins: Margins, rooms: Rooms) -> List<Word> {
   claim symbols_of(result) == symbols_of(words)
 
   var parts = List<Word>()

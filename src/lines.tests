@@ -1,9 +1,9 @@
-import ./helpers { shown }
+import ./helpers { even_rooms, shown }
 import ./markup
 
 fn lines_of(source: Str, room: u16 = 2) -> List<Line> {
   book = markup.parse(source)
-  set_lines(book.blocks, 10, List.filled(book.targets.size, room))
+  set_lines(book.blocks, 10, even_rooms(book, room))
 }
 
 fn texts(source: Str, room: u16 = 2) -> List<Text> {
@@ -30,4 +30,12 @@ test "a word is divided only if it's longer than its line" {
 
 test "a page number inside a long word isn't divided" {
   expect texts(`X {mark a}ABCDEFGH{ref a}Z`, room: 3) == ["  X", "ABCDEFGH", `{0}Z`]
+}
+
+test "two references to one target can have different rooms" {
+  book = markup.parse("\{mark a}AAAAA \{ref a}\n\nBBBBB \{ref a}")
+  var rooms = even_rooms(book, 2)
+  rooms.by_slot[book.blocks[1].references()[0].slot] = 3
+  expect set_lines(book.blocks, 10, rooms).map(line => shown(line.words))
+    == [`AAAAA {0}`, "BBBBB", `{0}`]
 }

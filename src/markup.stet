@@ -2,8 +2,8 @@
 part proofs/markup
 
 import ./book {
-  Block, Book, Kind, Label, Symbol, Target, Word, are_divided, has_no_entries, symbols_of, text_of,
-  titles_of, titles_to_list,
+  Block, Book, Kind, Label, Reference, Slot, Symbol, Target, Word, are_divided, has_no_entries,
+  symbols_of, text_of, titles_of, titles_to_list,
 }
 import ./braille
 import ./contents { Listed, are_listed }
@@ -30,6 +30,7 @@ type Reader {
   drafts: List<Draft> = [],
   labels: Map<Text, Label> = Map(),
   position: Size = 0,
+  slot_count: Size = 0,
   contents_heading: Size? = none,
   listed: List<Listed> = [],
   // These describe the block that's being read.
@@ -70,7 +71,7 @@ pub fn parse(file: [u8], numbering: Numbering = :upper) -> Book fails Mistake {
   targets = reader.targets()
   var blocks = take reader.blocks
   if reader.contents_heading is some(at) { contents.insert(edit blocks, at, reader.listed) }
-  Book(blocks, targets)
+  Book(blocks, targets, reader.slot_count)
 }
 
 fn Reader.mistake(self, take reason: Text) -> Mistake { Mistake { line: @line, reason } }
@@ -162,7 +163,8 @@ fn Reader.read_heading(edit self, kind: Kind, tag: Tag) {
     @contents_heading = @blocks.size
   } else {
     entry: Kind = if kind == :chapter { :chapter_entry } else { :section_entry }
-    @listed.push(Listed { heading: @blocks.size, label, kind: entry })
+    reference = new_reference(label, edit @slot_count)
+    @listed.push(Listed { heading: @blocks.size, reference, kind: entry })
   }
 
   @read_text(tag.rest, kind)
@@ -221,7 +223,10 @@ fn Reader.add_inline(edit self, tag: Tag) {
   claim if succeeds { @pieces == old @pieces + [tag_piece(tag.keyword, tag.name)] }
 
   match (tag.keyword, tag.name) {
-    ("ref", some(name)) => @add_symbol(:reference(@label_for(name)))
+    ("ref", some(name)) => {
+      label = @label_for(name)
+      @add_symbol(:reference(new_reference(label, edit @slot_count)))
+    }
     ("mark", some(_)) => {
       _ = @add_target(tag.name)
       @has_marks = true
@@ -278,6 +283,11 @@ fn Reader.label_for(edit self, name: Str?) -> Label {
   @drafts.push(Draft { name, source_line: @line })
   if name is some(new) { @labels[new] = label }
   label
+}
+
+fn new_reference(label: Label, edit slot_count: Size) -> Reference {
+  slot_count += 1
+  Reference { label, slot: Slot(slot_count - 1) }
 }
 
 // Adds a target at the next symbol.

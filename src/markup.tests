@@ -52,7 +52,7 @@ test "the contents lists every chapter and section, before it or after" {
   ]
   expect parse(source).blocks.map(block => block.division) == [1, 2, 2, 2, 2, 2]
   expect parse(source).headings == [0, 1, 1, 1, 0, 0]
-  expect parse(source).blocks.filter_map(block => block.leads_to) == [0, 2]
+  expect parse(source).blocks.filter_map(block => block.leads_to?.label) == [0, 2]
 }
 
 test "each mistake is refused with its line" {

@@ -70,7 +70,7 @@ fn shortened_heads(book: Book, format: Format, layout: Layout) -> List<Text> {
 }
 
 fn describe_culprit(book: Book, format: Format, culprit: Culprit) -> Text {
-  target = describe_target(book.targets[culprit.label])
+  target = describe_target(book.targets[culprit.reference.label])
   block = book.blocks[culprit.block]
   pages = page_list(culprit.pages, format, " or ")
   if block.leads_to is not none { return "the contents entry for {target}: page {pages}" }

@@ -1,10 +1,10 @@
-import ./helpers { shown }
+import ./helpers { even_rooms, shown }
 import ./lines { set_lines }
 import ./markup
 
 fn pages_of(source: Str, height: Height) -> List<Page> {
   book = markup.parse(source)
-  fill(set_lines(book.blocks, 10, List.filled(book.targets.size, u16(2))), height)
+  fill(set_lines(book.blocks, 10, even_rooms(book, 2)), height)
 }
 
 fn texts(source: Str, height: Height) -> List<Text> {

@@ -1,30 +1,46 @@
-// Measures text before its page numbers are known. `rooms` has, for each label, how many cells to
-// allow for its number.
-import ./book { Label, Symbol, Word }
+// Measures text before its page numbers are known.
+import ./book { Reference, Symbol, Word }
 
-pub spec fn room_for(label: Label, rooms: [u16]) -> Int { rooms.get(label) else 0 }
-
-pub spec fn symbol_room(symbol: Symbol, rooms: [u16]) -> Int {
-  if symbol is :reference(label) { room_for(label, rooms) } else { 1 }
+// How many cells to allow for each page number. A reference gets the more of its two.
+pub data Rooms {
+  by_label: List<u16>,  // For every reference to that target.
+  by_slot: List<u16>,   // For that reference alone, or 0.
 }
 
-pub spec fn word_room(word: Word, rooms: [u16]) -> Int {
+// For text that has no references.
+pub const no_rooms = Rooms { by_label: [], by_slot: [] }
+
+pub spec fn room_for(reference: Reference, rooms: Rooms) -> Int {
+  max(rooms.by_label.get(reference.label) else 0, rooms.by_slot.get(reference.slot) else 0)
+}
+
+pub fn Rooms.at(self, reference: Reference) -> u16 {
+  claim result == room_for(reference, self)
+
+  max(@by_label[reference.label], @by_slot[reference.slot])
+}
+
+pub spec fn symbol_room(symbol: Symbol, rooms: Rooms) -> Int {
+  if symbol is :reference(reference) { room_for(reference, rooms) } else { 1 }
+}
+
+pub spec fn word_room(word: Word, rooms: Rooms) -> Int {
   word.symbols.sum(symbol => symbol_room(symbol, rooms))
 }
 
 // The cells that words take on one line, from the first cell with dots to the last.
-pub spec fn span(words: [Word], rooms: [u16]) -> Int {
+pub spec fn span(words: [Word], rooms: Rooms) -> Int {
   if words.is_empty() { return 0 }
   words.sum(word => word.gap + word_room(word, rooms)) - words[0].gap
 }
 
-pub fn measure_symbol(symbol: Symbol, rooms: [u16]) -> u16 {
+pub fn measure_symbol(symbol: Symbol, rooms: Rooms) -> u16 {
   claim result == symbol_room(symbol, rooms)
 
-  if symbol is :reference(label) { rooms[label] } else { 1 }
+  if symbol is :reference(reference) { rooms.at(reference) } else { 1 }
 }
 
-pub fn measure(words: [Word], rooms: [u16]) -> Int {
+pub fn measure(words: [Word], rooms: Rooms) -> Int {
   claim result == span(words, rooms)
 
   var cells = 0

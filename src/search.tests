@@ -1,10 +1,12 @@
+import ./helpers { even_rooms }
 import ./markup
+
+const one_reference = markup.parse(`{mark a}A {ref a}`)
 
 // Feeds a search lengths that never repeat, and go up and down by turns. Returns how many passes
 // it took to be stopped.
 fn passes_until_stopped() -> Int {
-  blocks = markup.parse(`{mark a}A {ref a}`).blocks
-  var state = Search(1, 100)
+  var state = Search(1, one_reference.slot_count, 100)
   for pass in 1..100 {
     length = u16(if pass % 2 == 0 { 100 + pass } else { 100 - pass })
     attempt = Attempt {
@@ -13,8 +15,9 @@ fn passes_until_stopped() -> Int {
       breaks: [List.filled(1 + pass % 2, Size(1))],
     }
 
-    state.advance(attempt, [length], blocks, :stop) catch e {
-      expect e.culprits == [Culprit { label: 0, block: 0, pages: [0] }]
+    state.advance(attempt, even_rooms(one_reference, length), one_reference.blocks, :stop) catch e {
+      expect e.culprits
+        == [Culprit { reference: one_reference.blocks[0].references()[0], block: 0, pages: [0] }]
       return pass
     }
   }
@@ -27,10 +30,15 @@ test "a layout that wanders without repeating counts as flipping" {
 }
 
 test "numbers that only get longer never count as flipping" {
-  var state = Search(1, 1)
+  var state = Search(1, one_reference.slot_count, 1)
   for length in 2..100 {
-    state.advance(Attempt { rooms: state.rooms, found: [0], breaks: [] }, [u16(length)], [], :stop)
+    state.advance(
+      Attempt { rooms: state.rooms, found: [0], breaks: [] },
+      even_rooms(one_reference, u16(length)),
+      [],
+      :stop,
+    )
   }
 
-  expect state.is_settled([99])
+  expect state.is_settled(even_rooms(one_reference, 99))
 }

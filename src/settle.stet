@@ -5,12 +5,13 @@ import ./flips { Attempt, Culprit }
 import ./format { Format }
 import ./lines { fits, follow_blocks, has_its_division, lines_from, set_lines, symbols_in }
 import ./pages { Page, is_on_page, is_well_filled, lines_on, text_on }
+import ./rooms { Rooms }
 import ./search { KeepsFlipping, OnFlip, Search }
 
 pub data Layout {
   pages: List<Page>,
   found: List<Size>,  // The page of each target, counting from 0.
-  rooms: List<u16>,
+  rooms: Rooms,
   passes: List<List<Size>>,  // What `found` was after each pass.
   reserved_for: List<Culprit>,
 }
@@ -25,10 +26,10 @@ pub spec fn is_finished(layout: Layout, book: Book, format: Format) -> Bool {
     and (every line in lines_on(layout.pages) { has_its_division(line, book.blocks) })
     and (every page in 0..layout.pages.size { format.number(page).size <= format.width })
     and layout.found.size == book.targets.size
-    and layout.rooms.size == book.targets.size
+    and layout.rooms.by_label.size == book.targets.size
     and every label, target in book.targets {
       is_on_page(target.position, layout.found[label], layout.pages)
-        and format.number(layout.found[label]).size <= layout.rooms[label]
+        and format.number(layout.found[label]).size <= layout.rooms.by_label[label]
     }
 }
 
@@ -39,9 +40,9 @@ pub proof fn entries_lead_to_their_headings(layout: Layout, book: Book, format: 
   claim if book.blocks.find_where(block => block.kind == :contents) is some(contents) {
     every at, title in titles_to_list(book.blocks) {
       entry = symbols_in(lines_from(contents + 1 + at, lines_on(layout.pages)))
-      entry.last() is some(:reference(label))
-        and is_entry_for(entry, title.symbols, label)
-        and is_on_page(title.start, layout.found[label], layout.pages)
+      entry.last() is some(:reference(reference))
+        and is_entry_for(entry, title.symbols, reference)
+        and is_on_page(title.start, layout.found[reference.label], layout.pages)
     }
   }
 }
@@ -63,13 +64,18 @@ pub fn settle(book: Book, format: Format, on_flip: OnFlip = :reserve) -> Layout 
   claim if succeeds { is_finished(result, book, format) }
   claim if fails KeepsFlipping(flip) { on_flip == :stop and flip.culprits.size > 0 }
 
-  var state = Search(book.targets.size, number_length(0, format)), passes = List<List<Size>>()
+  var state = Search(book.targets.size, book.slot_count, number_length(0, format))
+  var passes = List<List<Size>>()
   loop {
     rooms = state.rooms
     lines = set_lines(book.blocks, format.width, rooms)
     filled = pages.fill(lines, format.height)
     found = pages.locate(book.targets, filled)
-    lengths = number_lengths(found, filled.size, format)
+    lengths = Rooms {
+      by_label: number_lengths(found, filled.size, format),
+      by_slot: List.filled(book.slot_count, u16(0)),
+    }
+
     passes.push(found)
     if state.is_settled(lengths) {
       return Layout { pages: filled, found, rooms, passes, reserved_for: state.culprits }

@@ -4,7 +4,7 @@ import ./braille { Cell, CellOrBlank, blank }
 import ./format { Format }
 import ./lines { Line, fits, symbols_in }
 import ./pages { Page, lines_on, rows_for }
-import ./rooms { measure, room_for, span, symbol_room }
+import ./rooms { Rooms, measure, no_rooms, room_for, span, symbol_room }
 import ./settle { Layout, is_finished }
 
 // The fewest blanks between a running head and the page number.
@@ -24,12 +24,13 @@ spec fn spelled(symbols: [Symbol], numbers: [Row]) -> [u8] {
 spec fn spelling(symbol: Symbol, numbers: [Row]) -> [u8] {
   match symbol {
     :cell(cell) => [cell]
-    :reference(label) => without_blanks(numbers.get(label) else [])
+    :reference(reference) => without_blanks(numbers.get(reference.label) else [])
   }
 }
 
-spec fn have_room(numbers: [Row], rooms: [u16]) -> Bool {
-  numbers.size == rooms.size and every label, number in numbers { number.size <= rooms[label] }
+spec fn have_room(numbers: [Row], rooms: Rooms) -> Bool {
+  numbers.size == rooms.by_label.size
+    and every label, number in numbers { number.size <= rooms.by_label[label] }
 }
 
 spec fn is_inside(sheet: Sheet, format: Format) -> Bool {
@@ -59,7 +60,8 @@ spec fn title_for(blocks: [Block], pages: [Page], at: Int) -> [Word] {
 
 // The head is the start of the title, and stops only at a word that wouldn't fit.
 spec fn is_cut_to_fit(head: [Word], title: [Word], room: Int) -> Bool {
-  head.is_prefix_of(title) and (head.size == title.size or span(title[..head.size + 1], []) > room)
+  head.is_prefix_of(title)
+    and (head.size == title.size or span(title[..head.size + 1], no_rooms) > room)
 }
 
 pub spec fn are_printed_from(sheets: [Sheet], book: Book, format: Format, layout: Layout) -> Bool {
@@ -112,13 +114,14 @@ pub fn running_head(book: Book, format: Format, pages: [Page], at: Size) -> List
     format.width - head_gap - format.number(at).size,
   )
 
-  claim result.is_empty() or span(result, []) + head_gap + format.number(at).size <= format.width
+  claim result.is_empty()
+    or span(result, no_rooms) + head_gap + format.number(at).size <= format.width
 
   heading = continued_heading(book, pages, at) else return []
   title = book.blocks[heading].words
   room = format.width - format.number(at).size - head_gap
   var count = 0
-  while count < title.size and measure(title[..count + 1], []) <= room { count += 1 }
+  while count < title.size and measure(title[..count + 1], no_rooms) <= room { count += 1 }
 
   copy title[..count]
 }
@@ -150,19 +153,24 @@ pub fn continued_heading(book: Book, pages: [Page], at: Size) -> Size? {
 // The head is centered, unless that would bring it too near the number.
 fn top_row(head: [Word], number: [CellOrBlank], width: Size) -> Row {
   proved require number.size <= width
-  proved require head.is_empty() or span(head, []) + head_gap + number.size <= width
+  proved require head.is_empty() or span(head, no_rooms) + head_gap + number.size <= width
   claim result.size == width and has_head_and_number(result, head, number)
 
   var row = Row()
   if not head.is_empty() {
-    spare = width - measure(head, [])
-    row = print_words(head, min(spare / 2, spare - head_gap - number.size), [], proof_only([]))
+    spare = width - measure(head, no_rooms)
+    row = print_words(
+      head,
+      min(spare / 2, spare - head_gap - number.size),
+      [],
+      proof_only(no_rooms),
+    )
   }
 
   row + blanks(width - number.size - row.size) + number
 }
 
-fn body_rows(lines: [Line], numbers: [Row], rooms: ProofOnly<List<u16>>, width: Size) -> List<Row> {
+fn body_rows(lines: [Line], numbers: [Row], rooms: ProofOnly<Rooms>, width: Size) -> List<Row> {
   proved require have_room(numbers, rooms)
   proved require every line in lines { fits(line, width, rooms) }
   claim 1 + result.size == rows_for(lines)
@@ -188,7 +196,7 @@ fn align_number(row: [CellOrBlank], width: Size) -> Row {
 }
 
 // A number that's shorter than its room leaves no gap. The line just ends earlier.
-fn print_words(words: [Word], indent: Size, numbers: [Row], rooms: ProofOnly<List<u16>>) -> Row {
+fn print_words(words: [Word], indent: Size, numbers: [Row], rooms: ProofOnly<Rooms>) -> Row {
   proved require have_room(numbers, rooms)
   claim result.size <= indent + span(words, rooms)
   claim without_blanks(result) == spelled(symbols_of(words), numbers)
@@ -202,7 +210,7 @@ fn print_words(words: [Word], indent: Size, numbers: [Row], rooms: ProofOnly<Lis
   row
 }
 
-fn print_symbols(symbols: [Symbol], numbers: [Row], rooms: ProofOnly<List<u16>>) -> Row {
+fn print_symbols(symbols: [Symbol], numbers: [Row], rooms: ProofOnly<Rooms>) -> Row {
   proved require have_room(numbers, rooms)
   claim result.size <= symbols.sum(symbol => symbol_room(symbol, rooms))
   claim without_blanks(result) == spelled(symbols, numbers)
@@ -214,7 +222,7 @@ fn print_symbols(symbols: [Symbol], numbers: [Row], rooms: ProofOnly<List<u16>>)
 
     match symbol {
       :cell(cell) => row.push(cell)
-      :reference(label) => row.extend(numbers[label])
+      :reference(reference) => row.extend(numbers[reference.label])
     }
   }
 

@@ -21,7 +21,7 @@ pub spec fn is_read_from(book: Book, file: [u8]) -> Bool {
 spec fn is_read_as(piece: Piece, symbol: Symbol, targets: [Target]) -> Bool {
   match symbol {
     :cell(cell) => piece == :cell(cell)
-    :reference(label) => targets.get(label) is some(target)
+    :reference(reference) => targets.get(reference.label) is some(target)
       and target.name is some(name)
       and piece == :reference(some(name.bytes))
   }

@@ -2,7 +2,7 @@
 // are then made from the book's own words, so nothing that Python returns is ever printed.
 import ./book { Word }
 import ./proposer { Proposer }
-import ./rooms { measure, measure_symbol, span }
+import ./rooms { Rooms, measure, measure_symbol, span }
 
 pub data Margins { width: Int, first_indent: Size, runover_indent: Size }
 
@@ -17,7 +17,7 @@ pub table BadProposal | description: Str {
 }
 
 // No word may be longer than the line that it would start.
-pub fn break_lines(words: [Word], margins: Margins, rooms: [u16]) -> List<List<Word>> {
+pub fn break_lines(words: [Word], margins: Margins, rooms: Rooms) -> List<List<Word>> {
   claim if succeeds { result.flat_map(line => line) == words }
   claim if succeeds {
     every at, line in result { margins.indent(at) + span(line, rooms) <= margins.width }
@@ -44,7 +44,7 @@ pub fn break_lines(words: [Word], margins: Margins, rooms: [u16]) -> List<List<W
 }
 
 // The words as Python sees them, with a full cell in each place that's kept for a page number.
-fn draft(words: [Word], rooms: [u16]) -> Text {
+fn draft(words: [Word], rooms: Rooms) -> Text {
   var text = ""
   for at, word in words {
     // The parts of a divided word have no gap, but textwrap only breaks at a blank.

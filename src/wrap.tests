@@ -1,11 +1,11 @@
-import ./helpers { shown }
+import ./helpers { even_rooms, shown }
 import ./markup
 
 const margins = Margins { width: 10, first_indent: 2, runover_indent: 0 }
 
 fn wrapped(source: Str, room: u16 = 2) -> List<Text> {
-  words = markup.parse(source).blocks[0].words
-  break_lines(words, margins, [room]).map(line => shown(line))
+  book = markup.parse(source)
+  break_lines(book.blocks[0].words, margins, even_rooms(book, room)).map(line => shown(line))
 }
 
 test "a line takes the words that fit after its indent" {

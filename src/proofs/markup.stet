@@ -8,7 +8,8 @@ spec fn Reader.knows_its_headings(self) -> Bool {
     and @contents_heading == @blocks.find_where(block => block.kind == :contents)
     and are_listed(@listed, @blocks)
     and every at, each in @listed {
-      each.label < @drafts.size and @drafts[each.label].position == titles[at].start
+      label = each.reference.label
+      label < @drafts.size and @drafts[label].position == titles[at].start
     }
 }
 
@@ -28,8 +29,8 @@ spec fn has_text(text: [Symbol], drafts: [Draft], written: [Piece]) -> Bool {
 }
 
 spec fn is_known(symbol: Symbol, drafts: [Draft]) -> Bool {
-  if symbol is :reference(label) {
-    label < drafts.size and drafts[label].name is not none
+  if symbol is :reference(reference) {
+    reference.label < drafts.size and drafts[reference.label].name is not none
   } else {
     true
   }
@@ -38,7 +39,7 @@ spec fn is_known(symbol: Symbol, drafts: [Draft]) -> Bool {
 spec fn piece_for(symbol: Symbol, drafts: [Draft]) -> Piece {
   match symbol {
     :cell(cell) => :cell(cell)
-    :reference(label) => :reference(drafts.get(label)?.name)
+    :reference(reference) => :reference(drafts.get(reference.label)?.name)
   }
 }
 
