@@ -8,6 +8,9 @@ pub type Label = u32
 // printed in different volumes, and so differ in length.
 pub type Slot = u32
 
+// The entries of the volumes' own contents share this one, since their numbers are always plain.
+pub const own_slot: Slot = 0
+
 // The number of the page that a target is on.
 pub data Reference { label: Label, slot: Slot }
 

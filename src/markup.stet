@@ -3,7 +3,7 @@ part proofs/markup
 
 import ./book {
   Block, Book, Kind, Label, Reference, Slot, Symbol, Target, Word, are_divided, has_no_entries,
-  symbols_of, text_of, titles_of, titles_to_list,
+  own_slot, symbols_of, text_of, titles_of, titles_to_list,
 }
 import ./braille
 import ./contents { Listed, are_listed }
@@ -30,7 +30,7 @@ type Reader {
   drafts: List<Draft> = [],
   labels: Map<Text, Label> = Map(),
   position: Size = 0,
-  slot_count: Size = 0,
+  slot_count: Size = own_slot + 1,
   contents_heading: Size? = none,
   listed: List<Listed> = [],
   // These describe the block that's being read.

@@ -20,14 +20,14 @@ test "a reference that grows moves another target, whose reference grows in turn
 
 test "a flip is noticed, and its reference is named" {
   expect settled(flipping_book, roman) fails KeepsFlipping {
-    culprits: [Culprit { reference: Reference { label: 0, slot: 0 }, block: 0, pages: [1, 2] }],
+    culprits: [Culprit { reference: Reference { label: 0, slot: 1 }, block: 0, pages: [1, 2] }],
   }
 }
 
 test "references that only follow a flip aren't named" {
   source = "AAAAA \{ref end}\n\n\{mark end}\{ref end}\n\n\{mark x}X \{ref x}"
   expect settled(source, roman) fails KeepsFlipping {
-    culprits: [Culprit { reference: Reference { label: 0, slot: 0 }, block: 0, pages: [1, 2] }],
+    culprits: [Culprit { reference: Reference { label: 0, slot: 1 }, block: 0, pages: [1, 2] }],
   }
 }
 
@@ -35,7 +35,7 @@ test "reserving room settles a flip" {
   layout = settled(flipping_book, roman, :reserve)
   expect layout.passes == [[2], [1], [2], [2]] and layout.rooms.by_label == [5]
   expect layout.reserved_for
-    == [Culprit { reference: Reference { label: 0, slot: 0 }, block: 0, pages: [1, 2] }]
+    == [Culprit { reference: Reference { label: 0, slot: 1 }, block: 0, pages: [1, 2] }]
 }
 
 test "two flips in one book are both settled" {
