@@ -41,17 +41,26 @@ pub data Block {
 pub fn Block.references(self) -> List<Reference> {
   claim every reference: Reference { result.has(reference) == refers_to(self, reference) }
 
+  if @leads_to is some(reference) {
+    [reference] + references_in(@words)
+  } else {
+    references_in(@words)
+  }
+}
+
+pub fn references_in(words: [Word]) -> List<Reference> {
+  claim every each: Reference { result.has(each) == symbols_of(words).has(:reference(each)) }
+
   var found = List<Reference>()
-  if @leads_to is some(reference) { found.push(reference) }
-  for at, word in @words {
+  for at, word in words {
     invariant every each: Reference {
-      found.has(each) == (@leads_to == each or symbols_of(@words[..at]).has(:reference(each)))
+      found.has(each) == symbols_of(words[..at]).has(:reference(each))
     }
 
     for done, symbol in word.symbols {
       invariant every each: Reference {
-        seen = symbols_of(@words[..at]) + word.symbols[..done]
-        found.has(each) == (@leads_to == each or seen.has(:reference(each)))
+        seen = symbols_of(words[..at]) + word.symbols[..done]
+        found.has(each) == seen.has(:reference(each))
       }
 
       if symbol is :reference(reference) { found.push(reference) }

@@ -1,17 +1,18 @@
 // Notices that a layout keeps flipping, and works out which references are responsible.
 import ./book { Block, Label, Reference, refers_to, symbols_of }
+import ./format { Place }
 import ./lines { Line, lines_from }
 import ./rooms { Rooms, room_for }
 
 // One pass that didn't settle the book.
 pub data Attempt {
   rooms: Rooms,
-  found: List<Size>,         // The page of each target.
+  found: List<Place>,        // The page of each target.
   breaks: List<List<Size>>,  // For each block, how many symbols are on each of its lines.
 }
 
 // A reference whose changing length moves lines, and the pages that its target was seen on.
-pub data Culprit { reference: Reference, block: Size, pages: List<Size> }
+pub data Culprit { reference: Reference, block: Size, pages: List<Place> }
 
 // Between some two passes the reference changes length, and between some two its block gains or
 // loses a line, or has a mark and breaks at other places.
@@ -51,7 +52,7 @@ spec fn leave_none_out(culprits: [Culprit], end: Int, blocks: [Block], flip: [At
   }
 }
 
-spec fn are_pages_of(pages: [Size], label: Label, flip: [Attempt]) -> Bool {
+spec fn are_pages_of(pages: [Place], label: Label, flip: [Attempt]) -> Bool {
   (every page in pages {
     any attempt in flip { attempt.found.get(label) == page }
   }) and every attempt in flip { attempt.found.get(label) is some(page) and pages.has(page) }
@@ -127,7 +128,7 @@ pub fn blame(blocks: [Block], flip: [Attempt]) -> List<Culprit> {
   culprits
 }
 
-fn pages_seen(label: Label, flip: [Attempt]) -> List<Size> {
+fn pages_seen(label: Label, flip: [Attempt]) -> List<Place> {
   claim are_pages_of(result, label, flip)
 
   var pages = flip.map(attempt => attempt.found[label]).sorted()

@@ -6,6 +6,7 @@ import cli
 import io
 import ./book { Book }
 import ./format { FirstPage, Format, Height, Width }
+import ./lengths
 import ./markup
 import ./note
 import ./numbering { Numbering }
@@ -37,8 +38,9 @@ spec fn is_embossed(bytes: [u8], book: Book, options: Options) -> Bool {
   any lay_out(_, _, _) returned layout {
     any sheets.print(_, _, _) returned printed {
       is_finished(layout, book, format)
-        and are_printed_from(printed, book, format, layout)
-        and is_file_of(bytes, printed, options.code)
+        and printed.size == layout.volumes.size
+        and (every at, volume in printed { are_printed_from(volume, at, book, format, layout) })
+        and is_file_of(bytes, printed.flat_map(volume => volume), options.code)
     }
   }
 }
@@ -105,9 +107,13 @@ fn lay_out(book: Book, format: Format, on_flip: OnFlip) -> Layout {
 
   settle.settle(book, format, on_flip) catch e {
     fail match e {
-      settle.NumberTooLong(long) => Failure {
+      lengths.NumberTooLong(long) => Failure {
         trouble: :book,
-        message: "page {format.first_page + long.page} needs a wider line for its number",
+        message: "page {format.first_page + long.place.page} needs a wider line for its number",
+      }
+      settle.NoRoom(crowded) => Failure {
+        trouble: :book,
+        message: "--volume-pages leaves no room beside the contents of volume {crowded.volume + 1}",
       }
       search.KeepsFlipping(flip) => Failure {
         trouble: :flipping,
@@ -136,7 +142,7 @@ fn run(options: Options) {
 
   book = read_book(options)
   layout = lay_out(book, format, options.on_flip)
-  bytes = output.encode(sheets.print(book, format, layout), options.code)
+  bytes = output.encode(sheets.print(book, format, layout).flat_map(volume => volume), options.code)
   io.save_or_print(options.out?.path(), add => add_pages(add, bytes)) catch e {
     fail Failure { trouble: :output, message: "the pages couldn't be written: {e}" }
   }

@@ -2,6 +2,7 @@
 // cell for cell, and word for word in its note. It starts from what the writer meant, and calls
 // neither the program nor Python.
 import ./format { Format }
+import ./lengths
 import ./markup
 import ./note
 import ./numbering { Numbering }
@@ -376,12 +377,13 @@ fn compare(steps: [Step], contents: Contents, format: Format) -> Model {
   model = paginate(made.due, format)
   book = markup.parse(made.source, format.numbering)
   if model.refused_at is some(page) {
-    expect settle.settle(book, format) fails settle.NumberTooLong(long) and long.page == page
+    expect settle.settle(book, format) fails lengths.NumberTooLong(long) and long.place.page == page
     return model
   }
 
   layout = settle.settle(book, format)
-  expect output.encode(sheets.print(book, format, layout), :brf).into_text_lossy() == model.file()
+  expect output.encode(sheets.print(book, format, layout)[0], :brf).into_text_lossy()
+    == model.file()
 
   names = List.filled_by(made.target_lines.size, at => "t{at} (line {made.target_lines[at]})")
   expect note.settled(book, format, layout) == model.note(names)

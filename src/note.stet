@@ -1,12 +1,12 @@
 // Tells the transcriber what happened, in terms of her own file.
 import ./book { Block, Book, Target }
 import ./flips { Culprit }
-import ./format { Format }
+import ./format { Format, Place }
 import ./settle { Layout }
 import ./sheets
 
 pub fn settled(book: Book, format: Format, layout: Layout) -> Text {
-  pages = layout.pages.size.with_noun("page", "pages")
+  pages = layout.places().size.with_noun("page", "pages")
   var note = "{pages}, settled in {layout.passes.size.with_noun("pass", "passes")}."
   moves = shifts(book, format, layout)
   if moves.is_empty() { note.add(" Nothing shifted.") }
@@ -44,12 +44,14 @@ fn shifts(book: Book, format: Format, layout: Layout) -> List<Text> {
 
 fn divided_words(book: Book, format: Format, layout: Layout) -> List<Text> {
   var items = List<Text>()
-  for at, page in layout.pages {
-    for line in page.lines {
+  for place in layout.places() {
+    volume = layout.volumes[place.volume]
+    blocks = if place.page < volume.contents.size { volume.listing } else { book.blocks }
+    for line in layout.page(place).lines {
       // Only the later parts of a divided word have no gap.
       if line.words[0].gap > 0 { continue }
-      place = describe_block(book.blocks[line.block])
-      items.push("a word in {place}: page {format.first_page + at}")
+      block = describe_block(blocks[line.block])
+      items.push("a word in {block}: page {format.first_page + place.page}")
     }
   }
 
@@ -58,10 +60,9 @@ fn divided_words(book: Book, format: Format, layout: Layout) -> List<Text> {
 
 fn shortened_heads(book: Book, format: Format, layout: Layout) -> List<Text> {
   var items = List<Text>()
-  for at in 0..layout.pages.size {
-    heading = sheets.continued_heading(book, layout.pages, at) else continue
-    title = book.blocks[heading]
-    if sheets.running_head(book, format, layout.pages, at).size < title.words.size {
+  for place in layout.places() {
+    title = sheets.heading_at(book, layout, place) else continue
+    if sheets.running_head(book, format, layout, place).size < title.words.size {
       items.push("the heading at line {title.source_line}")
     }
   }
@@ -95,6 +96,6 @@ fn describe_target(target: Target) -> Text {
   }
 }
 
-fn page_list(pages: [Size], format: Format, separator: Str) -> Text {
-  pages.map(page => "{format.first_page + page}").join(separator)
+fn page_list(pages: [Place], format: Format, separator: Str) -> Text {
+  pages.map(place => "{format.first_page + place.page}").join(separator)
 }

@@ -2,6 +2,7 @@
 // the rules in NOTES.md, and calls none of the program's code.
 import ./format { Format }
 import ./helpers { read_number }
+import ./lengths
 import ./markup
 import ./note
 import ./numbering { Numbering }
@@ -130,7 +131,7 @@ fn check(steps: [Step], contents: Contents, format: Format) -> settle.Layout {
   made = write(steps, contents)
   book = markup.parse(made.source, format.numbering)
   layout = settle.settle(book, format)
-  printed = sheets.print(book, format, layout)
+  printed = sheets.print(book, format, layout)[0]
   pages = read_pages(encode(printed, :brf), :brf)
   proofread(pages, note.settled(book, format, layout), made.due, format)
   expect read_pages(encode(printed, :unicode), :unicode) == pages
@@ -142,14 +143,14 @@ test "every cell reads back from either code" {
   cells = Text(List.filled_by(63, at => u8('!' + at)).utf8_lossy())
   book = markup.parse(each(cells, cells.lower_ascii(), braille.to_unicode(cells)))
   format = Format { width: 65 }
-  file = encode(sheets.print(book, format, settle.settle(book, format)), code)
+  file = encode(sheets.print(book, format, settle.settle(book, format))[0], code)
   expect read_pages(file, code) == [["#A".pad_start(65), "  {cells}"]]
 }
 
 // False if a page's number was too long. model.tests checks just when that's so.
 fn is_proofread(steps: [Step], contents: Contents, format: Format) -> Bool {
-  _ = check(steps, contents, format) catch settle.NumberTooLong(long) {
-    expect format.first_page + long.page >= 888
+  _ = check(steps, contents, format) catch lengths.NumberTooLong(long) {
+    expect format.first_page + long.place.page >= 888
     return false
   }
 

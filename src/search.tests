@@ -1,6 +1,8 @@
+import ./format { Place }
 import ./helpers { even_rooms }
 import ./markup
 
+const first_page = Place { volume: 0, page: 0 }
 const one_reference = markup.parse(`{mark a}A {ref a}`)
 
 // Feeds a search lengths that never repeat, and go up and down by turns. Returns how many passes
@@ -11,13 +13,18 @@ fn passes_until_stopped() -> Int {
     length = u16(if pass % 2 == 0 { 100 + pass } else { 100 - pass })
     attempt = Attempt {
       rooms: state.rooms,
-      found: [0],
+      found: [first_page],
       breaks: [List.filled(1 + pass % 2, Size(1))],
     }
 
     state.advance(attempt, even_rooms(one_reference, length), one_reference.blocks, :stop) catch e {
-      expect e.culprits
-        == [Culprit { reference: one_reference.blocks[0].references()[0], block: 0, pages: [0] }]
+      expect e.culprits == [
+        Culprit {
+          reference: one_reference.blocks[0].references()[0],
+          block: 0,
+          pages: [first_page],
+        },
+      ]
       return pass
     }
   }
@@ -33,7 +40,7 @@ test "numbers that only get longer never count as flipping" {
   var state = Search(1, one_reference.slot_count, 1)
   for length in 2..100 {
     state.advance(
-      Attempt { rooms: state.rooms, found: [0], breaks: [] },
+      Attempt { rooms: state.rooms, found: [first_page], breaks: [] },
       even_rooms(one_reference, u16(length)),
       [],
       :stop,

@@ -2,21 +2,40 @@
 import ./book { Book, text_of, titles_to_list }
 import ./contents { is_entry_for }
 import ./flips { Attempt, Culprit }
-import ./format { Format }
+import ./format { Format, Place }
+import ./lengths { NumberTooLong, full_numbers_fit, length_of, tops_fit }
 import ./lines { fits, follow_blocks, has_its_division, lines_from, set_lines, symbols_in }
-import ./pages { Page, is_on_page, is_well_filled, lines_on, text_on }
+import ./pages { Page, is_well_filled, lines_on, text_on }
 import ./rooms { Rooms }
 import ./search { KeepsFlipping, OnFlip, Search }
+import ./volumes { Volume, bind, is_at, place_of, share_out }
+import ./wrap
 
 pub data Layout {
-  pages: List<Page>,
-  found: List<Size>,  // The page of each target, counting from 0.
+  pages: List<Page>,  // All but those of the volumes' own contents.
+  volumes: List<Volume>,
+  found: List<Place>,  // The page of each target.
   rooms: Rooms,
-  passes: List<List<Size>>,  // What `found` was after each pass.
+  passes: List<List<Place>>,  // What `found` was after each pass.
   reserved_for: List<Culprit>,
 }
 
-pub data NumberTooLong { page: Size }
+pub fn Layout.page(self, place: Place) -> read Page {
+  @volumes[place.volume].page(place.page, @pages)
+}
+
+// Every page of every volume, in order.
+pub fn Layout.places(self) -> List<Place> {
+  var places = List<Place>()
+  for at, volume in @volumes {
+    for page in 0..volume.size() { places.push(Place { volume: at, page }) }
+  }
+
+  places
+}
+
+// Not even one page fits beside this volume's own contents.
+pub data NoRoom { volume: Size }
 
 pub spec fn is_finished(layout: Layout, book: Book, format: Format) -> Bool {
   text_on(layout.pages) == text_of(book.blocks)
@@ -24,12 +43,14 @@ pub spec fn is_finished(layout: Layout, book: Book, format: Format) -> Bool {
     and (every page in layout.pages { is_well_filled(page, format.height) })
     and (every line in lines_on(layout.pages) { fits(line, format.width, layout.rooms) })
     and (every line in lines_on(layout.pages) { has_its_division(line, book.blocks) })
-    and (every page in 0..layout.pages.size { format.number(page).size <= format.width })
+    and share_out(layout.volumes, layout.pages.size)
+    and tops_fit(layout.volumes, format)
+    and full_numbers_fit(layout.volumes, layout.pages, layout.found, format, layout.rooms.by_slot)
     and layout.found.size == book.targets.size
     and layout.rooms.by_label.size == book.targets.size
     and every label, target in book.targets {
-      is_on_page(target.position, layout.found[label], layout.pages)
-        and format.number(layout.found[label]).size <= layout.rooms.by_label[label]
+      is_at(target.position, layout.found[label], layout.volumes, layout.pages)
+        and format.number(layout.found[label].page).size <= layout.rooms.by_label[label]
     }
 }
 
@@ -42,7 +63,7 @@ pub proof fn entries_lead_to_their_headings(layout: Layout, book: Book, format: 
       entry = symbols_in(lines_from(contents + 1 + at, lines_on(layout.pages)))
       entry.last() is some(:reference(reference))
         and is_entry_for(entry, title.symbols, reference)
-        and is_on_page(title.start, layout.found[reference.label], layout.pages)
+        and is_at(title.start, layout.found[reference.label], layout.volumes, layout.pages)
     }
   }
 }
@@ -64,49 +85,54 @@ pub fn settle(book: Book, format: Format, on_flip: OnFlip = :reserve) -> Layout 
   claim if succeeds { is_finished(result, book, format) }
   claim if fails KeepsFlipping(flip) { on_flip == :stop and flip.culprits.size > 0 }
 
-  var state = Search(book.targets.size, book.slot_count, number_length(0, format))
-  var passes = List<List<Size>>()
+  limit = format.volume_pages else return run_passes(book, format, on_flip)
+  if undivided(book, format, on_flip) is some(whole) and whole.pages.size <= limit { return whole }
+
+  layout = run_passes(book, format, on_flip)
+  if layout.volumes.find_where(volume => volume.size() > limit) is some(volume) {
+    fail NoRoom { volume }
+  }
+
+  layout
+}
+
+// A book that fits in one volume keeps its pages, even if an early pass overflows it. One that
+// can't be laid out whole may still do in volumes, whose pages have other numbers.
+fn undivided(book: Book, format: Format, on_flip: OnFlip) -> Layout? {
+  run_passes(book, Format { ..format, volume_pages: none }, on_flip) catch e {
+    match e {
+      NumberTooLong(_) | KeepsFlipping(_) => none
+      wrap.BadProposal(bad) => fail bad
+    }
+  }
+}
+
+fn run_passes(book: Book, format: Format, on_flip: OnFlip) -> Layout {
+  guess = length_of(format.number(0), format)
+    else fail NumberTooLong { place: Place { volume: 0, page: 0 }, has_volumes: false }
+
+  var state = Search(book.targets.size, book.slot_count, guess), passes = List<List<Place>>()
   loop {
     rooms = state.rooms
     lines = set_lines(book.blocks, format.width, rooms)
     filled = pages.fill(lines, format.height)
-    found = pages.locate(book.targets, filled)
-    lengths = Rooms {
-      by_label: number_lengths(found, filled.size, format),
-      by_slot: List.filled(book.slot_count, u16(0)),
-    }
-
+    located = pages.locate(book.targets, filled)
+    bound = bind(book.blocks, filled, located, format, rooms)
+    found = located.map(page => place_of(page, bound))
+    measured = lengths.measure(book, format, bound, filled, found)
     passes.push(found)
-    if state.is_settled(lengths) {
-      return Layout { pages: filled, found, rooms, passes, reserved_for: state.culprits }
+    if state.is_settled(measured) {
+      return Layout {
+        pages: filled,
+        volumes: bound,
+        found,
+        rooms,
+        passes,
+        reserved_for: state.culprits,
+      }
     }
 
     attempt = Attempt { rooms, found, breaks: flips.breaks_of(lines, book.blocks.size) }
-    state.advance(attempt, lengths, book.blocks, on_flip)
+    state.advance(attempt, measured, book.blocks, on_flip)
   }
-}
-
-// The length of each target's number. Every page prints its own number, so they all have to fit.
-fn number_lengths(found: [Size], page_count: Size, format: Format) -> List<u16> {
-  claim if succeeds { result.size == found.size }
-  claim if succeeds {
-    every label, page in found { result[label] == format.number(page).size }
-  }
-
-  claim if succeeds {
-    every page in 0..page_count { format.number(page).size <= format.width }
-  }
-
-  var lengths = List<u16>()
-  for page in 0..page_count { lengths.push(number_length(page, format)) }
-
-  found.map(page => lengths[page])
-}
-
-fn number_length(page: Size, format: Format) -> u16 {
-  claim if succeeds { result == format.number(page).size <= format.width }
-
-  length = format.number(page).size
-  if length > format.longest_number() { fail NumberTooLong { page } }
-  u16(length)
 }

@@ -1,7 +1,7 @@
 // Turns a settled layout into rows of cells, with its running heads and page numbers.
-import ./book { Block, Book, Symbol, Word, heading_over, symbols_of }
+import ./book { Block, Book, Reference, Symbol, Word, heading_over, symbols_of }
 import ./braille { Cell, CellOrBlank, blank }
-import ./format { Format }
+import ./format { Format, Place }
 import ./lines { Line, fits, symbols_in }
 import ./pages { Page, lines_on, rows_for }
 import ./rooms { Rooms, measure, no_rooms, room_for, span, symbol_room }
@@ -14,23 +14,34 @@ pub type Row = List<CellOrBlank>
 
 pub data Sheet { top: Row, body: List<Row> }
 
+// Both ways to write the number of a target's page, which is in `volume`.
+data Number { volume: Size, plain: Row, full: Row }
+
 pub spec fn without_blanks(row: [u8]) -> [u8] { row.filter(cell => cell != blank) }
 
-// Symbols as they're embossed, where `numbers` has the page number for each label.
-spec fn spelled(symbols: [Symbol], numbers: [Row]) -> [u8] {
-  symbols.flat_map(symbol => spelling(symbol, numbers))
+// Symbols as they're embossed in volume `here`, where `numbers` has the page number for each label.
+spec fn spelled(symbols: [Symbol], numbers: [Number], here: Size) -> [u8] {
+  symbols.flat_map(symbol => spelling(symbol, numbers, here))
 }
 
-spec fn spelling(symbol: Symbol, numbers: [Row]) -> [u8] {
+spec fn spelling(symbol: Symbol, numbers: [Number], here: Size) -> [u8] {
   match symbol {
     :cell(cell) => [cell]
-    :reference(reference) => without_blanks(numbers.get(reference.label) else [])
+    :reference(reference) => without_blanks(number_for(reference, numbers, here))
   }
 }
 
-spec fn have_room(numbers: [Row], rooms: Rooms) -> Bool {
-  numbers.size == rooms.by_label.size
-    and every label, number in numbers { number.size <= rooms.by_label[label] }
+spec fn number_for(reference: Reference, numbers: [Number], here: Size) -> [CellOrBlank] {
+  number = numbers.get(reference.label) else return []
+  if number.volume == here { number.plain } else { number.full }
+}
+
+spec fn have_room(symbols: [Symbol], numbers: [Number], here: Size, rooms: Rooms) -> Bool {
+  every symbol in symbols {
+    if symbol is :reference(reference) {
+      number_for(reference, numbers, here).size <= room_for(reference, rooms)
+    }
+  }
 }
 
 spec fn is_inside(sheet: Sheet, format: Format) -> Bool {
@@ -40,13 +51,13 @@ spec fn is_inside(sheet: Sheet, format: Format) -> Bool {
 }
 
 // The rows have exactly the page's symbols, in order, apart from blanks.
-spec fn shows(body: [Row], lines: [Line], numbers: [Row]) -> Bool {
-  body.flat_map(row => without_blanks(row)) == spelled(symbols_in(lines), numbers)
+spec fn shows(body: [Row], lines: [Line], numbers: [Number], here: Size) -> Bool {
+  body.flat_map(row => without_blanks(row)) == spelled(symbols_in(lines), numbers, here)
 }
 
 spec fn has_head_and_number(top: [u8], head: [Word], number: [u8]) -> Bool {
   top.ends_with(number)
-    and without_blanks(top) == spelled(symbols_of(head), []) + without_blanks(number)
+    and without_blanks(top) == spelled(symbols_of(head), [], 0) + without_blanks(number)
 }
 
 // The title that belongs at the top of a page, which the page's first line decides. There's none
@@ -58,76 +69,136 @@ spec fn title_for(blocks: [Block], pages: [Page], at: Int) -> [Word] {
   if heading == first and not runs_on { [] } else { blocks[heading].words }
 }
 
+// A volume's own contents heads each of its pages but the first.
+spec fn title_at(blocks: [Block], layout: Layout, place: Place) -> [Word] {
+  volume = layout.volumes[place.volume]
+  if place.page >= volume.contents.size {
+    return title_for(blocks, layout.pages, volume.start + place.page - volume.contents.size)
+  }
+
+  if place.page == 0 { [] } else { volume.listing[0].words }
+}
+
 // The head is the start of the title, and stops only at a word that wouldn't fit.
 spec fn is_cut_to_fit(head: [Word], title: [Word], room: Int) -> Bool {
   head.is_prefix_of(title)
     and (head.size == title.size or span(title[..head.size + 1], no_rooms) > room)
 }
 
-pub spec fn are_printed_from(sheets: [Sheet], book: Book, format: Format, layout: Layout) -> Bool {
-  sheets.size == layout.pages.size and every at, sheet in sheets {
-    head = running_head(book, format, layout.pages, at)
-    is_inside(sheet, format)
-      and has_head_and_number(sheet.top, head, format.number(at))
-      and shows(sheet.body, layout.pages[at].lines, numbers_of(layout.found, format))
+// The sheets are those of volume `here`.
+pub spec fn are_printed_from(
+  sheets: [Sheet],
+  here: Size,
+  book: Book,
+  format: Format,
+  layout: Layout,
+) -> Bool {
+  sheets.size == layout.volumes[here].size() and every page, sheet in sheets {
+    is_printed_from(sheet, Place { volume: here, page }, book, format, layout)
   }
 }
 
-pub fn print(book: Book, format: Format, layout: Layout) -> List<Sheet> {
+spec fn is_printed_from(
+  sheet: Sheet,
+  place: Place,
+  book: Book,
+  format: Format,
+  layout: Layout,
+) -> Bool {
+  head = running_head(book, format, layout, place)
+  is_inside(sheet, format)
+    and has_head_and_number(sheet.top, head, format.top_number(place, layout.volumes.size > 1))
+    and shows(sheet.body, layout.page(place).lines, numbers_of(layout.found, format), place.volume)
+}
+
+// The sheets of each volume.
+pub fn print(book: Book, format: Format, layout: Layout) -> List<List<Sheet>> {
   proved require is_finished(layout, book, format)
-  claim are_printed_from(result, book, format, layout)
+  claim result.size == layout.volumes.size
+  claim every here, sheets in result { are_printed_from(sheets, here, book, format, layout) }
 
   numbers = numbers_of(layout.found, format)
-  var sheets = List<Sheet>()
-  for at, page in layout.pages {
-    sheets.push(Sheet {
-      top: top_row(
-        running_head(book, format, layout.pages, at),
-        number_row(at, format),
-        format.width,
-      ),
-      body: body_rows(page.lines, numbers, proof_only(layout.rooms), format.width),
-    })
+  var printed = List<List<Sheet>>()
+  for here, volume in layout.volumes {
+    var sheets = List<Sheet>()
+    for page in 0..volume.size() {
+      sheets.push(print_sheet(book, format, layout, numbers, Place { volume: here, page }))
+    }
+
+    printed.push(sheets)
   }
 
-  sheets
+  printed
 }
 
-fn numbers_of(found: [Size], format: Format) -> List<Row> {
+fn print_sheet(
+  book: Book,
+  format: Format,
+  layout: Layout,
+  numbers: [Number],
+  place: Place,
+) -> Sheet {
+  number = as_row(format.top_number(place, layout.volumes.size > 1))
+  lines = layout.page(place).lines
+  Sheet {
+    top: top_row(running_head(book, format, layout, place), number, format.width),
+    body: body_rows(lines, numbers, place.volume, proof_only(layout.rooms), format.width),
+  }
+}
+
+fn numbers_of(found: [Place], format: Format) -> List<Number> {
   claim result.size == found.size
-  claim every label, page in found { result[label] == format.number(page) }
+  claim every label, place in found {
+    result[label].volume == place.volume
+      and result[label].plain == format.number(place.page)
+      and result[label].full == format.full_number(place)
+  }
 
-  found.map(page => number_row(page, format))
+  found.map(place => Number {
+    volume: place.volume,
+    plain: as_row(format.number(place.page)),
+    full: as_row(format.full_number(place)),
+  })
 }
 
-fn number_row(page: Size, format: Format) -> Row {
-  claim result == format.number(page)
+fn as_row(cells: [Cell]) -> Row {
+  claim result == cells
 
-  format.number(page).map(cell => CellOrBlank(cell))
+  cells.map(cell => CellOrBlank(cell))
 }
 
 // The page's title, or as many of its first words as fit.
-pub fn running_head(book: Book, format: Format, pages: [Page], at: Size) -> List<Word> {
+pub fn running_head(book: Book, format: Format, layout: Layout, place: Place) -> List<Word> {
+  spec number = format.top_number(place, layout.volumes.size > 1)
   claim is_cut_to_fit(
     result,
-    title_for(book.blocks, pages, at),
-    format.width - head_gap - format.number(at).size,
+    title_at(book.blocks, layout, place),
+    format.width - head_gap - number.size,
   )
+  claim result.is_empty() or span(result, no_rooms) + head_gap + number.size <= format.width
 
-  claim result.is_empty()
-    or span(result, no_rooms) + head_gap + format.number(at).size <= format.width
-
-  heading = continued_heading(book, pages, at) else return []
-  title = book.blocks[heading].words
-  room = format.width - format.number(at).size - head_gap
+  heading = heading_at(book, layout, place) else return []
+  title = heading.words
+  room = format.width - format.top_number(place, layout.volumes.size > 1).size - head_gap
   var count = 0
   while count < title.size and measure(title[..count + 1], no_rooms) <= room { count += 1 }
 
   copy title[..count]
 }
 
+// The heading that gives a page its running head.
+pub fn heading_at(book: Book, layout: Layout, place: Place) -> read Block? {
+  volume = layout.volumes[place.volume]
+  if place.page < volume.contents.size {
+    return if place.page == 0 { none } else { volume.listing[0] }
+  }
+
+  at = volume.start + place.page - volume.contents.size
+  book.blocks[try continued_heading(book, layout.pages, at)]
+}
+
 // The heading that a page's first line comes under, if it started on an earlier page.
-pub fn continued_heading(book: Book, pages: [Page], at: Size) -> Size? {
+fn continued_heading(book: Book, pages: [Page], at: Size) -> Size? {
   spec opening = pages[at].lines[0].block
   spec is_story = book.blocks[opening].kind is :paragraph | :chapter | :section
 
@@ -163,6 +234,7 @@ fn top_row(head: [Word], number: [CellOrBlank], width: Size) -> Row {
       head,
       min(spare / 2, spare - head_gap - number.size),
       [],
+      0,
       proof_only(no_rooms),
     )
   }
@@ -170,17 +242,25 @@ fn top_row(head: [Word], number: [CellOrBlank], width: Size) -> Row {
   row + blanks(width - number.size - row.size) + number
 }
 
-fn body_rows(lines: [Line], numbers: [Row], rooms: ProofOnly<Rooms>, width: Size) -> List<Row> {
-  proved require have_room(numbers, rooms)
-  proved require every line in lines { fits(line, width, rooms) }
+fn body_rows(
+  lines: [Line],
+  numbers: [Number],
+  here: Size,
+  rooms: ProofOnly<Rooms>,
+  width: Size,
+) -> List<Row> {
+  proved require every line in lines {
+    fits(line, width, rooms) and have_room(symbols_of(line.words), numbers, here, rooms)
+  }
+
   claim 1 + result.size == rows_for(lines)
   claim every row in result { row.size <= width }
-  claim shows(result, lines, numbers)
+  claim shows(result, lines, numbers, here)
 
   var rows = List<Row>()
   for at, line in lines {
     if at > 0 and line.has_blank_above { rows.push([]) }
-    row = print_words(line.words, line.indent, numbers, rooms)
+    row = print_words(line.words, line.indent, numbers, here, rooms)
     rows.push(if line.ends_entry() { align_number(row, width) } else { row })
   }
 
@@ -196,33 +276,42 @@ fn align_number(row: [CellOrBlank], width: Size) -> Row {
 }
 
 // A number that's shorter than its room leaves no gap. The line just ends earlier.
-fn print_words(words: [Word], indent: Size, numbers: [Row], rooms: ProofOnly<Rooms>) -> Row {
-  proved require have_room(numbers, rooms)
+fn print_words(
+  words: [Word],
+  indent: Size,
+  numbers: [Number],
+  here: Size,
+  rooms: ProofOnly<Rooms>,
+) -> Row {
+  proved require have_room(symbols_of(words), numbers, here, rooms)
   claim result.size <= indent + span(words, rooms)
-  claim without_blanks(result) == spelled(symbols_of(words), numbers)
+  claim without_blanks(result) == spelled(symbols_of(words), numbers, here)
 
   var row = blanks(indent)
   for at, word in words {
     if at > 0 { row.append(blanks(word.gap)) }
-    row.append(print_symbols(word.symbols, numbers, rooms))
+    row.append(print_symbols(word.symbols, numbers, here, rooms))
   }
 
   row
 }
 
-fn print_symbols(symbols: [Symbol], numbers: [Row], rooms: ProofOnly<Rooms>) -> Row {
-  proved require have_room(numbers, rooms)
+fn print_symbols(symbols: [Symbol], numbers: [Number], here: Size, rooms: ProofOnly<Rooms>) -> Row {
+  proved require have_room(symbols, numbers, here, rooms)
   claim result.size <= symbols.sum(symbol => symbol_room(symbol, rooms))
-  claim without_blanks(result) == spelled(symbols, numbers)
+  claim without_blanks(result) == spelled(symbols, numbers, here)
 
   var row = Row()
   for at, symbol in symbols {
     invariant row.size <= symbols[..at].sum(each => symbol_room(each, rooms))
-    invariant without_blanks(row) == spelled(symbols[..at], numbers)
+    invariant without_blanks(row) == spelled(symbols[..at], numbers, here)
 
     match symbol {
       :cell(cell) => row.push(cell)
-      :reference(reference) => row.extend(numbers[reference.label])
+      :reference(reference) => {
+        number = numbers[reference.label]
+        row.extend(if number.volume == here { number.plain } else { number.full })
+      }
     }
   }
 

@@ -3,7 +3,7 @@ import ./settle
 
 fn printed(source: Str, format: Format) -> List<List<Text>> {
   book = markup.parse(source)
-  print(book, format, settle.settle(book, format)).map(sheet => {
+  print(book, format, settle.settle(book, format)).flat_map(volume => volume).map(sheet => {
     ([sheet.top] + sheet.body).map(row => row.map(cell => u8(cell)).into_text_lossy())
   })
 }
@@ -61,4 +61,16 @@ test "longer numbers can lengthen the contents, which moves the chapters again" 
 test "an entry's number is at the margin, even with room to spare" {
   format = Format { width: 12, height: 2, numbering: :roman, first_page: 6 }
   expect printed("\{contents} C\n\{chapter} AAAA BB", format)[2] == ["   C   ;VIII", "    BB   ;IX"]
+}
+
+test "each reference is plain or full by its own page, even within a paragraph" {
+  source = "\{mark a}AAAAAA \{ref a} \{ref a} \{ref b} \{mark b}B"
+  expect printed(source, Format { width: 12, height: 2, volume_pages: 1 })
+    == [["      V#AP#A", "  AAAAAA #A"], ["      V#BP#A", "V#AP#A #A B"]]
+}
+
+test "a volume's own contents has running heads, and the chapter's comes back after it" {
+  source = "\{contents} T\n\{chapter} C\nA\n\nA\n\nA\n\{section} S"
+  expect printed(source, Format { width: 12, height: 2, volume_pages: 7 })[7..]
+    == [["      V#BP#A", "     T"], ["     T    #B", `  S """"" #C`], ["     C    #C", "    S"]]
 }

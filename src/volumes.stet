@@ -15,6 +15,11 @@ pub data Volume {
 
 pub fn Volume.size(self) -> Int { @contents.size + @end - @start }
 
+// A page of the volume, where `pages` are the book's.
+pub fn Volume.page(self, at: Size, pages: [Page]) -> read Page {
+  if at < @contents.size { @contents[at] } else { pages[@start + at - @contents.size] }
+}
+
 // Each of the book's pages is in one volume, in order, and each volume has at least one.
 pub spec fn share_out(volumes: [Volume], page_count: Int) -> Bool {
   (volumes.last()?.end else 0) == page_count and every at, volume in volumes {
@@ -50,7 +55,7 @@ pub fn bind(
   claim if succeeds and format.volume_pages is none { result.size == 1 }
 
   limit = format.volume_pages else return [Volume { start: 0, end: pages.size }]
-  heading = blocks.first_where(block => block.kind == :contents)
+  heading = copy blocks.first_where(block => block.kind == :contents)
   binder = Binder { format, rooms, heading, entries: entries_by_page(blocks, found, pages.size) }
   var volumes = List<Volume>(), done = 0
   while done < pages.size {
