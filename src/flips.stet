@@ -1,5 +1,5 @@
 // Notices that a layout keeps flipping, and works out which references are responsible.
-import ./book { Block, Label, Reference, refers_to, symbols_of }
+import ./book { Block, Label, Reference, own_slot, refers_to, symbols_of }
 import ./format { Place }
 import ./lines { Line, lines_from }
 import ./rooms { Rooms, room_for }
@@ -9,27 +9,51 @@ pub data Attempt {
   rooms: Rooms,
   found: List<Place>,        // The page of each target.
   breaks: List<List<Size>>,  // For each block, how many symbols are on each of its lines.
+  has_volumes: Bool = false,
+  cut_blocks: Set<Size> = Set(),         // Those that lie in two volumes.
+  own_entries: Map<Label, Int> = Map(),  // How many lines each takes in its volume's own contents.
 }
 
 // A reference whose changing length moves lines, and the pages that its target was seen on.
 pub data Culprit { reference: Reference, block: Size, pages: List<Place> }
 
-// Between some two passes the reference changes length, and between some two its block gains or
-// loses a line, or has a mark and breaks at other places.
+// Between some two passes the reference changes length, and it's somewhere that lines move.
 spec fn is_responsible(reference: Reference, at: Int, blocks: [Block], flip: [Attempt]) -> Bool {
-  0 <= at < blocks.size
-    and refers_to(blocks[at], reference)
-    and (any one in flip {
-      any other in flip {
-        room_for(reference, one.rooms) != room_for(reference, other.rooms)
-      }
-    })
-    and any one in flip {
-      any other in flip {
-        (before, after) = (one.breaks.get(at) else [], other.breaks.get(at) else [])
-        before.size != after.size or (blocks[at].has_marks and before != after)
-      }
+  0 <= at < blocks.size and is_suspect(reference, at, blocks[at], flip) and any one in flip {
+    any other in flip {
+      room_for(reference, one.rooms) != room_for(reference, other.rooms)
     }
+  }
+}
+
+spec fn is_suspect(reference: Reference, at: Size, block: Block, flip: [Attempt]) -> Bool {
+  (refers_to(block, reference) and has_moving_lines(block, at, flip))
+    or (block.leads_to?.label == reference.label
+      and reference.slot == own_slot
+      and has_moving_entry(reference.label, flip))
+}
+
+// Between some two passes the block gains or loses a line, or it breaks at other places and has a
+// mark or is ever cut between volumes.
+spec fn has_moving_lines(block: Block, at: Size, flip: [Attempt]) -> Bool {
+  is_delicate = block.has_marks or any attempt in flip { attempt.cut_blocks.has(at) }
+  any one in flip {
+    any other in flip {
+      (before, after) = (one.breaks.get(at) else [], other.breaks.get(at) else [])
+      before.size != after.size or (is_delicate and before != after)
+    }
+  }
+}
+
+// Between some two passes that list it in a volume's own contents, its entry gains or loses a line.
+spec fn has_moving_entry(label: Label, flip: [Attempt]) -> Bool {
+  any one in flip {
+    any other in flip {
+      one.own_entries.get(label) is some(before)
+        and other.own_entries.get(label) is some(after)
+        and before != after
+    }
+  }
 }
 
 // Every reference that's responsible is named and no other, with just the pages that it led to.
@@ -108,11 +132,7 @@ pub fn blame(blocks: [Block], flip: [Attempt]) -> List<Culprit> {
   for at, block in blocks {
     invariant are_responsible(culprits, blocks, flip) and leave_none_out(culprits, at, blocks, flip)
 
-    if not flip.any(attempt => moves_lines(block, first.breaks[at], attempt.breaks[at])) {
-      continue
-    }
-
-    references = block.references()
+    references = suspects(block, at, flip)
     for done, reference in references {
       invariant are_responsible(culprits, blocks, flip)
         and leave_none_out(culprits, at, blocks, flip)
@@ -136,8 +156,34 @@ fn pages_seen(label: Label, flip: [Attempt]) -> List<Place> {
   pages
 }
 
-// Breaking a block at other places can only change a page if it has a mark, or gains or loses a
-// line.
-fn moves_lines(block: Block, before: [Size], after: [Size]) -> Bool {
-  if block.has_marks { before != after } else { before.size != after.size }
+fn suspects(block: Block, at: Size, flip: [Attempt]) -> List<Reference> {
+  claim every each: Reference { result.has(each) == is_suspect(each, at, block, flip) }
+
+  var references = if moves_lines(block, at, flip) { block.references() } else { List<Reference>() }
+  if block.leads_to is some(entry) and moves_entry(entry.label, flip) {
+    references.push(Reference { label: entry.label, slot: own_slot })
+  }
+
+  references
+}
+
+// Breaking a block at other places can only change a number if it gains or loses a line, or if a
+// mark can cross to another page, or a reference to another volume.
+fn moves_lines(block: Block, at: Size, flip: [Attempt]) -> Bool {
+  claim result == has_moving_lines(block, at, flip)
+
+  first = flip[0].breaks[at]
+  if block.has_marks or flip.any(attempt => attempt.cut_blocks.has(at)) {
+    flip.any(attempt => attempt.breaks[at] != first)
+  } else {
+    flip.any(attempt => attempt.breaks[at].size != first.size)
+  }
+}
+
+fn moves_entry(label: Label, flip: [Attempt]) -> Bool {
+  claim result == has_moving_entry(label, flip)
+
+  listing = flip.first_where(attempt => attempt.own_entries.has(label)) else return false
+  first = listing.own_entries[label]
+  flip.any(attempt => attempt.own_entries.get(label) is some(count) and count != first)
 }

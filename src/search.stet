@@ -9,7 +9,7 @@ const patience = 20
 
 pub type OnFlip = reserve | stop
 
-pub data KeepsFlipping { culprits: List<Culprit> }
+pub data KeepsFlipping { culprits: List<Culprit>, has_volumes: Bool }
 
 pub type Search {
   pub readonly rooms: Rooms,
@@ -93,7 +93,9 @@ pub fn Search.advance(
 
   culprits = flips.blame(blocks, @attempts[start..])
   if culprits.is_empty() { panic("pages only move when some reference changes length") }
-  if on_flip == :stop { fail KeepsFlipping { culprits } }
+  if on_flip == :stop {
+    fail KeepsFlipping { culprits, has_volumes: @attempts[start..].any(each => each.has_volumes) }
+  }
 
   reserved = reserve(@reserved, culprits, @attempts[start..])
 

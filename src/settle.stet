@@ -132,7 +132,15 @@ fn run_passes(book: Book, format: Format, on_flip: OnFlip) -> Layout {
       }
     }
 
-    attempt = Attempt { rooms, found, breaks: flips.breaks_of(lines, book.blocks.size) }
+    attempt = Attempt {
+      rooms,
+      found,
+      breaks: flips.breaks_of(lines, book.blocks.size),
+      has_volumes: bound.size > 1,
+      cut_blocks: volumes.cut_blocks(bound, filled),
+      own_entries: volumes.own_entry_lines(bound),
+    }
+
     state.advance(attempt, measured, book.blocks, on_flip)
   }
 }

@@ -1,4 +1,4 @@
-import ./book { Reference }
+import ./book { Reference, own_slot }
 import ./helpers { flipping_book }
 import ./markup
 
@@ -91,4 +91,22 @@ test "a full number has the same limit as a plain one, but only where it's print
 test "a volume whose own contents leaves no room for a page is refused" {
   source = "\{contents} T\n\{chapter} A"
   expect settled(source, Format { volume_pages: 1 }) fails NoRoom { volume: 1 }
+}
+
+// In full, the reference goes over to the next volume, where it's plain and so comes back.
+test "a reference that crosses between volumes is responsible, though it adds no line" {
+  source = "X\n\nAAAAA \{ref z} BBBB\n\n\{mark z}Z"
+  format = Format { width: 12, height: 2, volume_pages: 2 }
+  expect settled(source, format) fails KeepsFlipping(flip)
+    and flip.culprits.map(culprit => culprit.block) == [1]
+  expect settled(source, format, :reserve).rooms.by_label == [6]
+}
+
+// With room for viii, the entry takes a second line, which pushes its chapter to ix.
+test "an entry in a volume's own contents can be responsible" {
+  source = "\{contents} T\n" + "A\n\n".repeat(4) + "\{chapter} AAAAAAAAAAAA BBBBBBBBBBBB\nX"
+  format = Format { width: 30, height: 2, numbering: :roman, first_page: 6, volume_pages: 7 }
+  expect settled(source, format) fails KeepsFlipping(flip)
+    and flip.culprits.map(culprit => culprit.reference.slot) == [own_slot]
+  expect settled(source, format, :reserve).volumes.map(volume => volume.contents.size) == [0, 3]
 }

@@ -1,5 +1,5 @@
 // Shares a book's pages out among volumes, and gives each later volume its own contents.
-import ./book { Block, Reference, own_slot }
+import ./book { Block, Label, Reference, own_slot }
 import ./format { Format, Place }
 import ./lines { fits, follow_blocks, set_lines }
 import ./pages { Page, fill, is_on_page, is_well_filled, lines_on }
@@ -131,4 +131,26 @@ pub spec fn is_at(position: Int, place: Place, volumes: [Volume], pages: [Page])
 pub fn place_of(page: Size, volumes: [Volume]) -> Place {
   at = volumes.partition_point(volume => volume.end <= page)
   Place { volume: at, page: volumes[at].contents.size + page - volumes[at].start }
+}
+
+// The blocks that end one volume and carry on in the next.
+pub fn cut_blocks(volumes: [Volume], pages: [Page]) -> Set<Size> {
+  Set.of(volumes[1..].filter_map(volume => {
+    first = pages[volume.start].lines[0].block
+    if pages[volume.start - 1].lines.last()?.block == first { first } else { none }
+  }))
+}
+
+// How many lines each entry takes in the volumes' own contents.
+pub fn own_entry_lines(volumes: [Volume]) -> Map<Label, Int> {
+  var counts = Map<Label, Int>()
+  for volume in volumes {
+    for page in volume.contents {
+      for line in page.lines {
+        if volume.listing[line.block].leads_to is some(entry) { counts.increment(entry.label) }
+      }
+    }
+  }
+
+  counts
 }
