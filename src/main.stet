@@ -115,6 +115,10 @@ fn lay_out(book: Book, format: Format, on_flip: OnFlip) -> Layout {
         trouble: :book,
         message: "--volume-pages leaves no room beside the contents of volume {crowded.volume + 1}",
       }
+      settle.RunsOn(paragraph) => Failure {
+        trouble: :book,
+        message: "line {paragraph.line}: in this paragraph, the V of a full page number would be read as part of the page number before it",
+      }
       search.KeepsFlipping(flip) => Failure {
         trouble: :flipping,
         message: note.flipping(book, format, flip.culprits),

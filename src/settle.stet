@@ -1,5 +1,5 @@
 // Lays a book out again and again, until each page number takes the room that was left for it.
-import ./book { Book, text_of, titles_to_list }
+import ./book { Book, Word, text_of, titles_to_list }
 import ./contents { is_entry_for }
 import ./flips { Attempt, Culprit }
 import ./format { Format, Place }
@@ -36,6 +36,10 @@ pub fn Layout.places(self) -> List<Place> {
 
 // Not even one page fits beside this volume's own contents.
 pub data NoRoom { volume: Size }
+
+// In the paragraph at this line, a full number's V would be read as a digit of the number before
+// it.
+pub data RunsOn { line: Int }
 
 pub spec fn is_finished(layout: Layout, book: Book, format: Format) -> Bool {
   text_on(layout.pages) == text_of(book.blocks)
@@ -93,7 +97,28 @@ pub fn settle(book: Book, format: Format, on_flip: OnFlip = :reserve) -> Layout 
     fail NoRoom { volume }
   }
 
+  if format.numbering.digits.has('V') and layout.volumes.size > 1 {
+    for block in book.blocks {
+      if block.words.any(word => runs_on(word, layout.rooms)) {
+        fail RunsOn { line: block.source_line }
+      }
+    }
+  }
+
   layout
+}
+
+// Whether a full number comes directly after another page number.
+fn runs_on(word: Word, rooms: Rooms) -> Bool {
+  for at in 1..word.symbols.size {
+    if word.symbols[at - 1] is :reference(_)
+        and word.symbols[at] is :reference(next)
+        and rooms.by_slot[next.slot] > 0 {
+      return true
+    }
+  }
+
+  false
 }
 
 // A book that fits in one volume keeps its pages, even if an early pass overflows it. One that

@@ -110,3 +110,13 @@ test "an entry in a volume's own contents can be responsible" {
     and flip.culprits.map(culprit => culprit.reference.slot) == [own_slot]
   expect settled(source, format, :reserve).volumes.map(volume => volume.contents.size) == [0, 3]
 }
+
+test "a full number's V can't run into a roman numeral" {
+  format = Format { width: 20, height: 2, numbering: :roman, volume_pages: 1 }
+  source = "\{mark a}A\n\n\{mark b}B "
+  expect settled(source + `{ref b}{ref a}`, format) fails RunsOn { line: 3 }
+  expect settled(source + `{ref a}{ref b}`, format).volumes.size == 2
+  expect settled(source + `{ref b}-{ref a}`, format).volumes.size == 2
+  expect settled(source + `{ref b}{ref a}`, Format { ..format, numbering: :upper }).volumes.size
+    == 2
+}
