@@ -5,7 +5,7 @@
 import cli
 import io
 import ./book { Book }
-import ./format { FirstPage, Format, Height, Width }
+import ./format { FirstPage, Format, Height, VolumePages, Width }
 import ./lengths
 import ./markup
 import ./note
@@ -33,6 +33,7 @@ spec fn is_embossed(bytes: [u8], book: Book, options: Options) -> Bool {
     height: options.height,
     numbering: options.numbering,
     first_page: options.first_page,
+    volume_pages: options.volume_pages,
   }
 
   any lay_out(_, _, _) returned layout {
@@ -56,6 +57,7 @@ data Options {
   height: Height = 25,            // lines on a page, counting the top one
   numbering: Numbering = :upper,  // digits in the upper or lower cell, or roman numerals
   first_page: FirstPage = 1,      // the number of the first page
+  volume_pages: VolumePages?,     // bind the book in volumes of at most N pages
   code: Code = :brf,              // Braille ASCII for an embosser, or Unicode for a screen
   on_flip: OnFlip = :reserve,     // what to do if the layout keeps flipping
 }
@@ -109,7 +111,7 @@ fn lay_out(book: Book, format: Format, on_flip: OnFlip) -> Layout {
     fail match e {
       lengths.NumberTooLong(long) => Failure {
         trouble: :book,
-        message: "page {format.first_page + long.place.page} needs a wider line for its number",
+        message: note.too_long(format, long),
       }
       settle.NoRoom(crowded) => Failure {
         trouble: :book,
@@ -121,7 +123,7 @@ fn lay_out(book: Book, format: Format, on_flip: OnFlip) -> Layout {
       }
       search.KeepsFlipping(flip) => Failure {
         trouble: :flipping,
-        message: note.flipping(book, format, flip.culprits),
+        message: note.flipping(book, format, flip),
       }
       wrap.BadProposal(bad) => Failure {
         trouble: :proposal,
@@ -142,6 +144,7 @@ fn run(options: Options) {
     height: options.height,
     numbering: options.numbering,
     first_page: options.first_page,
+    volume_pages: options.volume_pages,
   }
 
   book = read_book(options)

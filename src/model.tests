@@ -391,7 +391,7 @@ fn compare(steps: [Step], contents: Contents, format: Format) -> Model {
     expect settle.settle(book, format, :stop) == layout
   } else {
     expect settle.settle(book, format, :stop) fails KeepsFlipping(flip)
-      and note.flipping(book, format, flip.culprits)
+      and note.flipping(book, format, flip)
         == "the layout keeps flipping, because of:{listed(model.culprits(model.flips[..1], names))}"
   }
 

@@ -2,26 +2,55 @@
 import ./book { Block, Book, Target }
 import ./flips { Culprit }
 import ./format { Format, Place }
+import ./lengths { NumberTooLong }
+import ./search { KeepsFlipping }
 import ./settle { Layout }
 import ./sheets
 
+// How pages are mentioned.
+data Style { first_page: Int, has_volumes: Bool }
+
+fn Style.page(self, place: Place) -> Text {
+  page = "page {@first_page + place.page}"
+  if @has_volumes { "volume {place.volume + 1}, {page}" } else { page }
+}
+
+fn Style.pages(self, places: [Place], separator: Str) -> Text {
+  if @has_volumes { return places.map(place => @page(place)).join(separator) }
+  "page " + places.map(place => "{@first_page + place.page}").join(separator)
+}
+
 pub fn settled(book: Book, format: Format, layout: Layout) -> Text {
+  style = Style { first_page: format.first_page, has_volumes: layout.had_volumes }
   pages = layout.places().size.with_noun("page", "pages")
   var note = "{pages}, settled in {layout.passes.size.with_noun("pass", "passes")}."
-  moves = shifts(book, format, layout)
+  moves = shifts(book, style, layout)
   if moves.is_empty() { note.add(" Nothing shifted.") }
 
+  if format.volume_pages is not none {
+    for at, volume in layout.volumes {
+      note.add("\nVolume {at + 1}: {volume.size().with_noun("page", "pages")}")
+    }
+  }
+
+  add_section(edit note, "Cut between volumes:", cut_chapters(book, layout))
   add_section(edit note, "Shifted between passes:", moves)
-  reserved = layout.reserved_for.map(culprit => describe_culprit(book, format, culprit))
+  reserved = layout.reserved_for.map(culprit => describe_culprit(book, style, culprit))
   add_section(edit note, "The layout kept flipping, so room was reserved for:", reserved)
-  add_section(edit note, "Divided, as longer than the line:", divided_words(book, format, layout))
+  add_section(edit note, "Divided, as longer than the line:", divided_words(book, style, layout))
   add_section(edit note, "Running heads cut short:", shortened_heads(book, format, layout))
   note
 }
 
-pub fn flipping(book: Book, format: Format, culprits: [Culprit]) -> Text {
-  items = culprits.map(culprit => describe_culprit(book, format, culprit))
+pub fn flipping(book: Book, format: Format, flip: KeepsFlipping) -> Text {
+  style = Style { first_page: format.first_page, has_volumes: flip.has_volumes }
+  items = flip.culprits.map(culprit => describe_culprit(book, style, culprit))
   "the layout keeps flipping, because of:{indented(items)}"
+}
+
+pub fn too_long(format: Format, number: NumberTooLong) -> Text {
+  style = Style { first_page: format.first_page, has_volumes: number.has_volumes }
+  "{style.page(number.place)} needs a wider line for its number"
 }
 
 fn add_section(edit note: Text, title: Str, items: [Text]) {
@@ -31,18 +60,36 @@ fn add_section(edit note: Text, title: Str, items: [Text]) {
 // Puts each item on a line of its own, and leaves out repeats.
 fn indented(items: [Text]) -> Text { Set.of(items).map(item => "\n  {item}").join("") }
 
+// Each chapter whose lines are in more than one volume, and the contents if its are.
+fn cut_chapters(book: Book, layout: Layout) -> List<Text> {
+  if layout.volumes.size == 1 { return [] }
+  var first_volumes = Map<Size, Int>(), cut = Set<Size>()
+  for at, volume in layout.volumes {
+    for page in layout.pages[volume.start..volume.end] {
+      for line in page.lines {
+        heading = book.headings[line.block] else continue
+        if first_volumes.get_or_insert(heading, at) != at { _ = cut.add(heading) }
+      }
+    }
+  }
+
+  // No other target is on a heading's line.
+  targets = Map.of(book.targets, target => (target.source_line, target))
+  cut.keys().sorted().map(heading => describe_target(targets[book.blocks[heading].source_line]))
+}
+
 // Each heading and mark that changed page, in the order of the book.
-fn shifts(book: Book, format: Format, layout: Layout) -> List<Text> {
+fn shifts(book: Book, style: Style, layout: Layout) -> List<Text> {
   labels = List.filled_by(book.targets.size, label => label)
   labels.sorted_by(label => book.targets[label].position).filter_map(label => {
     var visited = layout.passes.map(found => found[label])
     visited.dedup()
     if visited.size == 1 { return none }
-    "{describe_target(book.targets[label])}: page {page_list(visited, format, " -> ")}"
+    "{describe_target(book.targets[label])}: {style.pages(visited, " -> ")}"
   })
 }
 
-fn divided_words(book: Book, format: Format, layout: Layout) -> List<Text> {
+fn divided_words(book: Book, style: Style, layout: Layout) -> List<Text> {
   var items = List<Text>()
   for place in layout.places() {
     volume = layout.volumes[place.volume]
@@ -51,7 +98,7 @@ fn divided_words(book: Book, format: Format, layout: Layout) -> List<Text> {
       // Only the later parts of a divided word have no gap.
       if line.words[0].gap > 0 { continue }
       block = describe_block(blocks[line.block])
-      items.push("a word in {block}: page {format.first_page + place.page}")
+      items.push("a word in {block}: {style.page(place)}")
     }
   }
 
@@ -70,12 +117,12 @@ fn shortened_heads(book: Book, format: Format, layout: Layout) -> List<Text> {
   items
 }
 
-fn describe_culprit(book: Book, format: Format, culprit: Culprit) -> Text {
+fn describe_culprit(book: Book, style: Style, culprit: Culprit) -> Text {
   target = describe_target(book.targets[culprit.reference.label])
   block = book.blocks[culprit.block]
-  pages = page_list(culprit.pages, format, " or ")
-  if block.leads_to is not none { return "the contents entry for {target}: page {pages}" }
-  "the reference to {target} in {describe_block(block)}: page {pages}"
+  pages = style.pages(culprit.pages, " or ")
+  if block.leads_to is not none { return "the contents entry for {target}: {pages}" }
+  "the reference to {target} in {describe_block(block)}: {pages}"
 }
 
 fn describe_block(block: Block) -> Text {
@@ -94,8 +141,4 @@ fn describe_target(target: Target) -> Text {
   } else {
     "the heading at line {target.source_line}"
   }
-}
-
-fn page_list(pages: [Place], format: Format, separator: Str) -> Text {
-  pages.map(place => "{format.first_page + place.page}").join(separator)
 }

@@ -40,3 +40,32 @@ test "divided words and shortened running heads are reported" {
       the heading at line 1
     """
 }
+
+test "the volumes are listed, with each chapter that was cut, and pages come with their volume" {
+  source = "\{chapter one} A\nAAAAA \{ref two}\n\{chapter} B\nB\n\{chapter two} C\nCCCCCCCCCCC"
+  expect note_for(source, Format { width: 12, height: 2, volume_pages: 2 }) == """
+    8 pages, settled in 2 passes.
+    Volume 1: 2 pages
+    Volume 2: 1 page
+    Volume 3: 2 pages
+    Volume 4: 2 pages
+    Volume 5: 1 page
+    Cut between volumes:
+      one (line 1)
+      two (line 5)
+    Shifted between passes:
+      the heading at line 3: volume 2, page 1 -> volume 3, page 1
+      two (line 5): volume 3, page 1 -> volume 4, page 1
+    Divided, as longer than the line:
+      a word in the paragraph at line 6: volume 5, page 1
+    """
+}
+
+test "a single volume is listed, and its pages are mentioned without it" {
+  expect note_for("AAAAAAAAA", Format { width: 10, volume_pages: 1 }) == """
+    1 page, settled in 1 pass. Nothing shifted.
+    Volume 1: 1 page
+    Divided, as longer than the line:
+      a word in the paragraph at line 1: page 1
+    """
+}

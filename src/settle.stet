@@ -18,6 +18,7 @@ pub data Layout {
   rooms: Rooms,
   passes: List<List<Place>>,  // What `found` was after each pass.
   reserved_for: List<Culprit>,
+  had_volumes: Bool,  // Whether any pass had several.
 }
 
 pub fn Layout.page(self, place: Place) -> read Page {
@@ -137,6 +138,7 @@ fn run_passes(book: Book, format: Format, on_flip: OnFlip) -> Layout {
     else fail NumberTooLong { place: Place { volume: 0, page: 0 }, has_volumes: false }
 
   var state = Search(book.targets.size, book.slot_count, guess), passes = List<List<Place>>()
+  var had_volumes = false
   loop {
     rooms = state.rooms
     lines = set_lines(book.blocks, format.width, rooms)
@@ -146,6 +148,7 @@ fn run_passes(book: Book, format: Format, on_flip: OnFlip) -> Layout {
     found = located.map(page => place_of(page, bound))
     measured = lengths.measure(book, format, bound, filled, found)
     passes.push(found)
+    if bound.size > 1 { had_volumes = true }
     if state.is_settled(measured) {
       return Layout {
         pages: filled,
@@ -154,6 +157,7 @@ fn run_passes(book: Book, format: Format, on_flip: OnFlip) -> Layout {
         rooms,
         passes,
         reserved_for: state.culprits,
+        had_volumes,
       }
     }
 
