@@ -2,7 +2,9 @@ stet 55 sha384:26ddffcae810c9e652173bd82c143449b901fbec22662ef3d37be99e9c436ea6b
 
 // All that this program may access. If its code needs more, stet check says what to add.
 limits src/main.stet
-  may read $1
-  may edit $--out
+  // The volumes' files are beside --out, and a limit has no way to name that folder.
+  may edit anything
+  only src/main, src/edition may use files
+  only src/edition may use system.any_path
 
 foreign src/proposer sandboxed

@@ -5,6 +5,7 @@
 import cli
 import io
 import ./book { Book }
+import ./edition
 import ./format { FirstPage, Format, Height, VolumePages, Width }
 import ./lengths
 import ./markup
@@ -13,21 +14,33 @@ import ./numbering { Numbering }
 import ./output { Code, is_file_of }
 import ./search { OnFlip }
 import ./settle { Layout, is_finished }
-import ./sheets { are_printed_from }
+import ./sheets { Sheet, are_printed_from }
 import ./source { has_headings_of, is_read_from }
 import ./wrap
 
 // Nothing is written unless the layout has settled.
 claim before io.save_or_print { settle.settle returned _ }
+claim before edition.save { settle.settle returned _ }
 
 // What's written is the book in her file, laid out and encoded as her options ask.
 claim before add_pages(_, bytes) {
   any cli.read<Options>(_, _, _, _, _) returned options {
-    any read_book(asked) returned book { asked == options and is_embossed(bytes, book, options) }
+    any sheets.print(_, _, _) returned printed {
+      is_her_book(printed, options)
+        and is_file_of(bytes, printed.flat_map(volume => volume), options.code)
+    }
   }
 }
 
-spec fn is_embossed(bytes: [u8], book: Book, options: Options) -> Bool {
+claim before edition.save(_, files) {
+  any cli.read<Options>(_, _, _, _, _) returned options {
+    any sheets.print(_, _, _) returned printed {
+      is_her_book(printed, options) and are_files_of(files, printed, options.code)
+    }
+  }
+}
+
+spec fn is_her_book(printed: [List<Sheet>], options: Options) -> Bool {
   format = Format {
     width: options.width,
     height: options.height,
@@ -36,17 +49,21 @@ spec fn is_embossed(bytes: [u8], book: Book, options: Options) -> Bool {
     volume_pages: options.volume_pages,
   }
 
-  any lay_out(_, _, _) returned layout {
-    any sheets.print(_, _, _) returned printed {
-      is_finished(layout, book, format)
+  any read_book(asked) returned book {
+    any lay_out(_, _, _) returned layout {
+      asked == options
+        and is_finished(layout, book, format)
         and printed.size == layout.volumes.size
-        and (every at, volume in printed { are_printed_from(volume, at, book, format, layout) })
-        and is_file_of(bytes, printed.flat_map(volume => volume), options.code)
+        and every at, volume in printed { are_printed_from(volume, at, book, format, layout) }
     }
   }
 }
 
-claim never uses files except [files.read, io.save_or_print]
+spec fn are_files_of(files: [List<u8>], volumes: [List<Sheet>], code: Code) -> Bool {
+  files.size == volumes.size and every at, volume in volumes { is_file_of(files[at], volume, code) }
+}
+
+claim never uses files except [files.read, io.save_or_print, edition.save]
 claim never uses Stdout except [io.save_or_print, cli.read, cli.report]
 
 // Lays out a braille book until its contents, running heads and page references agree.
@@ -90,7 +107,9 @@ fn read_book(options: Options) -> Book {
   }
 
   file = {
-    if options.out is some(out) and io.is_same_file(options.book.path(), out.path()) {
+    if options.volume_pages is none
+        and options.out is some(out)
+        and io.is_same_file(options.book.path(), out.path()) {
       fail Failure { trouble: :setup, message: "--out would overwrite the book" }
     }
 
@@ -135,9 +154,14 @@ fn lay_out(book: Book, format: Format, on_flip: OnFlip) -> Layout {
 
 fn run(options: Options) {
   // The pages are written once, where she asked for them, and a failure to write isn't passed over.
-  claim add_pages.calls.size <= 1
-  claim if succeeds { add_pages returned _ and io.save_or_print returned _ }
-  claim before io.save_or_print(out, _) { out == options.out?.path() }
+  spec has_volume_files = options.volume_pages is not none and options.out is not none
+  claim add_pages.calls.size + edition.save.calls.size <= 1
+  claim if succeeds and has_volume_files { edition.save returned _ }
+  claim if succeeds and not has_volume_files {
+    add_pages returned _ and io.save_or_print returned _
+  }
+
+  claim before io.save_or_print(out, _) { out == options.out?.path() and not has_volume_files }
 
   format = Format {
     width: options.width,
@@ -149,12 +173,56 @@ fn run(options: Options) {
 
   book = read_book(options)
   layout = lay_out(book, format, options.on_flip)
-  bytes = output.encode(sheets.print(book, format, layout).flat_map(volume => volume), options.code)
-  io.save_or_print(options.out?.path(), add => add_pages(add, bytes)) catch e {
-    fail Failure { trouble: :output, message: "the pages couldn't be written: {e}" }
+  printed = sheets.print(book, format, layout)
+  var leftover: Text? = none
+  if options.volume_pages is not none and options.out is some(out) {
+    leftover = save_volumes(printed, options.code, out.text(), options.book.path())
+  } else {
+    bytes = output.encode(joined(printed), options.code)
+    io.save_or_print(options.out?.path(), add => add_pages(add, bytes)) catch e {
+      fail not_written("{e}")
+    }
   }
 
-  io.print_error(note.settled(book, format, layout))
+  io.print_error(note.settled(book, format, layout, leftover))
+}
+
+fn joined(take volumes: List<List<Sheet>>) -> List<Sheet> {
+  claim result == (old volumes).flat_map(volume => volume)
+
+  var all = List<Sheet>()
+  for volume in take volumes { all.append(volume) }
+
+  all
+}
+
+// Returns the name of the file after the last volume's, if it exists.
+fn save_volumes(volumes: [List<Sheet>], code: Code, out: Str, book: Path) -> Text? {
+  var names = List<Text>()
+  for at in 0..volumes.size + 1 {
+    names.push(edition.file_name(out, at) else fail not_written("--out has to name a file"))
+  }
+
+  next = names.remove(volumes.size)
+  has_leftover = {
+    for name in names {
+      if io.is_same_file(book, edition.path(name)) {
+        fail Failure { trouble: :setup, message: "--out would overwrite the book, with {name}" }
+      }
+    }
+
+    io.exists(edition.path(next))
+  } catch io.Error(e) {
+    fail not_written("{e}")
+  }
+
+  files = volumes.map(volume => output.encode(volume, code))
+  edition.save(names, files) catch e { fail not_written(e.message) }
+  if has_leftover { next } else { none }
+}
+
+fn not_written(reason: Str) -> Failure {
+  Failure { trouble: :output, message: "the pages couldn't be written: {reason}" }
 }
 
 // A claim can name this call, though it can't name one of `add`.

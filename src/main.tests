@@ -1,5 +1,7 @@
 // These tests run the real main on a simulated machine.
-import server/scenarios { CommandResult, check_all_or_nothing, read_file, run_command }
+import server/scenarios {
+  CommandResult, check_all_or_nothing, main_host, read_file, run_command, write_file,
+}
 import ./helpers { flipping_book }
 import ./proposer { Proposer }
 
@@ -411,5 +413,70 @@ test "a number that a full one would run into is refused" with scenarios {
     result = run_command("book --numbering roman --volume-pages 1")
     expect result.exit_code == 1 and result.stdout.is_empty()
     expect result.stderr.starts_with("paginate: line 3: in this paragraph, the V of a full page")
+  })
+}
+
+const two_chapters = "\{chapter} ONE\nAA\n\{chapter} TWO\nBB\n"
+const into_files = "book --width 20 --height 5 --volume-pages 1 --out gull.brf"
+const volume_one = "              V#AP#A\r\n        ONE\r\n\r\n  AA\r\n\u{c}"
+const volume_two = "              V#BP#A\r\n        TWO\r\n\r\n  BB\r\n\u{c}"
+
+fn file_names() -> List<Text> {
+  var names = List<Text>()
+  main_host().edit_disk((edit disk) => names = disk.files.keys().sorted())
+  names
+}
+
+test "each volume gets a file, and one that's left from a longer edition is named" with scenarios {
+  with_book(two_chapters, () => {
+    write_file("gull-2.brf", "OLD")
+    write_file("gull-3.brf", "OLD\r\n\u{c}")
+    expect run_command(into_files) == CommandResult {
+      stderr: """
+        2 pages, settled in 1 pass. Nothing shifted.
+        Volume 1: 1 page
+        Volume 2: 1 page
+        Warning: gull-3.brf isn't part of this edition, so don't emboss it.
+
+        """,
+    }
+
+    expect read_file("gull-1.brf") == volume_one and read_file("gull-2.brf") == volume_two
+    expect read_file("gull-3.brf") == "OLD\r\n\u{c}"
+    expect file_names() == ["book", "gull-1.brf", "gull-2.brf", "gull-3.brf", "old"]
+  })
+}
+
+test "a single volume's file is numbered too, so --out can be the book" with scenarios {
+  with_book(two_chapters, () => {
+    expect not run_command("book --volume-pages 2 --out book").stderr.contains("Warning")
+    expect read_file("book-1") == run_command("book").stdout and read_file("book") == two_chapters
+  })
+}
+
+test "no volume overwrites the book" with scenarios {
+  with_book(two_chapters, () => {
+    write_file("gull-2", two_chapters)
+    expect run_command("gull-2 --volume-pages 1 --out ./gull")
+      == refused(2, "--out would overwrite the book, with ./gull-2")
+    expect file_names() == ["book", "gull-2", "old"] and read_file("gull-2") == two_chapters
+  })
+}
+
+test "whichever change to the disk fails, she has all of the old files or all of the new"
+    with scenarios {
+  failing = each(0..40)
+  with_book(two_chapters, () => {
+    write_file("gull-2.brf", "OLD")
+    main_host().edit_disk((edit disk) => disk.failing_changes = [failing])
+    result = run_command(into_files)
+    if failing == 0 { expect result.exit_code == 3 }
+    if failing == 39 { expect result.exit_code == 0 }
+    if result.exit_code == 0 {
+      expect read_file("gull-1.brf") == volume_one and read_file("gull-2.brf") == volume_two
+    } else {
+      expect result.exit_code == 3 and read_file("gull-2.brf") == "OLD"
+      expect file_names() == ["book", "gull-2.brf", "old"]
+    }
   })
 }

@@ -20,7 +20,8 @@ fn Style.pages(self, places: [Place], separator: Str) -> Text {
   "page " + places.map(place => "{@first_page + place.page}").join(separator)
 }
 
-pub fn settled(book: Book, format: Format, layout: Layout) -> Text {
+// `leftover` is the file after the last volume's, if that exists.
+pub fn settled(book: Book, format: Format, layout: Layout, leftover: Text? = none) -> Text {
   style = Style { first_page: format.first_page, has_volumes: layout.had_volumes }
   pages = layout.places().size.with_noun("page", "pages")
   var note = "{pages}, settled in {layout.passes.size.with_noun("pass", "passes")}."
@@ -31,6 +32,10 @@ pub fn settled(book: Book, format: Format, layout: Layout) -> Text {
     for at, volume in layout.volumes {
       note.add("\nVolume {at + 1}: {volume.size().with_noun("page", "pages")}")
     }
+  }
+
+  if leftover is some(name) {
+    note.add("\nWarning: {name} isn't part of this edition, so don't emboss it.")
   }
 
   add_section(edit note, "Cut between volumes:", cut_chapters(book, layout))

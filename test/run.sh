@@ -27,3 +27,38 @@ code=0
 test "$code" = 4
 test ! -e unwritten
 grep -qx '  the contents entry for rules (line 16): page 4 or 5' note
+
+# Volumes, in a folder that isn't the working one.
+mkdir work shelf
+cd work
+printf '{chapter} ONE\nAA\n{chapter} TWO\nBB\n' > book
+bind() { code=0; "$PROGRAM" book --volume-pages 1 --out ../shelf/gull.brf 2> note || code=$?; }
+
+# Whatever is wrong with the second volume's file, the first is left alone.
+refuses() {
+  bind
+  test "$code" = "$1"
+  test "$(cat ../shelf/gull-1.brf)" = OLD
+  test "$(ls -A ../shelf | wc -l)" = 2
+  rm -r ../shelf/gull-2.brf
+}
+
+echo OLD > ../shelf/gull-1.brf
+mkdir ../shelf/gull-2.brf; refuses 3
+mkfifo ../shelf/gull-2.brf; refuses 3
+ln -s /dev/full ../shelf/gull-2.brf; refuses 3
+ln -s nowhere ../shelf/gull-2.brf; refuses 3
+ln -s gull-1.brf ../shelf/gull-2.brf; refuses 3
+ln -s ../work/book ../shelf/gull-2.brf; refuses 2
+ln book ../shelf/gull-2.brf; refuses 2
+
+echo OLD > linked
+chmod 640 linked
+ln -s ../work/linked ../shelf/gull-2.brf
+bind
+test "$code" = 0
+test -L ../shelf/gull-2.brf
+ls -l linked | grep -q '^-rw-r-----'
+cat ../shelf/gull-1.brf linked > both
+"$PROGRAM" book --volume-pages 1 | cmp both -
+test "$(ls -A ../shelf | wc -l)" = 2

@@ -1,0 +1,100 @@
+// The files of a book's volumes, which are replaced all together or not at all.
+import codec
+import io
+import system
+
+// The file for a volume, counting from 0. Returns none if `out` doesn't end in a file's name.
+pub fn file_name(out: Str, volume: Size) -> Text? {
+  name = out[folder_of(out).size..]
+  if name is "" | "." | ".." { return none }
+  (stem, extension) = name.cut_last('.')
+  numbered = "{folder_of(out)}{stem}-{volume + 1}"
+  if extension is some(ending) { "{numbered}.{ending}" } else { numbered }
+}
+
+// All of a path up to its last slash, if it has one.
+fn folder_of(file: Str) -> Str { file[..(file.find_last('/') else -1) + 1] }
+
+// Each name here is made from --out, or is where a link with such a name leads.
+pub fn path(name: Str) -> Path { system.any_path(name) }
+
+// `new` and `backup` are hidden files beside `name`.
+data Draft { name: Text, new: Text, backup: Text, has_old: Bool }
+
+pub data NotSaved { message: Text }
+
+pub fn save(names: [Text], files: [List<u8>]) fails NotSaved {
+  require names.size == files.size
+
+  var drafts = List<Draft>(), begun = 0
+  {
+    drafts = plan(names)
+    for at, draft in drafts { write(draft, files[at]) }
+    for draft in drafts {
+      begun += 1
+      io.rename(path(draft.new), path(draft.name))
+    }
+  } catch io.Error(e) {
+    var message = "{e}"
+    for at, draft in drafts {
+      if at < begun {
+        restore(draft) catch io.Error(stuck) {
+          message.add("\nand {draft.name} couldn't be put back as it was: {stuck}")
+          if draft.has_old {
+            message.add("\nIts old pages are there, or in {draft.backup}")
+          }
+
+          continue
+        }
+      }
+
+      discard(draft)
+    }
+
+    fail NotSaved { message }
+  }
+
+  for draft in drafts { discard(draft) }
+}
+
+fn plan(names: [Text]) -> List<Draft> {
+  run = codec.hex(Random.bytes(8))
+  var drafts = List<Draft>(), seen = Set<Text>()
+  for at, given in names {
+    has_old = io.exists(path(given))
+    name = if has_old { io.real_path(path(given)) } else { copy given }
+    if not seen.add(name) {
+      fail NotSaved { message: "{given} is the same file as an earlier volume" }
+    }
+
+    hidden = "{folder_of(name)}.paginate-{run}-{at + 1}"
+    drafts.push(Draft { name, new: "{hidden}.new", backup: "{hidden}.old", has_old })
+  }
+
+  drafts
+}
+
+fn write(draft: Draft, bytes: [u8]) {
+  file = path(draft.name)
+  io.stage(file, bytes, at: path(draft.new))
+  if draft.has_old {
+    _ = io.open_to_write(file)  // A rename would replace even a file that she has protected.
+    io.stage(file, io.read(file), at: path(draft.backup))
+  }
+}
+
+// A rename that failed may still have moved its file.
+fn restore(draft: Draft) {
+  if io.exists(path(draft.new)) { return }
+  if draft.has_old {
+    io.rename(path(draft.backup), path(draft.name))
+  } else {
+    io.remove(path(draft.name))
+  }
+}
+
+// A hidden file that can't be removed does no harm to her volumes.
+fn discard(draft: Draft) {
+  io.remove(path(draft.new), durable: false) catch _ {}
+  io.remove(path(draft.backup), durable: false) catch _ {}
+}
