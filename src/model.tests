@@ -1,18 +1,21 @@
 // A slow and plain paginator, written from README.md and NOTES.md, which the program has to match
 // cell for cell, and word for word in its note. It starts from what the writer meant, and calls
 // neither the program nor Python.
-import ./format { Format }
+import ./format { Format, Place }
 import ./lengths
 import ./markup
 import ./note
 import ./numbering { Numbering }
 import ./output
-import ./search { KeepsFlipping }
+import ./search { KeepsFlipping, OnFlip }
 import ./settle
 import ./sheets
-import ./writer { Contents, Due, Extra, Start, Step, Style, long_book, small_format, write }
+import ./writer {
+  Binder, Contents, Due, Extra, Start, Step, Style, chaptered_book, in_volumes, long_book,
+  small_format, write,
+}
 
-data Part { style: Style, source_line: Int, text: List<Due>, leads_to: Int? = none }
+data Part { style: Style, source_line: Int, text: List<Due>, leads_to: Int? = none, id: Int = 0 }
 
 fn parts_of(due: [Due]) -> List<Part> {
   var parts = List<Part>()
@@ -22,7 +25,11 @@ fn parts_of(due: [Due]) -> List<Part> {
     }
 
     edit part = parts[parts.size - 1]
-    if each.what is :entry_number(target) { part.leads_to = target } else { part.text.push(each) }
+    if each.what is :entry_number(target) {
+      (part.leads_to, part.id) = (target, each.id)
+    } else {
+      part.text.push(each)
+    }
   }
 
   parts
@@ -60,14 +67,34 @@ fn number(page: Int, format: Format) -> Text {
   }
 }
 
-// The text on one line, where `numbers` has what to print for each target.
-fn spell(text: [Due], numbers: [Text]) -> Text {
+fn full_number(place: Place, format: Format) -> Text {
+  style: Numbering = if format.numbering == :lower { :lower } else { :upper }
+  "V{number(place.volume, Format { numbering: style })}P{number(place.page, format)}"
+}
+
+// The room for each target's number, and for each reference that was full, by its id.
+data Rooms { plain: List<Int>, full: Map<Int, Int> = Map() }
+
+// The id of an entry in a volume's own contents.
+const own = -1
+
+fn Rooms.at(self, target: Int, id: Int) -> Int { max(@plain[target], @full.get(id) else 0) }
+fn Rooms.total(self) -> Int { @plain.sum() + @full.values().sum() }
+
+fn Rooms.measure(self, text: [Due]) -> Int {
+  spell(text, (target, id) => "=".repeat(@at(target, id))).size
+}
+
+fn spell_title(text: [Due]) -> Text { spell(text, (_, _) => panic("a title has no references")) }
+
+// The text on one line, where `printed` gives the number for a target and a reference's id.
+fn spell(text: [Due], printed: fn(Int, Int) -> Text) -> Text {
   var cells = ""
   for each in text {
     if not cells.is_empty() { cells.add(" ".repeat(each.gap else 0)) }
     match each.what {
       :letter(letter) => cells.push_char(Char(letter))
-      :number_of(target) | :entry_number(target) => cells.add(numbers[target])
+      :number_of(target) | :entry_number(target) => cells.add(printed(target, each.id))
     }
   }
 
@@ -75,11 +102,11 @@ fn spell(text: [Due], numbers: [Text]) -> Text {
 }
 
 // Where a part may be broken: before each word, and wherever one outgrows a line of its own.
-fn break_points(part: Part, width: Int, fillers: [Text]) -> List<Int> {
+fn break_points(part: Part, width: Int, rooms: Rooms) -> List<Int> {
   var points = List<Int>(), start = 0
   for at in 1..part.text.size {
     room = width - part.indent(start == 0)
-    if part.text[at].gap != 0 or spell(part.text[start..at + 1], fillers).size > room {
+    if part.text[at].gap != 0 or rooms.measure(part.text[start..at + 1]) > room {
       points.push(at)
       start = at
     }
@@ -88,12 +115,12 @@ fn break_points(part: Part, width: Int, fillers: [Text]) -> List<Int> {
   points + [part.text.size]
 }
 
-fn wrap(part: Part, page_width: Int, fillers: [Text]) -> List<List<Due>> {
-  width = page_width - if part.leads_to is some(target) { fillers[target].size + 1 } else { 0 }
+fn wrap(part: Part, page_width: Int, rooms: Rooms) -> List<List<Due>> {
+  width = page_width - if part.leads_to is some(target) { rooms.at(target, part.id) + 1 } else { 0 }
   var lines = List<List<Due>>(), start = 0, used = 0
-  for end in break_points(part, width, fillers) {
+  for end in break_points(part, width, rooms) {
     piece = part.text[start..end]
-    size = spell(piece, fillers).size
+    size = rooms.measure(piece)
 
     // The pieces of a divided word are spaced as words when lines are chosen.
     longer = used + max(piece[0].gap else 0, 1) + size
@@ -111,32 +138,55 @@ fn wrap(part: Part, page_width: Int, fillers: [Text]) -> List<List<Due>> {
   lines
 }
 
-data Row { part: Int, text: List<Due>, is_first: Bool, is_last: Bool }
-
-fn has_blank_above(row: Row, parts: [Part]) -> Bool {
-  if not row.is_first or row.part == 0 { return false }
-  (above, part) = (parts[row.part - 1], parts[row.part])
-  part.is_heading() or above.starts_page() or (above.leads_to is not none and part.leads_to is none)
+data Row {
+  part: Int,
+  text: List<Due>,
+  is_first: Bool,
+  is_last: Bool,
+  has_blank_above: Bool,
+  may_start_page: Bool,
+  is_own: Bool,
 }
 
-fn may_start_page(row: Row, parts: [Part]) -> Bool {
-  if row.is_first {
-    not parts[row.part - 1].is_heading()
-  } else {
-    parts[row.part].style == :paragraph
+// The rows of the chosen parts, one after another.
+fn rows_of(chosen: [Int], parts: [Part], rooms: Rooms, width: Int, is_own: Bool) -> List<Row> {
+  var rows = List<Row>()
+  for done, index in chosen {
+    (above, part) = (parts[chosen[max(done - 1, 0)]], parts[index])
+    is_set_off = part.is_heading()
+      or above.starts_page()
+      or (above.leads_to is not none and part.leads_to is none)
+    lines = wrap(if is_own { Part { ..part, id: own } } else { part }, width, rooms)
+    for at, text in lines {
+      rows.push(Row {
+        part: index,
+        text,
+        is_first: at == 0,
+        is_last: at == lines.size - 1,
+        has_blank_above: at == 0 and is_set_off,
+        may_start_page: if at == 0 { not above.is_heading() } else { part.style == :paragraph },
+        is_own,
+      })
+    }
   }
+
+  rows
 }
+
+type Page = List<Row>
+
+fn starts_page(row: Row, parts: [Part]) -> Bool { row.is_first and parts[row.part].starts_page() }
 
 // Adds a row at a time. When one overflows its page, the rows that stay with it move on too.
-fn fill(rows: [Row], parts: [Part], height: Int) -> List<List<Row>> {
-  var pages = List<List<Row>>()
+fn fill(rows: [Row], parts: [Part], height: Int) -> List<Page> {
+  var pages = List<Page>()
   for row in rows {
-    if pages.is_empty() or (row.is_first and parts[row.part].starts_page()) { pages.push([]) }
+    if pages.is_empty() or starts_page(row, parts) { pages.push([]) }
     pages[pages.size - 1].push(row)
     loop {
       edit page = pages[pages.size - 1]
-      if 1 + page.size + page[1..].count(each => has_blank_above(each, parts)) <= height { break }
-      at = page[1..].find_last_where(each => may_start_page(each, parts)) else page.size - 2
+      if 1 + page.size + page[1..].count(each => each.has_blank_above) <= height { break }
+      at = page[1..].find_last_where(each => each.may_start_page) else page.size - 2
       moved = page.split_off(at + 1)
       pages.push(moved)
     }
@@ -145,46 +195,125 @@ fn fill(rows: [Row], parts: [Part], height: Int) -> List<List<Row>> {
   pages
 }
 
-data Pass {
-  rooms: List<Int>,
-  lines: List<List<List<Due>>>,
-  pages: List<List<Row>>,
-  found: List<Int>,
+fn targets_on(rows: [Row]) -> List<Int> {
+  rows.filter(row => not row.is_own).flat_map(row => row.text.filter_map(each => each.target))
 }
 
-fn lay_out(parts: [Part], rooms: [Int], format: Format) -> Pass {
-  fillers = rooms.map(room => "=".repeat(room))
-  lines = parts.map(part => wrap(part, format.width, fillers))
-  var rows = List<Row>(), found = List.filled(rooms.size, 0)
-  for part, own in lines {
-    for at, text in own {
-      rows.push(Row { part, text, is_first: at == 0, is_last: at == own.size - 1 })
-    }
-  }
+// A later volume that has these pages.
+fn with_contents(pages: [Page], parts: [Part], rooms: Rooms, format: Format) -> List<Page> {
+  here = pages.flat_map(page => targets_on(page))
+  chosen = List.filled_by(parts.size, at => at).filter(at => {
+    parts[at].style == :contents or (parts[at].leads_to is some(target) and here.has(target))
+  })
 
-  pages = fill(rows, parts, format.height)
-  for at, page in pages {
-    for target in page.flat_map(row => row.text.filter_map(each => each.target)) {
-      found[target] = at
-    }
-  }
-
-  Pass { rooms: copy rooms, lines, pages, found }
+  if chosen.size <= 1 { return copy pages }
+  fill(rows_of(chosen, parts, rooms, format.width, true), parts, format.height) + pages
 }
 
-data Blamed { target: Int, part: Int, pages: List<Int> }
+// Tries each number of pages, from the most down.
+fn bind(pages: [Page], parts: [Part], rooms: Rooms, format: Format) -> List<List<Page>> {
+  limit = format.volume_pages else pages.size
+  var volumes = List<List<Page>>(), rest = pages
+  while not rest.is_empty() {
+    choices = List.filled_by(min(limit, rest.size) + 1, count => {
+      if volumes.is_empty() {
+        copy rest[..count]
+      } else {
+        with_contents(rest[..count], parts, rooms, format)
+      }
+    })
+
+    var count = max(choices.find_last_where(choice => choice.size <= limit) else 0, 1)
+    if count < rest.size and not starts_page(rest[count][0], parts) {
+      start = rest[..count].find_last_where(page => starts_page(page[0], parts)) else 0
+      if F64(choices[start].size) >= F64(limit) / 2.0 { count = start }
+    }
+
+    volumes.push(choices[count])
+    rest = rest[count..]
+  }
+
+  volumes
+}
+
+// `rows` leaves out the volumes' own contents.
+data Pass { rooms: Rooms, rows: List<List<Row>>, volumes: List<List<Page>>, found: List<Place> }
+
+fn Pass.places(self) -> List<Place> {
+  var places = List<Place>()
+  for volume, pages in @volumes {
+    places.append(List.filled_by(pages.size, page => Place { volume, page }))
+  }
+
+  places
+}
+
+fn Pass.page(self, place: Place) -> read Page { @volumes[place.volume][place.page] }
+
+fn Pass.top_number(self, place: Place, format: Format) -> Text {
+  if @volumes.size > 1 and place.page == 0 {
+    full_number(place, format)
+  } else {
+    number(place.page, format)
+  }
+}
+
+fn lay_out(parts: [Part], rooms: Rooms, format: Format) -> Pass {
+  rows = rows_of(List.filled_by(parts.size, at => at), parts, rooms, format.width, false)
+  var pass = Pass {
+    rooms,
+    rows: rows.chunks_by(row => row.part).map(run => copy run),
+    volumes: bind(fill(rows, parts, format.height), parts, rooms, format),
+    found: List.filled(rooms.plain.size, Place { volume: 0, page: 0 }),
+  }
+
+  for place in pass.places() {
+    for target in targets_on(pass.page(place)) { pass.found[target] = place }
+  }
+
+  pass
+}
+
+// The target and the id of each page number in a row.
+fn cited(row: Row, parts: [Part]) -> List<(Int, Int)> {
+  part = parts[row.part]
+  if row.is_last and part.leads_to is some(target) {
+    return [(target, if row.is_own { own } else { part.id })]
+  }
+
+  row.text.filter_map(each => if each.what is :number_of(target) {
+    (target, each.id)
+  } else {
+    none
+  })
+}
+
+data Blamed { target: Int, id: Int, part: Int, pages: List<Place> }
 
 fn blame(parts: [Part], flip: [Pass]) -> List<Blamed> {
+  volumes = flip.flat_map(pass => pass.volumes.map(pages => pages.flat_map(page => page)))
+  own_sizes = volumes.flat_map(rows => {
+    rows.filter(row => row.is_own).chunks_by(row => row.part).map(run => (run[0].part, run.size))
+  })
+
+  cut = volumes.map(rows => rows[rows.size - 1]).filter(row => not row.is_last).map(row => row.part)
   var blamed = List<Blamed>()
   for at, part in parts {
-    has_mark = part.text.any(each => each.target is not none)
-    shapes = flip.map(pass => pass.lines[at].map(line => if has_mark { line.size } else { 0 }))
-    cited =
-      part.text.filter_map(each => if each.what is :number_of(target) { target } else { none })
-    for target in Set.of(if part.leads_to is some(only) { [only] } else { cited }) {
-      if Set.of(shapes).size > 1 and Set.of(flip.map(pass => pass.rooms[target])).size > 1 {
+    is_delicate = cut.has(at) or part.text.any(each => each.target is not none)
+    shapes = flip.map(pass => pass.rows[at].map(row => if is_delicate { row.text.size } else { 0 }))
+    var suspects = List<(Int, Int)>()
+    if Set.of(shapes).size > 1 {
+      suspects = flip[0].rows[at].flat_map(row => cited(row, parts))
+    }
+
+    if part.leads_to is some(target) and Set.of(own_sizes.filter(each => each.0 == at)).size > 1 {
+      suspects.push((target, own))
+    }
+
+    for (target, id) in suspects {
+      if Set.of(flip.map(pass => pass.rooms.at(target, id))).size > 1 {
         pages = Set.of(flip.map(pass => pass.found[target])).keys().sorted()
-        blamed.push(Blamed { target, part: at, pages })
+        blamed.push(Blamed { target, id, part: at, pages })
       }
     }
   }
@@ -192,30 +321,48 @@ fn blame(parts: [Part], flip: [Pass]) -> List<Blamed> {
   blamed
 }
 
-data Flip { blamed: List<Blamed>, is_circle: Bool }
+data Flip { blamed: List<Blamed>, is_circle: Bool, has_volumes: Bool }
 
 data Model {
   parts: List<Part>,
   format: Format,
   passes: List<Pass> = [],
   flips: List<Flip> = [],
-  refused_at: Int? = none,  // The first page whose number is too long.
+  refused_at: Place? = none,  // The first page whose number is too long.
 }
 
 fn paginate(due: [Due], format: Format) -> Model {
   var model = Model { parts: parts_of(due), format }, since = 0, idle_passes = 0
   var least = List.filled(due.count(each => each.target is not none), 0)
-  var rooms = least.map(_ => Int(number(0, format).size))
+  var rooms = Rooms { plain: least.map(_ => Int(number(0, format).size)) }
   loop {
     pass = lay_out(model.parts, rooms, format)
     model.passes.push(pass)
-    for page in 0..pass.pages.size {
-      if number(page, format).size > format.width - 6 { return Model { ..model, refused_at: page } }
+    for place in pass.places() {
+      if pass.top_number(place, format).size > format.width - 6 {
+        return Model { ..model, refused_at: place }
+      }
     }
 
-    rooms = List.filled_by(least.size, at => max(least[at], number(pass.found[at], format).size))
+    rooms = Rooms {
+      plain: List.filled_by(
+        least.size,
+        at => max(least[at], number(pass.found[at].page, format).size),
+      ),
+    }
+
+    for place in pass.places() {
+      for (target, id) in pass.page(place).flat_map(row => cited(row, model.parts)) {
+        if pass.found[target].volume == place.volume { continue }
+        rooms.full[id] = full_number(pass.found[target], format).size
+        if rooms.full[id] > format.width - 6 {
+          return Model { ..model, refused_at: pass.found[target] }
+        }
+      }
+    }
+
     if rooms == pass.rooms { return model }
-    if rooms.sum() <= pass.rooms.sum() { idle_passes += 1 }
+    if rooms.total() <= pass.rooms.total() { idle_passes += 1 }
 
     recent = model.passes[since..]
     repeated = recent.find_where(earlier => earlier.rooms == rooms)
@@ -223,42 +370,56 @@ fn paginate(due: [Due], format: Format) -> Model {
     flip = recent[(repeated else recent.size / 2)..]
     blamed = blame(model.parts, flip)
     for each in blamed {
-      least[each.target] = flip.map(earlier => earlier.rooms[each.target]).max() else 0
-      rooms[each.target] = max(rooms[each.target], least[each.target])
+      for earlier in flip {
+        least[each.target] = max(least[each.target], earlier.rooms.at(each.target, each.id))
+      }
+
+      rooms.plain[each.target] = max(rooms.plain[each.target], least[each.target])
     }
 
-    model.flips.push(Flip { blamed, is_circle: repeated is not none })
+    has_volumes = flip.any(earlier => earlier.volumes.size > 1)
+    model.flips.push(Flip { blamed, is_circle: repeated is not none, has_volumes })
     (since, idle_passes) = (model.passes.size, 0)
   }
 }
 
-fn Model.last(self) -> Pass { @passes[@passes.size - 1] }
+fn Model.last(self) -> read Pass { @passes[@passes.size - 1] }
+fn Model.has_volumes(self) -> Bool { @passes.any(pass => pass.volumes.size > 1) }
 
-// The heading whose title belongs at the top of the page that starts with this row.
-fn Model.heading_over(self, row: Row) -> Int? {
-  part = @parts[row.part]
-  if part.starts_page() and row.is_first { return none }
-  style: Style = if part.text[0].is_in_contents { :contents } else { :chapter }
+// The chapter or the contents that a row belongs to.
+fn Model.owner(self, row: Row) -> Int? {
+  style: Style = if @parts[row.part].text[0].is_in_contents { :contents } else { :chapter }
   @parts[..row.part + 1].find_last_where(each => each.style == style)
 }
 
-fn Model.running_head(self, first: Row, page: Int) -> Text {
-  var head = spell(@parts[@heading_over(first) else return ""].text, [])
-  while head.size + 3 + number(page, @format).size > @format.width {
+// The heading whose title belongs at the top of a page.
+fn Model.heading_over(self, place: Place) -> Int? {
+  first = @last().page(place)[0]
+  if starts_page(first, @parts) { none } else { @owner(first) }
+}
+
+fn Model.running_head(self, place: Place) -> Text {
+  var head = spell_title(@parts[@heading_over(place) else return ""].text)
+  while head.size + 3 + @last().top_number(place, @format).size > @format.width {
     head.truncate(head.find_last(' ') else 0)
   }
 
   head
 }
 
-fn Model.top_line(self, first: Row, page: Int) -> Text {
-  (head, own) = (@running_head(first, page), number(page, @format))
-  indent = min((@format.width - head.size) / 2, @format.width - own.size - 3 - head.size)
-  (" ".repeat(indent) + head).pad_end(@format.width - own.size) + own
+fn Model.top_line(self, place: Place) -> Text {
+  (head, top) = (@running_head(place), @last().top_number(place, @format))
+  indent = min((@format.width - head.size) / 2, @format.width - top.size - 3 - head.size)
+  (" ".repeat(indent) + head).pad_end(@format.width - top.size) + top
 }
 
-fn Model.line(self, row: Row, numbers: [Text], rooms: [Int]) -> Text {
-  (part, text) = (@parts[row.part], spell(row.text, numbers))
+fn Model.number_of(self, target: Int, volume: Int) -> Text {
+  place = @last().found[target]
+  if place.volume == volume { number(place.page, @format) } else { full_number(place, @format) }
+}
+
+fn Model.line(self, row: Row, volume: Int) -> Text {
+  (part, text) = (@parts[row.part], spell(row.text, (target, _) => @number_of(target, volume)))
   indent = if part.starts_page() {
     (@format.width - text.size) / 2
   } else {
@@ -266,34 +427,57 @@ fn Model.line(self, row: Row, numbers: [Text], rooms: [Int]) -> Text {
   }
 
   var line = " ".repeat(indent) + text
-  if row.is_last and part.leads_to is some(target) {
-    dots = @format.width - line.size - rooms[target] - 2
+  if part.leads_to is not none and cited(row, @parts).first() is some((target, id)) {
+    dots = @format.width - line.size - @last().rooms.at(target, id) - 2
     if dots >= 2 { line.add(" " + "\"".repeat(dots)) }
-    line = line.pad_end(@format.width - numbers[target].size) + numbers[target]
+    printed = @number_of(target, volume)
+    line = line.pad_end(@format.width - printed.size) + printed
   }
 
   line
 }
 
-fn Model.file(self) -> Text {
-  last = @last()
-  numbers = last.found.map(page => number(page, @format))
-  var file = ""
-  for page, rows in last.pages {
-    file.add("{@top_line(rows[0], page)}\r\n")
-    for at, row in rows {
-      if at > 0 and has_blank_above(row, @parts) { file.add("\r\n") }
-      file.add("{@line(row, numbers, last.rooms)}\r\n")
+fn Model.files(self) -> List<Text> {
+  var files = @last().volumes.map(_ => Text(""))
+  for place in @last().places() {
+    edit file = files[place.volume]
+    file.add("{@top_line(place)}\r\n")
+    for at, row in @last().page(place) {
+      if at > 0 and row.has_blank_above { file.add("\r\n") }
+      file.add("{@line(row, place.volume)}\r\n")
     }
 
     file.add("\u{c}")
   }
 
-  file
+  files
 }
 
-fn Model.page_list(self, pages: [Int], separator: Str) -> Text {
-  pages.map(page => "{@format.first_page + page}").join(separator)
+fn Model.overfull_volume(self) -> Int? {
+  limit = try @format.volume_pages
+  @last().volumes.find_where(pages => pages.size > limit)
+}
+
+// The line of the first paragraph in which a V would follow a roman page number.
+fn Model.run_on_line(self) -> Int? {
+  if @format.numbering != :roman { return none }
+  for part in @parts {
+    for at in 1..part.text.size {
+      touches = part.text[at - 1].what is :number_of(_) and part.text[at].gap == 0
+      if touches and @last().rooms.full.has(part.text[at].id) { return part.source_line }
+    }
+  }
+
+  none
+}
+
+fn Model.page_list(self, places: [Place], separator: Str, has_volumes: Bool) -> Text {
+  items = places.map(place => {
+    (if has_volumes { "volume {place.volume + 1}, page " } else { "" })
+      + "{@format.first_page + place.page}"
+  })
+
+  (if has_volumes { "" } else { "page " }) + items.join(separator)
 }
 
 fn listed(items: [Text]) -> Text { items.map(item => "\n  {item}").join("") }
@@ -302,7 +486,7 @@ fn section(title: Str, items: [Text]) -> Text {
   if items.is_empty() { "" } else { "\n{title}{listed(items)}" }
 }
 
-fn Model.culprits(self, flips: [Flip], names: [Text]) -> List<Text> {
+fn Model.culprits(self, flips: [Flip], names: [Text], has_volumes: Bool) -> List<Text> {
   var items = List<Text>()
   for each in flips.flat_map(flip => flip.blamed) {
     part = @parts[each.part]
@@ -312,7 +496,7 @@ fn Model.culprits(self, flips: [Flip], names: [Text]) -> List<Text> {
       "the contents entry for {names[each.target]}"
     }
 
-    _ = items.push_unique("{what}: page {@page_list(each.pages, " or ")}")
+    _ = items.push_unique("{what}: {@page_list(each.pages, " or ", has_volumes)}")
   }
 
   items
@@ -322,7 +506,9 @@ fn Model.shifts(self, names: [Text]) -> List<Text> {
   var items = List<Text>()
   for target, name in names {
     pages = @passes.map(pass => pass.found[target]).chunks_by(page => page).map(run => run[0])
-    if pages.size > 1 { items.push("{name}: page {@page_list(pages, " -> ")}") }
+    if pages.size > 1 {
+      items.push("{name}: {@page_list(pages, " -> ", @has_volumes())}")
+    }
   }
 
   items
@@ -330,8 +516,8 @@ fn Model.shifts(self, names: [Text]) -> List<Text> {
 
 fn Model.divided_words(self) -> List<Text> {
   var items = List<Text>()
-  for page, rows in @last().pages {
-    for row in rows.filter(each => each.text[0].gap == 0) {
+  for place in @last().places() {
+    for row in @last().page(place).filter(each => each.text[0].gap == 0) {
       part = @parts[row.part]
       what = if part.is_heading() {
         "heading"
@@ -341,9 +527,8 @@ fn Model.divided_words(self) -> List<Text> {
         "contents entry for the heading"
       }
 
-      _ = items.push_unique(
-        "a word in the {what} at line {part.source_line}: page {@page_list([page], "")}"
-      )
+      page = @page_list([place], "", @has_volumes())
+      _ = items.push_unique("a word in the {what} at line {part.source_line}: {page}")
     }
   }
 
@@ -352,9 +537,9 @@ fn Model.divided_words(self) -> List<Text> {
 
 fn Model.heads_cut_short(self) -> List<Text> {
   var items = List<Text>()
-  for page, rows in @last().pages {
-    heading = @parts[@heading_over(rows[0]) else continue]
-    if @running_head(rows[0], page) != spell(heading.text, []) {
+  for place in @last().places() {
+    heading = @parts[@heading_over(place) else continue]
+    if @running_head(place) != spell_title(heading.text) {
       _ = items.push_unique("the heading at line {heading.source_line}")
     }
   }
@@ -362,40 +547,80 @@ fn Model.heads_cut_short(self) -> List<Text> {
   items
 }
 
+fn Model.volume_list(self) -> Text {
+  if @format.volume_pages is none { return "" }
+  var text = ""
+  for at, pages in @last().volumes {
+    text.add("\nVolume {at + 1}: {pages.size.with_noun("page", "pages")}")
+  }
+
+  text
+}
+
+fn Model.cut_chapters(self, names: [Text]) -> List<Text> {
+  owners = @last().volumes.flat_map(pages => {
+    Set.of(
+      pages.flat_map(page => page.filter(row => not row.is_own).filter_map(row => @owner(row)))
+    ).keys()
+  })
+
+  cut = Set.of(owners.filter(owner => owners.count(each => each == owner) > 1)).keys().sorted()
+  cut.filter_map(owner => @parts[owner].text[0].target).map(target => names[target])
+}
+
 fn Model.note(self, names: [Text]) -> Text {
-  (pages, passes, shifts) = (@last().pages.size, @passes.size, @shifts(names))
+  (pages, passes, shifts) = (@last().places().size, @passes.size, @shifts(names))
   "{pages.with_noun("page", "pages")}, settled in {passes.with_noun("pass", "passes")}."
     + (if shifts.is_empty() { " Nothing shifted." } else { "" })
+    + @volume_list()
+    + section("Cut between volumes:", @cut_chapters(names))
     + section("Shifted between passes:", shifts)
-    + section("The layout kept flipping, so room was reserved for:", @culprits(@flips, names))
+    + section(
+      "The layout kept flipping, so room was reserved for:",
+      @culprits(@flips, names, @has_volumes()),
+    )
     + section("Divided, as longer than the line:", @divided_words())
     + section("Running heads cut short:", @heads_cut_short())
 }
 
+// Returns the model of the run that reserves room.
 fn compare(steps: [Step], contents: Contents, format: Format) -> Model {
   made = write(steps, contents)
-  model = paginate(made.due, format)
-  book = markup.parse(made.source, format.numbering)
-  if model.refused_at is some(page) {
-    expect settle.settle(book, format) fails lengths.NumberTooLong(long) and long.place.page == page
-    return model
-  }
-
-  layout = settle.settle(book, format)
-  expect output.encode(sheets.print(book, format, layout)[0], :brf).into_text_lossy()
-    == model.file()
-
-  names = List.filled_by(made.target_lines.size, at => "t{at} (line {made.target_lines[at]})")
-  expect note.settled(book, format, layout) == model.note(names)
-  if model.flips.is_empty() {
-    expect settle.settle(book, format, :stop) == layout
-  } else {
-    expect settle.settle(book, format, :stop) fails KeepsFlipping(flip)
-      and note.flipping(book, format, flip)
-        == "the layout keeps flipping, because of:{listed(model.culprits(model.flips[..1], names))}"
-  }
-
+  whole = Model { ..paginate(made.due, Format { ..format, volume_pages: none }), format }
+  bound = if format.volume_pages is none { whole } else { paginate(made.due, format) }
+  fits = whole.refused_at is none
+    and format.volume_pages is some(limit)
+    and whole.last().places().size <= limit
+  compare_run(made, if fits and whole.flips.is_empty() { whole } else { bound }, :stop)
+  model = if fits { whole } else { bound }
+  compare_run(made, model, :reserve)
   model
+}
+
+fn compare_run(made: writer.Writer, model: Model, on_flip: OnFlip) {
+  format = model.format
+  book = markup.parse(made.source, format.numbering)
+  names = List.filled_by(made.target_lines.size, at => "t{at} (line {made.target_lines[at]})")
+  if on_flip == :stop and model.flips.first() is some(first) {
+    culprits = model.culprits([first], names, first.has_volumes)
+    expect settle.settle(book, format, on_flip) fails KeepsFlipping(flip)
+      and note.flipping(book, format, flip)
+        == "the layout keeps flipping, because of:{listed(culprits)}"
+  } else if model.refused_at is some(place) {
+    expect settle.settle(book, format, on_flip) fails lengths.NumberTooLong(long)
+      and long.place == place
+  } else if model.overfull_volume() is some(volume) {
+    expect settle.settle(book, format, on_flip) fails settle.NoRoom(crowded)
+      and crowded.volume == volume
+  } else if model.run_on_line() is some(line) {
+    expect settle.settle(book, format, on_flip) fails settle.RunsOn(paragraph)
+      and paragraph.line == line
+  } else {
+    layout = settle.settle(book, format, on_flip)
+    printed = sheets.print(book, format, layout)
+    expect printed.map(volume => output.encode(volume, :brf).into_text_lossy()) == model.files()
+    expect note.settled(book, format, layout) == model.note(names)
+  }
 }
 
 test "the program agrees with the model" (
@@ -434,5 +659,39 @@ test "they agree on longer ones, which wander without repeating" {
 
 test "they agree that a book has outgrown its page numbers" {
   steps = List.filled(5, Step.chapter(1, none))
-  expect compare(steps, in_front, Format { width: 10, first_page: 996 }).refused_at == 4
+  expect compare(steps, in_front, Format { width: 10, first_page: 996 }).refused_at?.page == 4
+}
+
+test "they agree on books in volumes" (
+  steps: List<Step>,
+  contents: Contents,
+  numbering: Numbering,
+  start: Start,
+  extra_width: Extra,
+  extra_height: Extra,
+  binder: Binder,
+) {
+  format = small_format(numbering, start, extra_width, extra_height)
+  _ = compare(steps, contents, in_volumes(format, binder))
+}
+
+test "they agree on long books in volumes, many of which flip" {
+  set_time_limit(120s)
+  var flipped = 0, blamed_own_entries = 0
+  for seed in 600..660 {
+    numbering = Numbering.all[seed % 3]
+    format = Format {
+      width: 16 + seed % 11,
+      height: 2 + seed % 4,
+      numbering,
+      first_page: 1 + seed % 7,
+    }
+
+    contents = Contents { ..in_front, after: u8(seed % 5 * 50) }
+    model = compare(chaptered_book(seed), contents, in_volumes(format, 4 + seed % 13))
+    if not model.flips.is_empty() { flipped += 1 }
+    blamed_own_entries += model.flips.count(flip => flip.blamed.any(each => each.id == own))
+  }
+
+  expect flipped >= 10 and blamed_own_entries >= 3
 }

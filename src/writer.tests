@@ -34,6 +34,7 @@ pub data Due {
   target: Int? = none,
   title: Title? = none,  // The first cell of a chapter or the contents has this.
   is_in_contents: Bool = false,
+  id: Int = 0,  // Its index among all that's due.
 }
 
 pub type What = letter(u8) | number_of(Int) | entry_number(Int)
@@ -152,6 +153,8 @@ pub fn write(steps: [Step], contents: Contents) -> Writer {
 
   entries = writer.entries.map(due => Due { ..due, is_in_contents: true })
   writer.due = writer.due[..writer.entries_at] + entries + writer.due[writer.entries_at..]
+  for id, edit due in writer.due { due.id = id }
+
   writer
 }
 
@@ -164,6 +167,13 @@ pub table Start | page: Int {
 }
 
 pub type Extra = Int where 0 <= it <= 10
+
+pub type Binder = Int where 1 <= it <= 12
+
+// Its lines are wider by what a full number adds, in up to nine volumes.
+pub fn in_volumes(format: Format, volume_pages: Int) -> Format {
+  Format { ..format, width: format.width + 4, volume_pages }
+}
 
 pub fn small_format(
   numbering: Numbering,
@@ -186,4 +196,20 @@ pub fn long_book(seed: Int) -> List<Step> {
     9 if rng.below(3) == 0 => Step.section(3, 1 + rng.below(7))
     else => Step.word(1 + rng.below(7))
   })
+}
+
+// Half of such a book, in chapters. Its references lead just ahead, so they're often near the end
+// of a volume, and no two touch.
+pub fn chaptered_book(seed: Int) -> List<Step> {
+  var rng = random.new(seed), steps = List<Step>()
+  for step in long_book(seed)[..200] {
+    targets = steps.count(each => each is :mark(_) | :chapter(_, _) | :section(_, _))
+    steps.push(match step {
+      :reference(_, _) => Step.reference(u8(targets + rng.below(3)), false)
+      :paragraph if rng.below(3) == 0 => Step.chapter(1 + rng.below(7), 8 + rng.below(4))
+      else => step
+    })
+  }
+
+  steps
 }
