@@ -60,3 +60,50 @@ assert "Shifted" in proofread(make_book(10_000, 100, 0.005))
 assert "room was reserved" in proofread(make_book(1_000, 1_000, 0.05), "--numbering", "roman")
 
 assert "Divided" in proofread("KNOPQRS" * 300_000)
+
+
+def proofread_volumes(source, limit, *options):
+    """Reads the files as a reader would take them down. Every chapter is called TOP."""
+    with open("book", "w") as file:
+        file.write("{contents} LIST\n" + source)
+    command = [os.environ["PROGRAM"], "book", "--volume-pages", str(limit), *options]
+    note = subprocess.run([*command, "--out", "v.brf"], capture_output=True, check=True).stderr.decode()
+
+    def follow(text, here):
+        places = re.findall(f"(?:V(#[A-J]+)P)?({NUMBER})", text)
+        assert all(not volume or read_number(volume) != here for volume, _ in places)
+        return [(read_number(volume) if volume else here, read_number(page)) for volume, page in places]
+
+    sizes = [int(size) for size in re.findall(r"^Volume \d+: (\d+) page", note, re.M)]
+    cells, targets, numbers, chapters, entries = [], [], [], [], {}
+    for volume, size in enumerate(sizes, 1):
+        with open(f"v-{volume}.brf") as file:
+            sheets = file.read().split("\f")[:-1]
+        os.remove(f"v-{volume}.brf")
+        assert 1 <= len(sheets) == size <= limit
+        for page, sheet in enumerate(sheets, 1):
+            top, *rows = sheet.splitlines()
+            assert len(rows) <= 24 and all(len(row) <= 40 for row in [top, *rows])
+            assert follow(top.split()[-1], None) == [(volume if page == 1 else None, page)]
+            body = " ".join(rows)
+            if '"' in body:
+                entries.setdefault(volume, []).extend(follow(body, volume))
+                continue
+            if rows[0].startswith(" " * 18):
+                chapters.append((volume, page))
+            targets += [(volume, page)] * body.count("=")
+            numbers += follow(body, volume)
+            cells.append(re.sub(f"(V#[A-J]+P)?{NUMBER}", "#", body).replace(" ", ""))
+
+    assert os.listdir() == ["book"]
+    assert "".join(cells) == re.sub(r"\{.*?\}|\s", "", re.sub(r"\{ref .*?\}", "#", source))
+    assert numbers == [targets[int(at)] for at in re.findall(r"\{ref p(\d+)\}", source)]
+    assert entries.pop(1) == chapters
+    assert [(at, place) for at in entries for place in entries[at]] == [
+        (place[0], place) for place in chapters if place[0] > 1
+    ]
+    return note
+
+
+assert "Volume 25:" in proofread_volumes(make_book(10_000, 100, 0.005), 150)
+assert "Cut between" in proofread_volumes(make_book(1_000, 40, 0.05), 9, "--numbering", "roman")
