@@ -126,6 +126,7 @@ pub fn find_flip(attempts: [Attempt], next_rooms: Rooms, is_out_of_patience: Boo
 // because their paragraphs take the same lines either way.
 pub fn blame(blocks: [Block], flip: [Attempt]) -> List<Culprit> {
   claim are_culprits_of(result, blocks, flip)
+  claim every culprit in result { culprit.reference.label < flip[0].rooms.by_label.size }
 
   first = flip[0]
   var culprits = List<Culprit>()

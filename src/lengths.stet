@@ -1,20 +1,24 @@
 // Measures the page numbers that a pass came out with.
-import ./book { Book, references_in, symbols_of }
+import ./book { Book, Reference, references_in, symbols_of }
 import ./braille { Cell }
 import ./format { Format, Place }
 import ./lines { Line }
 import ./pages { Page }
-import ./rooms { Rooms }
+import ./rooms { Rooms, covers }
 import ./volumes { Volume }
 
 pub data NumberTooLong { place: Place, has_volumes: Bool }
 
 pub spec fn tops_fit(volumes: [Volume], format: Format) -> Bool {
-  every at, volume in volumes {
-    every page in 0..volume.size() {
-      format.top_number(Place { volume: at, page }, volumes.size > 1).size <= format.width
+  every place: Place {
+    if place.volume < volumes.size and place.page < volumes[place.volume].size() {
+      top_fits(place, volumes.size, format)
     }
   }
+}
+
+pub spec fn top_fits(place: Place, volume_count: Int, format: Format) -> Bool {
+  format.top_number(place, volume_count > 1).size <= format.width
 }
 
 pub spec fn full_numbers_fit(
@@ -26,9 +30,29 @@ pub spec fn full_numbers_fit(
 ) -> Bool {
   every at, volume in volumes {
     every page in 0..volume.size() {
-      every line in volume.page(page, pages).lines { fit_in_line(line, at, found, format, by_slot) }
+      every line in lines_at(volume, page, pages) { fit_in_line(line, at, found, format, by_slot) }
     }
   }
+}
+
+pub proof fn fit_on_page(
+  volumes: [Volume],
+  pages: [Page],
+  found: [Place],
+  format: Format,
+  by_slot: [u16],
+  place: Place,
+) {
+  require full_numbers_fit(volumes, pages, found, format, by_slot)
+  require place.volume < volumes.size, place.page < volumes[place.volume].size()
+  claim every line in lines_at(volumes[place.volume], place.page, pages) {
+    fit_in_line(line, place.volume, found, format, by_slot)
+  }
+}
+
+pub spec fn lines_at(volume: Volume, at: Int, pages: [Page]) -> [Line] {
+  if volume.contents.get(at) is some(page) { return page.lines }
+  pages.get(volume.start + at - volume.contents.size)?.lines else []
 }
 
 // Each reference that leads out of the line's volume has room for its full number.
@@ -40,11 +64,21 @@ pub spec fn fit_in_line(
   by_slot: [u16],
 ) -> Bool {
   every symbol in symbols_of(line.words) {
-    if symbol is :reference(reference)
-        and found.get(reference.label) is some(place)
-        and place.volume != here {
-      format.full_number(place).size <= (by_slot.get(reference.slot) else 0)
-    }
+    if symbol is :reference(reference) { fits_in_full(reference, here, found, format, by_slot) }
+  }
+}
+
+spec fn fits_in_full(
+  reference: Reference,
+  here: Int,
+  found: [Place],
+  format: Format,
+  by_slot: [u16],
+) -> Bool {
+  if found.get(reference.label) is some(place) and place.volume != here {
+    format.full_number(place).size <= (by_slot.get(reference.slot) else 0)
+  } else {
+    true
   }
 }
 
@@ -56,6 +90,7 @@ pub fn measure(
   pages: [Page],
   found: [Place],
 ) -> Rooms {
+  proved require every place in found { place.volume < volumes.size }
   claim if succeeds { result.by_label.size == found.size }
   claim if succeeds {
     every label, place in found { result.by_label[label] == format.number(place.page).size }
@@ -66,27 +101,50 @@ pub fn measure(
     full_numbers_fit(volumes, pages, found, format, result.by_slot)
   }
 
-  has_volumes = volumes.size > 1
-
-  // Every page prints its own number, so they all have to fit.
-  for at, volume in volumes {
-    for page in 0..volume.size() {
-      place = Place { volume: at, page }
-      _ = length_of(format.top_number(place, has_volumes), format)
-        else fail NumberTooLong { place, has_volumes }
-    }
-  }
-
+  check_tops(volumes, format)
   var by_slot = List.filled(book.slot_count, u16(0))
-  if has_volumes {
+  if volumes.size > 1 {
     for at, volume in volumes {
+      invariant full_numbers_fit(volumes[..at], pages, found, format, by_slot)
+
       for page in 0..volume.size() {
+        invariant full_numbers_fit(volumes[..at], pages, found, format, by_slot)
+        invariant every done in 0..page {
+          every line in lines_at(volume, done, pages) {
+            fit_in_line(line, at, found, format, by_slot)
+          }
+        }
+
         measure_full(edit by_slot, volume.page(page, pages).lines, at, found, format)
       }
     }
   }
 
   Rooms { by_label: found.map(place => u16(format.number(place.page).size)), by_slot }
+}
+
+// Every page prints its own number, so they all have to fit.
+fn check_tops(volumes: [Volume], format: Format) {
+  claim if succeeds { tops_fit(volumes, format) }
+
+  has_volumes = volumes.size > 1
+  for at, volume in volumes {
+    invariant every done: Place {
+      if done.volume < at and done.page < volumes[done.volume].size() {
+        top_fits(done, volumes.size, format)
+      }
+    }
+
+    for page in 0..volume.size() {
+      invariant every done: Place {
+        if done.volume == at and done.page < page { top_fits(done, volumes.size, format) }
+      }
+
+      place = Place { volume: at, page }
+      _ = length_of(format.top_number(place, has_volumes), format)
+        else fail NumberTooLong { place, has_volumes }
+    }
+  }
 }
 
 // `lines` are printed in `volume`.
@@ -97,8 +155,23 @@ fn measure_full(
   found: [Place],
   format: Format,
 ) {
-  for line in lines {
-    for reference in references_in(line.words) {
+  claim covers(by_slot, old by_slot)
+  claim if succeeds {
+    every line in lines { fit_in_line(line, volume, found, format, by_slot) }
+  }
+
+  for at, line in lines {
+    invariant covers(by_slot, old by_slot)
+    invariant every done in lines[..at] { fit_in_line(done, volume, found, format, by_slot) }
+
+    references = references_in(line.words)
+    for count, reference in references {
+      invariant covers(by_slot, old by_slot)
+      invariant every done in lines[..at] { fit_in_line(done, volume, found, format, by_slot) }
+      invariant every done in references[..count] {
+        fits_in_full(done, volume, found, format, by_slot)
+      }
+
       place = found[reference.label]
       if place.volume == volume { continue }
       length = length_of(format.full_number(place), format)

@@ -53,8 +53,7 @@ spec fn is_her_book(printed: [List<Sheet>], options: Options) -> Bool {
     any lay_out(_, _, _) returned layout {
       asked == options
         and is_finished(layout, book, format)
-        and printed.size == layout.volumes.size
-        and every at, volume in printed { are_printed_from(volume, at, book, format, layout) }
+        and are_printed_from(printed, book, format, layout)
     }
   }
 }
@@ -198,6 +197,8 @@ fn joined(take volumes: List<List<Sheet>>) -> List<Sheet> {
 
 // Returns the name of the file after the last volume's, if it exists.
 fn save_volumes(volumes: [List<Sheet>], code: Code, out: Str, book: Path) -> Text? {
+  claim before edition.save(_, files) { are_files_of(files, volumes, code) }
+
   var names = List<Text>()
   for at in 0..volumes.size + 1 {
     names.push(edition.file_name(out, at) else fail not_written("--out has to name a file"))
@@ -216,9 +217,14 @@ fn save_volumes(volumes: [List<Sheet>], code: Code, out: Str, book: Path) -> Tex
     fail not_written("{e}")
   }
 
-  files = volumes.map(volume => output.encode(volume, code))
-  edition.save(names, files) catch e { fail not_written(e.message) }
+  edition.save(names, encode_each(volumes, code)) catch e { fail not_written(e.message) }
   if has_leftover { next } else { none }
+}
+
+fn encode_each(volumes: [List<Sheet>], code: Code) -> List<List<u8>> {
+  claim are_files_of(result, volumes, code)
+
+  volumes.map(volume => output.encode(volume, code))
 }
 
 fn not_written(reason: Str) -> Failure {

@@ -20,6 +20,10 @@ pub fn Rooms.at(self, reference: Reference) -> u16 {
   max(@by_label[reference.label], @by_slot[reference.slot])
 }
 
+pub spec fn covers(rooms: [u16], least: [u16]) -> Bool {
+  rooms.size == least.size and every at, room in rooms { least[at] <= room }
+}
+
 pub spec fn symbol_room(symbol: Symbol, rooms: Rooms) -> Int {
   if symbol is :reference(reference) { room_for(reference, rooms) } else { 1 }
 }

@@ -1,7 +1,7 @@
 // Chooses how much room the next pass leaves for each page number.
 import ./book { Block }
 import ./flips { Attempt, Culprit, are_culprits_of }
-import ./rooms { Rooms, room_for }
+import ./rooms { Rooms, covers, room_for }
 
 // How many passes may go by without the numbers getting longer overall, before that counts as a
 // flip. The other passes need no limit, since numbers can't get longer forever.
@@ -21,10 +21,6 @@ pub type Search {
   claim @patience_left > 0
   claim covers(@rooms.by_label, @reserved)
     and every attempt in @attempts { covers(attempt.rooms.by_label, @reserved) }
-
-pub spec fn covers(rooms: [u16], reserved: [u16]) -> Bool {
-  rooms.size == reserved.size and every label, room in rooms { reserved[label] <= room }
-}
 
 // The first pass guesses that every number has the same length.
 pub fn Search.new(label_count: Size, slot_count: Size, guess: u16) -> Search {

@@ -2,13 +2,15 @@
 import ./book { Book, Word, text_of, titles_to_list }
 import ./contents { is_entry_for }
 import ./flips { Attempt, Culprit }
-import ./format { Format, Place }
-import ./lengths { NumberTooLong, full_numbers_fit, length_of, tops_fit }
+import ./format { Format, Place, VolumePages }
+import ./lengths {
+  NumberTooLong, full_numbers_fit, fit_in_line, length_of, lines_at, top_fits, tops_fit,
+}
 import ./lines { fits, follow_blocks, has_its_division, lines_from, set_lines, symbols_in }
 import ./pages { Page, is_well_filled, lines_on, text_on }
 import ./rooms { Rooms }
 import ./search { KeepsFlipping, OnFlip, Search }
-import ./volumes { Volume, bind, is_at, place_of, share_out }
+import ./volumes { Volume, bind, is_at, is_set, lists_just, place_of, share_out }
 import ./wrap
 
 pub data Layout {
@@ -43,12 +45,26 @@ pub data NoRoom { volume: Size }
 pub data RunsOn { line: Int }
 
 pub spec fn is_finished(layout: Layout, book: Book, format: Format) -> Bool {
+  opaque
+
+  is_laid_out(layout, book, format)
+    and if format.volume_pages is some(limit) {
+      every volume in layout.volumes { 1 <= volume.size() <= limit }
+    } else {
+      layout.volumes.size == 1
+    }
+}
+
+pub spec fn is_laid_out(layout: Layout, book: Book, format: Format) -> Bool {
   text_on(layout.pages) == text_of(book.blocks)
     and follow_blocks(lines_on(layout.pages), book.blocks)
     and (every page in layout.pages { is_well_filled(page, format.height) })
     and (every line in lines_on(layout.pages) { fits(line, format.width, layout.rooms) })
     and (every line in lines_on(layout.pages) { has_its_division(line, book.blocks) })
     and share_out(layout.volumes, layout.pages.size)
+    and (every at, volume in layout.volumes {
+      is_set(volume, format, layout.rooms) and lists_just(volume, book.blocks, layout.found, at)
+    })
     and tops_fit(layout.volumes, format)
     and full_numbers_fit(layout.volumes, layout.pages, layout.found, format, layout.rooms.by_slot)
     and layout.found.size == book.targets.size
@@ -86,14 +102,46 @@ pub proof fn chapters_start_their_pages(layout: Layout, book: Book, format: Form
     == lines_on(layout.pages[..at]) + layout.pages[at].lines + lines_on(layout.pages[at + 1..])
 }
 
+// Any page of any volume is of the right size, and has room for the numbers that it prints.
+pub proof fn every_page_fits(layout: Layout, book: Book, format: Format, place: Place) {
+  require is_finished(layout, book, format)
+  require place.volume < layout.volumes.size, place.page < layout.volumes[place.volume].size()
+  claim top_fits(place, layout.volumes.size, format)
+  claim is_well_filled(layout.page(place), format.height)
+  claim every line in layout.page(place).lines { fits(line, format.width, layout.rooms) }
+  claim every line in layout.page(place).lines {
+    fit_in_line(line, place.volume, layout.found, format, layout.rooms.by_slot)
+  }
+
+  claim layout.found.size == layout.rooms.by_label.size and every label, found in layout.found {
+    format.number(found.page).size <= layout.rooms.by_label[label]
+  }
+
+  volume = layout.volumes[place.volume]
+  lengths.fit_on_page(
+    layout.volumes, layout.pages, layout.found, format, layout.rooms.by_slot, place,
+  )
+  prove layout.page(place).lines == lines_at(volume, place.page, layout.pages)
+  if place.page < volume.contents.size {
+    has_lines_of(volume.contents, place.page)
+  } else {
+    has_lines_of(layout.pages, volume.start + place.page - volume.contents.size)
+  }
+}
+
+proof fn has_lines_of(all: [Page], at: Int) {
+  require 0 <= at < all.size
+  claim every line in all[at].lines { lines_on(all).has(line) }
+}
+
 pub fn settle(book: Book, format: Format, on_flip: OnFlip = :reserve) -> Layout {
   claim if succeeds { is_finished(result, book, format) }
   claim if fails KeepsFlipping(flip) { on_flip == :stop and flip.culprits.size > 0 }
 
-  limit = format.volume_pages else return run_passes(book, format, on_flip)
+  limit = format.volume_pages else return run_passes(book, format, none, on_flip)
   if undivided(book, format, on_flip) is some(whole) and whole.pages.size <= limit { return whole }
 
-  layout = run_passes(book, format, on_flip)
+  layout = run_passes(book, format, limit, on_flip)
   if layout.volumes.find_where(volume => volume.size() > limit) is some(volume) {
     fail NoRoom { volume }
   }
@@ -125,7 +173,11 @@ fn runs_on(word: Word, rooms: Rooms) -> Bool {
 // A book that fits in one volume keeps its pages, even if an early pass overflows it. One that
 // can't be laid out whole may still do in volumes, whose pages have other numbers.
 fn undivided(book: Book, format: Format, on_flip: OnFlip) -> Layout? {
-  run_passes(book, Format { ..format, volume_pages: none }, on_flip) catch e {
+  claim if succeeds and result is some(layout) {
+    is_laid_out(layout, book, format) and layout.volumes.size == 1
+  }
+
+  run_passes(book, format, none, on_flip) catch e {
     match e {
       NumberTooLong(_) | KeepsFlipping(_) => none
       wrap.BadProposal(bad) => fail bad
@@ -133,7 +185,11 @@ fn undivided(book: Book, format: Format, on_flip: OnFlip) -> Layout? {
   }
 }
 
-fn run_passes(book: Book, format: Format, on_flip: OnFlip) -> Layout {
+fn run_passes(book: Book, format: Format, limit: VolumePages?, on_flip: OnFlip) -> Layout {
+  claim if succeeds { is_laid_out(result, book, format) }
+  claim if succeeds and limit is none { result.volumes.size == 1 }
+  claim if fails KeepsFlipping(flip) { on_flip == :stop and flip.culprits.size > 0 }
+
   guess = length_of(format.number(0), format)
     else fail NumberTooLong { place: Place { volume: 0, page: 0 }, has_volumes: false }
 
@@ -144,8 +200,9 @@ fn run_passes(book: Book, format: Format, on_flip: OnFlip) -> Layout {
     lines = set_lines(book.blocks, format.width, rooms)
     filled = pages.fill(lines, format.height)
     located = pages.locate(book.targets, filled)
-    bound = bind(book.blocks, filled, located, format, rooms)
+    bound = bind(book.blocks, filled, located, format, limit, rooms)
     found = located.map(page => place_of(page, bound))
+    proof volumes.lists_by_place(bound, book.blocks, located, found, filled.size)
     measured = lengths.measure(book, format, bound, filled, found)
     passes.push(found)
     if bound.size > 1 { had_volumes = true }

@@ -85,8 +85,19 @@ spec fn is_cut_to_fit(head: [Word], title: [Word], room: Int) -> Bool {
     and (head.size == title.size or span(title[..head.size + 1], no_rooms) > room)
 }
 
-// The sheets are those of volume `here`.
 pub spec fn are_printed_from(
+  printed: [List<Sheet>],
+  book: Book,
+  format: Format,
+  layout: Layout,
+) -> Bool {
+  opaque
+
+  printed.size == layout.volumes.size
+    and every here, sheets in printed { is_volume_from(sheets, here, book, format, layout) }
+}
+
+spec fn is_volume_from(
   sheets: [Sheet],
   here: Size,
   book: Book,
@@ -114,8 +125,7 @@ spec fn is_printed_from(
 // The sheets of each volume.
 pub fn print(book: Book, format: Format, layout: Layout) -> List<List<Sheet>> {
   proved require is_finished(layout, book, format)
-  claim result.size == layout.volumes.size
-  claim every here, sheets in result { are_printed_from(sheets, here, book, format, layout) }
+  claim are_printed_from(result, book, format, layout)
 
   numbers = numbers_of(layout.found, format)
   var printed = List<List<Sheet>>()
@@ -138,6 +148,12 @@ fn print_sheet(
   numbers: [Number],
   place: Place,
 ) -> Sheet {
+  proved require is_finished(layout, book, format) and numbers == numbers_of(layout.found, format)
+  proved require place.volume < layout.volumes.size
+    and place.page < layout.volumes[place.volume].size()
+  claim is_printed_from(result, place, book, format, layout)
+
+  proof settle.every_page_fits(layout, book, format, place)
   number = as_row(format.top_number(place, layout.volumes.size > 1))
   lines = layout.page(place).lines
   Sheet {

@@ -1,6 +1,8 @@
 // Shares a book's pages out among volumes, and gives each later volume its own contents.
+part proofs/volumes
+
 import ./book { Block, Label, Reference, own_slot }
-import ./format { Format, Place }
+import ./format { Format, Place, VolumePages }
 import ./lines { fits, follow_blocks, set_lines }
 import ./pages { Page, fill, is_on_page, is_well_filled, lines_on }
 import ./rooms { Rooms }
@@ -13,7 +15,7 @@ pub data Volume {
   contents: List<Page> = [],
 }
 
-pub fn Volume.size(self) -> Int { @contents.size + @end - @start }
+pub fn Volume.size(self) -> Size { @contents.size + @end - @start }
 
 // A page of the volume, where `pages` are the book's.
 pub fn Volume.page(self, at: Size, pages: [Page]) -> read Page {
@@ -25,11 +27,67 @@ pub spec fn share_out(volumes: [Volume], page_count: Int) -> Bool {
   (volumes.last()?.end else 0) == page_count and every at, volume in volumes {
     volume.start == (if at == 0 { 0 } else { volumes[at - 1].end })
       and volume.start < volume.end <= page_count
+      and every earlier in volumes[..at] { earlier.end <= volume.start }
+  }
+}
+
+// Read in order, the volumes have each of the book's pages once.
+pub proof fn volumes_hold_every_page(volumes: [Volume], pages: [Page]) {
+  require share_out(volumes, pages.size)
+  decreases volumes.size
+  claim volumes.flat_map(volume => pages[volume.start..volume.end]) == pages
+
+  if volumes.last() is some(last) {
+    volumes_hold_every_page(volumes[..volumes.size - 1], pages[..last.start])
+  }
+}
+
+// A volume's own contents has all of its listing and nothing else, on pages of the right size.
+pub spec fn is_set(volume: Volume, format: Format, rooms: Rooms) -> Bool {
+  follow_blocks(lines_on(volume.contents), volume.listing)
+    and (every page in volume.contents { is_well_filled(page, format.height) })
+    and every line in lines_on(volume.contents) {
+      fits(line, format.width, rooms) and line.block < volume.listing.size
+    }
+}
+
+// The first volume has no contents of its own. In another, that has the book's title for it, and
+// the entries that lead to that volume and no others. If there are none, it's left out.
+pub spec fn lists_just(volume: Volume, blocks: [Block], found: [Place], here: Int) -> Bool {
+  lists(volume, blocks, blocks.filter(block => leads_into(block, found, here)))
+}
+
+spec fn leads_into(block: Block, found: [Place], volume: Int) -> Bool {
+  block.leads_to is some(entry) and found.get(entry.label)?.volume == volume
+}
+
+pub spec fn lists_its_pages(volume: Volume, blocks: [Block], found: [Size]) -> Bool {
+  lists(
+    volume,
+    blocks,
+    blocks.filter(block => leads_between(block, found, volume.start, volume.end)),
+  )
+}
+
+spec fn leads_between(block: Block, found: [Size], start: Int, end: Int) -> Bool {
+  block.leads_to is some(entry) and found.get(entry.label) is some(page) and start <= page < end
+}
+
+spec fn lists(volume: Volume, blocks: [Block], entries: [Block]) -> Bool {
+  heading = blocks.first_where(block => block.kind == :contents)
+  if volume.start == 0 or heading is none or entries.is_empty() { return volume.listing.is_empty() }
+  volume.listing.first() == heading and are_copies(volume.listing[1..], entries)
+}
+
+spec fn are_copies(copies: [Block], entries: [Block]) -> Bool {
+  (every entry in entries { copies.has(own_entry(entry)) }) and every each in copies {
+    any entry in entries { each == own_entry(entry) }
   }
 }
 
 // The entry as a volume's own contents has it.
-pub fn own_entry(entry: Block, reference: Reference) -> Block {
+fn own_entry(entry: Block) -> Block {
+  reference = entry.leads_to else return entry
   Block { ..entry, leads_to: Reference { label: reference.label, slot: own_slot } }
 }
 
@@ -48,18 +106,30 @@ pub fn bind(
   pages: [Page],
   found: [Size],
   format: Format,
+  volume_pages: VolumePages?,
   rooms: Rooms,
 ) -> List<Volume> {
   require pages.size > 0
   claim if succeeds { share_out(result, pages.size) }
-  claim if succeeds and format.volume_pages is none { result.size == 1 }
+  claim if succeeds and volume_pages is none { result.size == 1 }
+  claim if succeeds {
+    every volume in result {
+      is_set(volume, format, rooms) and lists_its_pages(volume, blocks, found)
+    }
+  }
 
-  limit = format.volume_pages else return [Volume { start: 0, end: pages.size }]
+  limit = volume_pages else return [Volume { start: 0, end: pages.size }]
   heading = copy blocks.first_where(block => block.kind == :contents)
   binder = Binder { format, rooms, heading, entries: entries_by_page(blocks, found, pages.size) }
   var volumes = List<Volume>(), done = 0
   while done < pages.size {
+    invariant done <= pages.size and share_out(volumes, done)
+    invariant every each in volumes {
+      is_set(each, format, rooms) and lists_its_pages(each, blocks, found)
+    }
+
     volume = binder.next_volume(done, pages, limit)
+    proof lists_what_starts_there(binder, volume, blocks, found)
     done = volume.end
     volumes.push(volume)
   }
@@ -68,18 +138,23 @@ pub fn bind(
 }
 
 fn entries_by_page(blocks: [Block], found: [Size], page_count: Size) -> List<List<Block>> {
+  claim result.size == page_count and are_by_page(result, blocks, found)
+
   var entries = List.filled(page_count, List<Block>())
-  for block in blocks {
-    if block.leads_to is some(reference) {
-      entries[found[reference.label]].push(own_entry(block, reference))
-    }
+  for at, block in blocks {
+    invariant entries.size == page_count and are_by_page(entries, blocks[..at], found)
+
+    if block.leads_to is some(reference) { entries[found[reference.label]].push(own_entry(block)) }
   }
 
   entries
 }
 
 // Takes all that fits, and then gives back the start of a chapter if half a volume is left.
-fn Binder.next_volume(self, start: Size, pages: [Page], limit: Int) -> Volume {
+fn Binder.next_volume(self, start: Size, pages: [Page], limit: VolumePages) -> Volume {
+  proved require start < pages.size == @entries.size
+  claim if succeeds { result.start == start and @made(result) }
+
   fullest = @fullest_volume(start, start + min(limit, pages.size - start), limit)
   if fullest.end == pages.size { return fullest }
   end = last_break(pages, start, fullest.end) else return fullest
@@ -90,6 +165,8 @@ fn Binder.next_volume(self, start: Size, pages: [Page], limit: Int) -> Volume {
 
 // The last page after `start`, and up to `end`, that starts a chapter or the contents.
 fn last_break(pages: [Page], start: Size, end: Size) -> Size? {
+  claim if result is some(at) { start < at <= end }
+
   for at in reverse start + 1..end + 1 {
     if pages[at].lines[0].division != pages[at - 1].lines[0].division { return at }
   }
@@ -99,8 +176,13 @@ fn last_break(pages: [Page], start: Size, end: Size) -> Size? {
 
 // More pages never make a contents shorter, so this can search by halves.
 fn Binder.fullest_volume(self, start: Size, latest_end: Size, limit: Int) -> Volume {
+  proved require start < latest_end <= @entries.size
+  claim if succeeds { result.start == start and @made(result) }
+
   var fullest = @volume(start, start + 1), too_far = latest_end + 1
   while fullest.end + 1 < too_far {
+    invariant fullest.start == start and @made(fullest) and too_far <= latest_end + 1
+
     tried = @volume(start, (fullest.end + too_far) / 2)
     if tried.size() <= limit { fullest = tried } else { too_far = tried.end }
   }
@@ -109,6 +191,11 @@ fn Binder.fullest_volume(self, start: Size, latest_end: Size, limit: Int) -> Vol
 }
 
 fn Binder.volume(self, start: Size, end: Size) -> Volume {
+  proved require start < end <= @entries.size
+  claim if succeeds {
+    result.start == start and result.end == end and @made(result)
+  }
+
   if start == 0 { return Volume { start, end } }
   entries = @entries[start..end].flat_map(on_page => on_page)
   if @heading is some(heading) and not entries.is_empty() {
@@ -129,8 +216,16 @@ pub spec fn is_at(position: Int, place: Place, volumes: [Volume], pages: [Page])
 
 // Where one of the book's pages is bound.
 pub fn place_of(page: Size, volumes: [Volume]) -> Place {
+  claim if share_out(volumes, volumes.last()?.end else 0) { is_place_of(result, page, volumes) }
+
   at = volumes.partition_point(volume => volume.end <= page)
   Place { volume: at, page: volumes[at].contents.size + page - volumes[at].start }
+}
+
+pub spec fn is_place_of(place: Place, page: Int, volumes: [Volume]) -> Bool {
+  volumes.get(place.volume) is some(volume)
+    and volume.start <= page < volume.end
+    and place.page == volume.contents.size + page - volume.start
 }
 
 // The blocks that end one volume and carry on in the next.

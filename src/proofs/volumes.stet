@@ -1,0 +1,91 @@
+// Why each volume's own contents lists just the headings that start in it.
+part of volumes
+
+spec fn are_by_page(entries: [List<Block>], blocks: [Block], found: [Size]) -> Bool {
+  every page, copies in entries {
+    are_copies(copies, blocks.filter(block => leads_between(block, found, page, page + 1)))
+  }
+}
+
+// The volume's own contents is made from the binder's heading and entries.
+spec fn Binder.made(self, volume: Volume) -> Bool {
+  is_set(volume, @format, @rooms)
+    and volume.start < volume.end <= @entries.size
+    and volume.listing == @listing(volume.start, volume.end)
+}
+
+spec fn Binder.listing(self, start: Int, end: Int) -> [Block] {
+  entries = @entries[start..end].flat_map(on_page => on_page)
+  if start > 0 and @heading is some(heading) and not entries.is_empty() {
+    [heading] + entries
+  } else {
+    []
+  }
+}
+
+proof fn lists_what_starts_there(binder: Binder, volume: Volume, blocks: [Block], found: [Size]) {
+  require binder.made(volume), are_by_page(binder.entries, blocks, found)
+  require binder.heading == blocks.first_where(block => block.kind == :contents)
+  claim lists_its_pages(volume, blocks, found)
+
+  copies_add_up(binder.entries, blocks, found, volume.start, volume.end)
+}
+
+proof fn copies_add_up(
+  entries: [List<Block>],
+  blocks: [Block],
+  found: [Size],
+  start: Int,
+  end: Int,
+) {
+  require are_by_page(entries, blocks, found), 0 <= start <= end <= entries.size
+  decreases end
+  claim are_copies(
+    entries[start..end].flat_map(on_page => on_page),
+    blocks.filter(block => leads_between(block, found, start, end)),
+  )
+
+  if start < end {
+    copies_add_up(entries, blocks, found, start, end - 1)
+    prove entries[start..end].flat_map(on_page => on_page)
+      == entries[start..end - 1].flat_map(on_page => on_page) + entries[end - 1]
+    copies_join(
+      entries[start..end - 1].flat_map(on_page => on_page),
+      entries[end - 1],
+      blocks.filter(block => leads_between(block, found, start, end - 1)),
+      blocks.filter(block => leads_between(block, found, end - 1, end)),
+      blocks.filter(block => leads_between(block, found, start, end)),
+    )
+  }
+}
+
+proof fn copies_join(
+  copies: [Block],
+  more_copies: [Block],
+  entries: [Block],
+  more: [Block],
+  all: [Block],
+) {
+  require are_copies(copies, entries), are_copies(more_copies, more)
+  require every entry in all { entries.has(entry) or more.has(entry) }
+  require every entry in entries { all.has(entry) }
+  require every entry in more { all.has(entry) }
+  claim are_copies(copies + more_copies, all)
+}
+
+pub proof fn lists_by_place(
+  volumes: [Volume],
+  blocks: [Block],
+  pages: [Size],
+  places: [Place],
+  page_count: Int,
+) {
+  require share_out(volumes, page_count), places.size == pages.size
+  require every label, page in pages { is_place_of(places[label], page, volumes) }
+  require every volume in volumes { lists_its_pages(volume, blocks, pages) }
+  claim every at, volume in volumes { lists_just(volume, blocks, places, at) } by {
+    prove every block in blocks {
+      leads_into(block, places, at) == leads_between(block, pages, volume.start, volume.end)
+    }
+  }
+}
