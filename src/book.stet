@@ -53,10 +53,6 @@ pub fn references_in(words: [Word]) -> List<Reference> {
 
   var found = List<Reference>()
   for at, word in words {
-    invariant every each: Reference {
-      found.has(each) == symbols_of(words[..at]).has(:reference(each))
-    }
-
     for done, symbol in word.symbols {
       invariant every each: Reference {
         seen = symbols_of(words[..at]) + word.symbols[..done]

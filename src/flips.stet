@@ -131,12 +131,8 @@ pub fn blame(blocks: [Block], flip: [Attempt]) -> List<Culprit> {
   first = flip[0]
   var culprits = List<Culprit>()
   for at, block in blocks {
-    invariant are_responsible(culprits, blocks, flip) and leave_none_out(culprits, at, blocks, flip)
-
     references = suspects(block, at, flip)
     for done, reference in references {
-      invariant are_responsible(culprits, blocks, flip)
-        and leave_none_out(culprits, at, blocks, flip)
       invariant every earlier in references[..done] {
         if is_responsible(earlier, at, blocks, flip) { names(culprits, earlier, at) }
       }

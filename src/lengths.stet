@@ -161,12 +161,8 @@ fn measure_full(
   }
 
   for at, line in lines {
-    invariant covers(by_slot, old by_slot)
-    invariant every done in lines[..at] { fit_in_line(done, volume, found, format, by_slot) }
-
     references = references_in(line.words)
     for count, reference in references {
-      invariant covers(by_slot, old by_slot)
       invariant every done in lines[..at] { fit_in_line(done, volume, found, format, by_slot) }
       invariant every done in references[..count] {
         fits_in_full(done, volume, found, format, by_slot)

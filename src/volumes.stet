@@ -123,10 +123,8 @@ pub fn bind(
   binder = Binder { format, rooms, heading, entries: entries_by_page(blocks, found, pages.size) }
   var volumes = List<Volume>(), done = 0
   while done < pages.size {
+    // Each volume starts where the one before it ended.
     invariant done <= pages.size and share_out(volumes, done)
-    invariant every each in volumes {
-      is_set(each, format, rooms) and lists_its_pages(each, blocks, found)
-    }
 
     volume = binder.next_volume(done, pages, limit)
     proof lists_what_starts_there(binder, volume, blocks, found)

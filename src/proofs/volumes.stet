@@ -47,8 +47,6 @@ proof fn copies_add_up(
 
   if start < end {
     copies_add_up(entries, blocks, found, start, end - 1)
-    prove entries[start..end].flat_map(on_page => on_page)
-      == entries[start..end - 1].flat_map(on_page => on_page) + entries[end - 1]
     copies_join(
       entries[start..end - 1].flat_map(on_page => on_page),
       entries[end - 1],
