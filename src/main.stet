@@ -137,7 +137,8 @@ fn lay_out(book: Book, format: Format, on_flip: OnFlip) -> Layout {
       }
       settle.RunsOn(paragraph) => Failure {
         trouble: :book,
-        message: "line {paragraph.line}: in this paragraph, the V of a full page number would be read as part of the page number before it",
+        message: "line {paragraph.line}: in this paragraph, the V of a full page number "
+          + "would be read as part of the page number before it",
       }
       search.KeepsFlipping(flip) => Failure {
         trouble: :flipping,

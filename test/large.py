@@ -67,12 +67,13 @@ def proofread_volumes(source, limit, *options):
     with open("book", "w") as file:
         file.write("{contents} LIST\n" + source)
     command = [os.environ["PROGRAM"], "book", "--volume-pages", str(limit), *options]
-    note = subprocess.run([*command, "--out", "v.brf"], capture_output=True, check=True).stderr.decode()
+    run = subprocess.run([*command, "--out", "v.brf"], capture_output=True, check=True)
+    note = run.stderr.decode()
 
     def follow(text, here):
         places = re.findall(f"(?:V(#[A-J]+)P)?({NUMBER})", text)
         assert all(not volume or read_number(volume) != here for volume, _ in places)
-        return [(read_number(volume) if volume else here, read_number(page)) for volume, page in places]
+        return [(read_number(v) if v else here, read_number(page)) for v, page in places]
 
     sizes = [int(size) for size in re.findall(r"^Volume \d+: (\d+) page", note, re.M)]
     cells, targets, numbers, chapters, entries = [], [], [], [], {}
