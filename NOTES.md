@@ -7,6 +7,9 @@
 - **Should room for a full number be reserved in every reference to its target?** Here it is, as in any
   flip, so a reference that's always plain can end its line early, and an entry can lose guide dots.
   The alternative is to reserve it only in the references responsible.
+- **May the program be allowed to write to any folder?** Here package.stet allows it, since the volumes
+  are beside `--out` and a limit can't name that folder. The alternative is to allow only the working
+  folder and those below it, and refuse volumes anywhere else.
 
 ## Rules that must always hold
 1. No cell of my text is lost, doubled or reordered, even in a word longer than the line. Read in

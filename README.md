@@ -21,6 +21,7 @@ The pages go to `--out`, or else to standard output. The note goes to standard e
 | `--width`, `--height` | 40, 25 | Cells in a line, and lines on a page. The top line has the running head and the page number. |
 | `--numbering` | `upper` | Page 12 is `#AB` in `upper`, `#12` in `lower` and `;XII` in `roman`. |
 | `--first-page` | 1 | The number of the first page. |
+| `--volume-pages` | | Binds the book in volumes of at most this many pages. See below. |
 | `--code` | `brf` | `brf` is Braille ASCII with CR LF, and `unicode` is for a screen. A form feed ends each page. |
 | `--on-flip` | `reserve` | If the layout keeps flipping, `reserve` leaves room for the longer number, and `stop` names the references responsible. |
 
@@ -29,9 +30,29 @@ The sample flips at this size, since v is shorter than iv:
     tmp/main sample/gull-rock.txt --width 28 --height 11 --numbering roman --code unicode
     tmp/main sample/gull-rock.txt --width 28 --height 11 --numbering roman --on-flip stop
 
-It exits with 1 for a mistake in the book or a page number that doesn't fit, 2 for a wrong option or
-a book that can't be read, 3 if the pages can't be written, 4 if it stopped at a flip, and 5 if it
-refused the lines that Python proposed. If Python itself dies, it exits with 101 and writes no pages.
+It exits with 1 for a mistake in the book, a page number that doesn't fit or a volume with no room
+beside its contents, 2 for a wrong option, a book that can't be read or output that would overwrite
+it, 3 if the pages can't be written, 4 if it stopped at a flip, and 5 if it refused the lines that
+Python proposed. If Python itself dies, it exits with 101 and writes no pages.
+
+## Volumes
+    tmp/main sample/gull-rock.txt --width 30 --height 10 --volume-pages 6 --out tmp/gull.brf
+
+This writes `tmp/gull-1.brf`, `tmp/gull-2.brf` and so on, and no `tmp/gull.brf`. The number goes
+before the last dot of the file's name, or else at its end. If any volume can't be written, the old
+files stay as they were. Without `--out`, the volumes are printed one after another.
+
+- A book that has at most N pages without the option keeps those pages, as one volume.
+- Otherwise each volume takes as many pages as fit, counting its own contents. If that ends inside a
+  chapter, it gives back pages to end before the last chapter or contents that starts in it, provided
+  that it keeps half of N. If it wouldn't, the chapter is cut, and carries on under its running head.
+- Each volume numbers its pages from `--first-page`. The full number of volume 2, page 13 is
+  `V#BP#AC`, or `V#2P#13` in `lower` and `V#BP;XIII` in `roman`. It's printed at the top of each
+  volume's first page, and in each reference or entry that leads to another volume.
+- The book's contents lists the whole book. If there is one, each volume after the first also opens
+  with its own, for the chapters and sections that start in it, unless none does.
+- The note lists the volumes and the chapters that were cut. It warns if the file after the last
+  volume's exists, which is left alone.
 
 ## Marking up a book
 Write cells in Braille ASCII, with letters in either case, or as six-dot Unicode braille. A blank
@@ -55,18 +76,25 @@ whatever Python's textwrap proposes. They're about a run that writes its pages. 
 how the proofs understand the markup, and the claims in src/main.stet join the stages.
 
 - Every cell with dots in the file, outside tags and comments, is printed once and in order, even in
-  a word longer than the line. The contents and running heads are copies, and don't count.
-- A reference prints the number of the page that its mark or heading starts on, which is the number
-  at the top of that page. In `upper` and `lower`, that number has the right digits.
+  a word longer than the line, and when the volumes are read in order. Contents and running heads are
+  copies, and don't count.
+- No volume is empty. Without `--volume-pages` there's just one.
+- A reference or entry prints the number of the page that its mark or heading starts on: the plain
+  number in that page's volume, and the full one in any other. The same page has that number at its
+  top, in full if it's the first of one of several volumes. A volume's number has the right digits,
+  and so does a page's in `upper` and `lower`.
 - The book's headings are the file's, each with the text of its line. If there's a contents, each
   chapter and section has one entry there, in order, with its title and the number of its own page.
+- A later volume's own contents has the same title, and the entries of just those headings that start
+  in that volume. It has pages to itself, and is left out if it would have no entries.
 - No line is wider than the page, and no page has too many lines. The file has just those lines and
   pages, and nothing else.
-- A page's running head is the contents' title if its first line is part of the contents, and
+- A page's running head is the contents' title if its first line is part of a contents, and
   otherwise that of the latest chapter, with as many words as fit. There's none if no chapter has
   begun, or if that heading starts on the page.
 - Each chapter and the contents starts a page.
-- No pages are written unless the layout has settled, and they go where `--out` says.
+- No pages are written unless the layout has settled. Without `--volume-pages`, they go where `--out`
+  says. With both options, the proof ends where each volume's bytes are handed over to be saved.
 
 These are proved of the step between passes.
 
@@ -79,6 +107,7 @@ These are proved of the step between passes.
 
 ## What's checked on every run
 - textwrap's lines are checked for width and content, and a wrong one stops the run.
+- No volume has more pages than `--volume-pages`. If one has, the run is refused.
 - Each flip has at least one reference that's responsible. If it had none, the program would panic
   and write no pages.
 
@@ -88,17 +117,25 @@ These are proved of the step between passes.
 - Roman numerals, and the table that pairs Braille ASCII with Unicode's patterns.
 - Blanks, indents, where paragraphs end, where lines and pages break, and where a running head stands
   in its line. The proofs ignore blanks, so they wouldn't notice two words that ran together.
+- Where volumes end, that one is only refused when no page fits beside its contents, and that a book
+  which fits in one keeps its pages. So is that a volume's own entries come once each and in order.
+- That a full number's `V` never follows a roman numeral.
+- The names of the volumes' files, that each gets its own volume, that none is the book, and that
+  they're replaced all together or not at all.
 - That the step between passes is taken after each one, with the `--on-flip` that was asked for.
-- Which passes make up a flip, which paragraphs count as having a mark, and the words of the note and
-  of a stop, including what shifted and the line numbers.
+- Which passes make up a flip, which paragraphs count as having a mark or as lying in two volumes,
+  how many lines a volume's own entries took, and the words of the note and of a stop,
+  including what shifted and the line numbers.
 - The one line of src/main.stet that hands the proved bytes to the file, where a proof wouldn't see a
   second write, and that `--out` is replaced whole or not at all.
 
 Made-up books are checked in three ways, by code that shares nothing with the program:
 - src/output.tests reads the finished file as a reader would, in both codes.
 - src/model.tests is a slow, plain paginator. The program has to match its pages, its note and the
-  references that it names, on books that flip in circles and books that wander.
-- test/large.py proofreads the built program's largest books, one with about 4,000 pages.
+  references that it names, on books that flip in circles, books that wander and books in volumes.
+- test/large.py proofreads the built program's largest books, one with about 4,000 pages, both whole
+  and in volumes.
 
 A book of 1,200 pages takes about a second. With roman numerals, thousands of references and no
-headings to absorb a shift, it can take over a hundred passes, and ten seconds or more.
+headings to absorb a shift, it can take over a hundred passes, and ten seconds or more. With
+`--volume-pages` it takes about twice as long, since the book is first laid out whole.
