@@ -29,10 +29,10 @@ pub fn save(names: [Text], files: [List<u8>]) fails NotSaved {
   var drafts = List<Draft>(), begun = 0
   {
     drafts = plan(names)
-    for at, draft in drafts { write(draft, files[at]) }
-    for draft in drafts {
+    for at, draft in drafts { as_volume(names[at], () => write(draft, files[at])) }
+    for at, draft in drafts {
       begun += 1
-      io.rename(path(draft.new), path(draft.name))
+      as_volume(names[at], () => io.rename(path(draft.new), path(draft.name)))
     }
   } catch io.Error(e) {
     var message = "{e}"
@@ -55,6 +55,11 @@ pub fn save(names: [Text], files: [List<u8>]) fails NotSaved {
   }
 
   for draft in drafts { discard(draft) }
+}
+
+// A failure gives the name that she knows, and not that of a hidden file.
+fn as_volume(name: Str, step: fn() fails io.Error) {
+  step() catch e { fail io.error(path(name), e.reason) }
 }
 
 fn plan(names: [Text]) -> List<Draft> {

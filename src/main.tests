@@ -480,3 +480,12 @@ test "whichever change to the disk fails, she has all of the old files or all of
     }
   })
 }
+
+test "a volume that can't be written is named" with scenarios {
+  with_book(two_chapters, () => {
+    expect run_command("book --volume-pages 1 --out no/gull")
+      == refused(3, `the pages couldn't be written: "no/gull-1": no such file or folder`)
+    expect run_command("book --volume-pages 1 --out no/")
+      == refused(3, "the pages couldn't be written: --out has to name a file")
+  })
+}
