@@ -1,15 +1,14 @@
 # Notes
 
 ## Open questions
-- **Should two references that touch be refused in roman numerals, if the second is a full number?**
-  Here they are, with exit 1, since `;I` and then `V#BP;II` would read as page iv. The alternative is
-  to print something between them, which would add a cell that she didn't write.
-- **Should room for a full number be reserved in every reference to its target?** Here it is, as in any
-  flip, so a reference that's always plain can end its line early, and an entry can lose guide dots.
-  The alternative is to reserve it only in the references responsible.
-- **May the program be allowed to write to any folder?** Here package.stet allows it, since the volumes
-  are beside `--out` and a limit can't name that folder. The alternative is to allow only the working
-  folder and those below it, and refuse volumes anywhere else.
+- **Does the blank page before a chapter that's given back count toward the half of N that a volume has
+  to keep?** Here it doesn't, since no volume ends with one. So with N = 8, a volume of 3 pages isn't
+  enough, and the next chapter starts on its page 5 and is cut. The alternative is to count it, which
+  would cut fewer chapters, but leave some volumes a page short of half.
+- **Should a book be refused if a volume has no room for its own contents, a blank page and the first
+  page of a chapter?** Here it is, with exit 1, as when no page fits beside the contents. So an N that
+  works one-sided, such as 2, can fail with `--two-sided`. The alternative is to leave out that
+  volume's own contents.
 
 ## Rules that must always hold
 1. No cell of my text is lost, doubled or reordered, even in a word longer than the line. Read in
@@ -19,10 +18,12 @@
 4. A running head names the chapter that its page belongs to, and the contents' title heads only a
    page that carries on the contents.
 5. No page that belongs to a chapter, other than its first, goes without a head when the title's
-   first word fits.
+   first word fits. A blank page belongs to no chapter.
 6. The program never goes round forever. It settles the book, or stops and names the references.
 7. If anything is wrong, even in what Python proposes, I get no pages instead of wrong ones.
-8. No volume is empty, or has more pages than I said.
+8. No volume is empty, or has more pages than I said, counting the blank ones.
+9. With `--two-sided`, every chapter and every contents starts on the front of a sheet.
+10. A blank page only ever stands on a back, directly before a chapter or my contents.
 
 ## Other rules
 - A paragraph starts in cell 3 and runs over in cell 1. A section's heading is in cell 5, after a
@@ -94,3 +95,12 @@
 - A volume's file may be a link to a file, which is then replaced. It can't be a pipe, a device, a
   link that leads nowhere or a link to another volume's file, which all exit with 3.
 - `--out` itself may be the book, since that name isn't written.
+
+## Other rules, with `--two-sided`
+- Every pass has its blank pages, so the note doesn't list a heading as shifted just because one stands
+  before it.
+- A book is kept as one volume only if it fits in N with its blank pages.
+- The half of N that a volume has to keep includes the blank pages that stay in it, and not the one
+  that stood before the chapter that it gives back.
+- A volume is refused if its own contents, the blank page after that and one more page don't fit.
+- `Blank pages added` is the note's second line, before the volumes.
