@@ -42,6 +42,9 @@ This writes `tmp/gull-1.brf`, `tmp/gull-2.brf` and so on, and no `tmp/gull.brf`.
 before the last dot of the file's name, or else at its end. If any volume can't be written, the old
 files stay as they were. Without `--out`, the volumes are printed one after another.
 
+The volumes may go to any folder that `--out` names. For that reason, package.stet allows the program
+to write anywhere.
+
 - A book that has at most N pages without the option keeps those pages, as one volume.
 - Otherwise each volume takes as many pages as fit, counting its own contents. If that ends inside a
   chapter, it gives back pages to end before the last chapter or contents that starts in it, provided
