@@ -50,9 +50,10 @@ pub proof fn fit_on_page(
   }
 }
 
-pub spec fn lines_at(volume: Volume, at: Int, pages: [Page]) -> [Line] {
+pub spec fn lines_at(volume: Volume, at: Size, pages: [Page]) -> [Line] {
   if volume.contents.get(at) is some(page) { return page.lines }
-  pages.get(volume.start + at - volume.contents.size)?.lines else []
+  index = volume.book_page(at) else return []
+  pages.get(index)?.lines else []
 }
 
 // Each reference that leads out of the line's volume has room for its full number.

@@ -124,8 +124,8 @@ pub proof fn every_page_fits(layout: Layout, book: Book, format: Format, place: 
   prove layout.page(place).lines == lines_at(volume, place.page, layout.pages)
   if place.page < volume.contents.size {
     has_lines_of(volume.contents, place.page)
-  } else {
-    has_lines_of(layout.pages, volume.start + place.page - volume.contents.size)
+  } else if volume.book_page(place.page) is some(page) {
+    has_lines_of(layout.pages, page)
   }
 }
 

@@ -73,7 +73,8 @@ spec fn title_for(blocks: [Block], pages: [Page], at: Int) -> [Word] {
 spec fn title_at(blocks: [Block], layout: Layout, place: Place) -> [Word] {
   volume = layout.volumes[place.volume]
   if place.page >= volume.contents.size {
-    return title_for(blocks, layout.pages, volume.start + place.page - volume.contents.size)
+    at = volume.book_page(place.page) else return []
+    return title_for(blocks, layout.pages, at)
   }
 
   if place.page == 0 { [] } else { volume.listing[0].words }
@@ -209,7 +210,7 @@ pub fn heading_at(book: Book, layout: Layout, place: Place) -> read Block? {
     return if place.page == 0 { none } else { volume.listing[0] }
   }
 
-  at = volume.start + place.page - volume.contents.size
+  at = try volume.book_page(place.page)
   book.blocks[try continued_heading(book, layout.pages, at)]
 }
 

@@ -11,15 +11,24 @@ import ./rooms { Rooms }
 pub data Volume {
   start: Size,
   end: Size,
+  offsets: List<Size>,        // For each of those, how many of the volume's pages come before it.
   listing: List<Block> = [],  // The heading and entries that `contents` is set from.
   contents: List<Page> = [],
 }
 
-pub fn Volume.size(self) -> Size { @contents.size + @end - @start }
+pub fn Volume.size(self) -> Size {
+  if @offsets.last() is some(last) { last + 1 } else { 0 }
+}
+
+// Which of the book's pages is this page of the volume, if any is.
+pub fn Volume.book_page(self, at: Size) -> Size? {
+  index = @offsets.partition_point(offset => offset < at)
+  if @offsets.get(index) == at { @start + index } else { none }
+}
 
 // A page of the volume, where `pages` are the book's.
 pub fn Volume.page(self, at: Size, pages: [Page]) -> read Page {
-  if at < @contents.size { @contents[at] } else { pages[@start + at - @contents.size] }
+  if @book_page(at) is some(page) { pages[page] } else { @contents[at] }
 }
 
 // Each of the book's pages is in one volume, in order, and each volume has at least one.
@@ -118,7 +127,8 @@ pub fn bind(
     }
   }
 
-  limit = volume_pages else return [Volume { start: 0, end: pages.size }]
+  limit = volume_pages
+    else return [Volume { start: 0, end: pages.size, offsets: offsets_after(0, pages.size) }]
   heading = copy blocks.first_where(block => block.kind == :contents)
   binder = Binder { format, rooms, heading, entries: entries_by_page(blocks, found, pages.size) }
   var volumes = List<Volume>(), done = 0
@@ -194,22 +204,25 @@ fn Binder.volume(self, start: Size, end: Size) -> Volume {
     result.start == start and result.end == end and @made(result)
   }
 
-  if start == 0 { return Volume { start, end } }
-  entries = @entries[start..end].flat_map(on_page => on_page)
-  if @heading is some(heading) and not entries.is_empty() {
-    listing = [heading] + entries
-    contents = fill(set_lines(listing, @format.width, @rooms), @format.height)
-    return Volume { start, end, listing, contents }
+  var listing = List<Block>()
+  if start > 0 and @heading is some(heading) {
+    entries = @entries[start..end].flat_map(on_page => on_page)
+    if not entries.is_empty() { listing = [heading] + entries }
   }
 
-  Volume { start, end }
+  contents = fill(set_lines(listing, @format.width, @rooms), @format.height)
+  Volume { start, end, offsets: offsets_after(contents.size, end - start), listing, contents }
 }
+
+// Where some of the book's pages go in a volume whose first `used` pages are taken.
+fn offsets_after(used: Size, count: Size) -> List<Size> { List.filled_by(count, at => used + at) }
 
 // The symbol at this position in her text is on this page of this volume.
 pub spec fn is_at(position: Int, place: Place, volumes: [Volume], pages: [Page]) -> Bool {
   volumes.get(place.volume) is some(volume)
-    and volume.contents.size <= place.page < volume.contents.size + volume.end - volume.start
-    and is_on_page(position, volume.start + place.page - volume.contents.size, pages)
+    and volume.contents.size <= place.page < volume.size()
+    and volume.book_page(place.page) is some(page)
+    and is_on_page(position, page, pages)
 }
 
 // Where one of the book's pages is bound.
@@ -217,13 +230,13 @@ pub fn place_of(page: Size, volumes: [Volume]) -> Place {
   claim if share_out(volumes, volumes.last()?.end else 0) { is_place_of(result, page, volumes) }
 
   at = volumes.partition_point(volume => volume.end <= page)
-  Place { volume: at, page: volumes[at].contents.size + page - volumes[at].start }
+  Place { volume: at, page: volumes[at].offsets[page - volumes[at].start] }
 }
 
 pub spec fn is_place_of(place: Place, page: Int, volumes: [Volume]) -> Bool {
   volumes.get(place.volume) is some(volume)
     and volume.start <= page < volume.end
-    and place.page == volume.contents.size + page - volume.start
+    and volume.offsets.get(page - volume.start) == place.page
 }
 
 // The blocks that end one volume and carry on in the next.
