@@ -23,6 +23,7 @@ pub data Format {
   numbering: Numbering = :upper,
   first_page: FirstPage = 1,
   volume_pages: VolumePages? = none,
+  two_sided: Bool = false,
 }
 
 // A page's plain number, where `page` counts from 0 in its volume.

@@ -1,5 +1,5 @@
 // Fills pages with lines, and finds the page that each target is on.
-import ./book { Symbol, Target }
+import ./book { Block, Symbol, Target }
 import ./format { Height }
 import ./lines { Line, text_in }
 
@@ -64,6 +64,13 @@ fn lines_for_page(lines: [Line], height: Height) -> Size {
   }
 
   count
+}
+
+// Whether a chapter or the contents starts at the top of this page.
+pub fn starts_division(at: Size, pages: [Page], blocks: [Block]) -> Bool {
+  first = pages[at].lines[0].block
+  blocks[first].kind is :chapter | :contents
+    and (at == 0 or pages[at - 1].lines.last()?.block != first)
 }
 
 // Returns the page of each target, counting from 0.

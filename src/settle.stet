@@ -14,7 +14,7 @@ import ./volumes { Volume, bind, is_at, is_set, lists_just, place_of, share_out 
 import ./wrap
 
 pub data Layout {
-  pages: List<Page>,  // All but those of the volumes' own contents.
+  pages: List<Page>,  // All but the blank ones, and those of the volumes' own contents.
   volumes: List<Volume>,
   found: List<Place>,  // The page of each target.
   rooms: Rooms,
@@ -139,7 +139,9 @@ pub fn settle(book: Book, format: Format, on_flip: OnFlip = :reserve) -> Layout 
   claim if fails KeepsFlipping(flip) { on_flip == :stop and flip.culprits.size > 0 }
 
   limit = format.volume_pages else return run_passes(book, format, none, on_flip)
-  if undivided(book, format, on_flip) is some(whole) and whole.pages.size <= limit { return whole }
+  if undivided(book, format, on_flip) is some(whole) and whole.volumes[0].size() <= limit {
+    return whole
+  }
 
   layout = run_passes(book, format, limit, on_flip)
   if layout.volumes.find_where(volume => volume.size() > limit) is some(volume) {

@@ -120,3 +120,31 @@ test "a full number's V can't run into a roman numeral" {
   expect settled(source + `{ref b}{ref a}`, Format { ..format, numbering: :upper }).volumes.size
     == 2
 }
+
+test "a book only fits in one volume if its blank pages do" {
+  (source, format) = ("\{chapter} A\n\{chapter} B", Format { two_sided: true })
+  expect settled(source, Format { ..format, volume_pages: 3 }) == settled(source, format)
+  expect settled(source, Format { ..format, volume_pages: 2 }).volumes.map(each => each.size())
+    == [1, 1]
+}
+
+test "a volume is refused if the blank page after its own contents leaves no room" {
+  (source, format) = ("\{contents} T\n\{chapter} A\n\{chapter} B", Format { volume_pages: 2 })
+  expect settled(source, format).volumes.size == 2
+  expect settled(source, Format { ..format, two_sided: true }) fails NoRoom { volume: 1 }
+}
+
+test "a blank page's number has to fit too" {
+  format = Format { ..roman, width: 10, two_sided: true }
+  expect settled("\{chapter} A\n\{chapter} B", format) fails NumberTooLong(long)
+    and long.place.page == 1
+}
+
+// With room for viii, the reference takes another page, and a blank one moves the chapter to x.
+test "a blank page can come and go in a flip" {
+  source = "X\n\nAAAAA \{ref end}\n\{chapter end} B"
+  format = Format { ..roman, first_page: 6, two_sided: true }
+  expect settled(source, format) fails KeepsFlipping(flip)
+    and flip.culprits.map(culprit => culprit.pages) == [at([2, 4])]
+  expect settled(source, format, :reserve).found == at([4])
+}

@@ -69,7 +69,7 @@ spec fn title_for(blocks: [Block], pages: [Page], at: Int) -> [Word] {
   if heading == first and not runs_on { [] } else { blocks[heading].words }
 }
 
-// A volume's own contents heads each of its pages but the first.
+// A volume's own contents heads each of its pages but the first. A blank page has no title.
 spec fn title_at(blocks: [Block], layout: Layout, place: Place) -> [Word] {
   volume = layout.volumes[place.volume]
   if place.page >= volume.contents.size {

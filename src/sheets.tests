@@ -14,8 +14,8 @@ test "a page has its number at the top right, and references are filled in" {
     == [["          #I", "  A 7#AJ7  Z", "", "    S", "  T"], ["         #AJ", "     B"]]
 }
 
-fn tops(source: Str, width: Int) -> List<Text> {
-  printed(source, Format { width, height: 2 }).map(rows => rows[0])
+fn tops(source: Str, width: Int, two_sided: Bool = false) -> List<Text> {
+  printed(source, Format { width, height: 2, two_sided }).map(rows => rows[0])
 }
 
 test "a running head is on each page of its chapter but the first" {
@@ -73,4 +73,20 @@ test "a volume's own contents has running heads, and the chapter's comes back af
   source = "\{contents} T\n\{chapter} C\nA\n\nA\n\nA\n\{section} S"
   expect printed(source, Format { width: 12, height: 2, volume_pages: 7 })[7..]
     == [["      V#BP#A", "     T"], ["     T    #B", `  S """"" #C`], ["     C    #C", "    S"]]
+}
+
+test "a blank page has only its number, even where the chapter carries on after the contents" {
+  source = "\{chapter} C\n\{contents} T\nA"
+  expect printed(source, Format { width: 12, height: 2, two_sided: true }) == [
+    ["          #A", "     C"],
+    ["          #B"],
+    ["          #C", "     T"],
+    ["     T    #D", `C """"""" #A`],
+    ["     C    #E", "  A"],
+  ]
+}
+
+test "a section gets no blank page, and nor does the rest of a long heading" {
+  expect tops("\{chapter} C\n\{section} S", 12, two_sided: true) == ["          #A", "     C    #B"]
+  expect tops("\{chapter} C DDDDDDDDDDD", 12, two_sided: true) == ["          #A", "     C    #B"]
 }

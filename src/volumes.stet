@@ -1,13 +1,15 @@
-// Shares a book's pages out among volumes, and gives each later volume its own contents.
+// Shares a book's pages out among volumes, gives each later volume its own contents, and slips in
+// the blank pages of a two-sided book.
 part proofs/volumes
 
 import ./book { Block, Label, Reference, own_slot }
 import ./format { Format, Place, VolumePages }
 import ./lines { fits, follow_blocks, set_lines }
-import ./pages { Page, fill, is_on_page, is_well_filled, lines_on }
+import ./pages { Page, fill, is_on_page, is_well_filled, lines_on, starts_division }
 import ./rooms { Rooms }
 
-// A volume has its own contents, if any, and then the book's pages from `start` up to `end`.
+// A volume has its own contents, if any, and then the book's pages from `start` up to `end`. Any
+// page that their offsets skip is blank.
 pub data Volume {
   start: Size,
   end: Size,
@@ -20,15 +22,20 @@ pub fn Volume.size(self) -> Size {
   if @offsets.last() is some(last) { last + 1 } else { 0 }
 }
 
+pub fn Volume.blank_count(self) -> Size { @size() - @contents.size - @offsets.size }
+
 // Which of the book's pages is this page of the volume, if any is.
 pub fn Volume.book_page(self, at: Size) -> Size? {
   index = @offsets.partition_point(offset => offset < at)
   if @offsets.get(index) == at { @start + index } else { none }
 }
 
+const blank_page = Page { lines: [] }
+
 // A page of the volume, where `pages` are the book's.
 pub fn Volume.page(self, at: Size, pages: [Page]) -> read Page {
-  if @book_page(at) is some(page) { pages[page] } else { @contents[at] }
+  if at < @contents.size { return @contents[at] }
+  if @book_page(at) is some(page) { pages[page] } else { blank_page }
 }
 
 // Each of the book's pages is in one volume, in order, and each volume has at least one.
@@ -100,12 +107,13 @@ fn own_entry(entry: Block) -> Block {
   Block { ..entry, leads_to: Reference { label: reference.label, slot: own_slot } }
 }
 
-// What a volume's own contents is made from.
+// What a volume's own contents and its blank pages are made from.
 data Binder {
   format: Format,
   rooms: Rooms,
   heading: Block?,
   entries: List<List<Block>>,  // For each page, those of the headings that start on it.
+  starts: List<Bool>,          // For each page, whether a chapter or the contents starts on it.
 }
 
 // `found` has the page of each target. A volume takes one page even if that makes it too large,
@@ -127,16 +135,18 @@ pub fn bind(
     }
   }
 
+  starts = List.filled_by(pages.size, at => starts_division(at, pages, blocks))
   limit = volume_pages
-    else return [Volume { start: 0, end: pages.size, offsets: offsets_after(0, pages.size) }]
+    else return [Volume { start: 0, end: pages.size, offsets: offsets_after(0, starts, format) }]
   heading = copy blocks.first_where(block => block.kind == :contents)
-  binder = Binder { format, rooms, heading, entries: entries_by_page(blocks, found, pages.size) }
+  entries = entries_by_page(blocks, found, pages.size)
+  binder = Binder { format, rooms, heading, entries, starts }
   var volumes = List<Volume>(), done = 0
   while done < pages.size {
     // Each volume starts where the one before it ended.
     invariant done <= pages.size and share_out(volumes, done)
 
-    volume = binder.next_volume(done, pages, limit)
+    volume = binder.next_volume(done, limit)
     proof lists_what_starts_there(binder, volume, blocks, found)
     done = volume.end
     volumes.push(volume)
@@ -159,24 +169,24 @@ fn entries_by_page(blocks: [Block], found: [Size], page_count: Size) -> List<Lis
 }
 
 // Takes all that fits, and then gives back the start of a chapter if half a volume is left.
-fn Binder.next_volume(self, start: Size, pages: [Page], limit: VolumePages) -> Volume {
-  proved require start < pages.size == @entries.size
+fn Binder.next_volume(self, start: Size, limit: VolumePages) -> Volume {
+  proved require start < @starts.size == @entries.size
   claim if succeeds { result.start == start and @made(result) }
 
-  fullest = @fullest_volume(start, start + min(limit, pages.size - start), limit)
-  if fullest.end == pages.size { return fullest }
-  end = last_break(pages, start, fullest.end) else return fullest
+  fullest = @fullest_volume(start, start + min(limit, @starts.size - start), limit)
+  if fullest.end == @starts.size { return fullest }
+  end = last_break(@starts, start, fullest.end) else return fullest
   if end == fullest.end { return fullest }
   shorter = @volume(start, end)
   if 2 * shorter.size() >= limit { shorter } else { fullest }
 }
 
 // The last page after `start`, and up to `end`, that starts a chapter or the contents.
-fn last_break(pages: [Page], start: Size, end: Size) -> Size? {
+fn last_break(starts: [Bool], start: Size, end: Size) -> Size? {
   claim if result is some(at) { start < at <= end }
 
   for at in reverse start + 1..end + 1 {
-    if pages[at].lines[0].division != pages[at - 1].lines[0].division { return at }
+    if starts[at] { return at }
   }
 
   none
@@ -211,11 +221,22 @@ fn Binder.volume(self, start: Size, end: Size) -> Volume {
   }
 
   contents = fill(set_lines(listing, @format.width, @rooms), @format.height)
-  Volume { start, end, offsets: offsets_after(contents.size, end - start), listing, contents }
+  offsets = offsets_after(contents.size, @starts[start..end], @format)
+  Volume { start, end, offsets, listing, contents }
 }
 
-// Where some of the book's pages go in a volume whose first `used` pages are taken.
-fn offsets_after(used: Size, count: Size) -> List<Size> { List.filled_by(count, at => used + at) }
+// Where some of the book's pages go in a volume whose first `used` pages are taken. One that
+// starts a chapter or the contents skips the back of a sheet, which has an odd offset.
+fn offsets_after(used: Size, starts: [Bool], format: Format) -> List<Size> {
+  var offsets = List<Size>(), next = used
+  for is_start in starts {
+    if format.two_sided and is_start and next % 2 == 1 { next += 1 }
+    offsets.push(next)
+    next += 1
+  }
+
+  offsets
+}
 
 // The symbol at this position in her text is on this page of this volume.
 pub spec fn is_at(position: Int, place: Place, volumes: [Volume], pages: [Page]) -> Bool {

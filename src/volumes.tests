@@ -4,17 +4,17 @@ import ./pages { locate }
 
 // At this height a chapter's heading, the contents' heading, an entry and a paragraph each take a
 // page.
-fn bound(source: Str, limit: Int, height: Int = 2) -> List<Volume> {
-  (book, format) = (markup.parse(source), Format { height })
+fn bound(source: Str, limit: Int, height: Int = 2, two_sided: Bool = false) -> List<Volume> {
+  (book, format) = (markup.parse(source), Format { height, two_sided })
   rooms = even_rooms(book, 2)
   filled = fill(set_lines(book.blocks, format.width, rooms), format.height)
   bind(book.blocks, filled, locate(book.targets, filled), format, limit, rooms)
 }
 
 // The sizes of the volumes, for chapters with these numbers of pages.
-fn sizes(chapters: [Int], limit: Int) -> List<Int> {
+fn sizes(chapters: [Int], limit: Int, two_sided: Bool = false) -> List<Int> {
   source = chapters.map(count => "\{chapter} C\n" + "A\n\n".repeat(count - 1)).join("")
-  bound(source, limit).map(volume => volume.size())
+  bound(source, limit, two_sided: two_sided).map(volume => volume.size())
 }
 
 test "a volume is full if the book ends there, or a chapter starts next" {
@@ -65,4 +65,27 @@ test "its own contents counts toward the half that a volume keeps" {
 
 test "a volume takes one page, even if its contents leaves no room" {
   expect bound("\{contents} T\n\{chapter} A", 2).map(volume => volume.size()) == [2, 3]
+}
+
+test "a blank page takes room in a volume, and never ends or opens one" {
+  expect sizes([1, 1, 1], 5, two_sided: true) == [5]
+  expect sizes([1, 1, 1], 4, two_sided: true) == [3, 1]
+  expect sizes([1, 1, 1], 3, two_sided: true) == [3, 1]
+  expect sizes([1, 1, 1], each(1, 2), two_sided: true) == [1, 1, 1]
+}
+
+test "each volume counts its fronts from its own first page" {
+  expect sizes([4, 1], 3, two_sided: true) == [3, 3]
+  expect sizes([5, 1], 3, two_sided: true) == [3, 3]
+}
+
+test "only the blank pages that stay in a volume count toward its half" {
+  expect sizes([1, 2, 6], 8, two_sided: true) == [4, 6]
+  expect sizes([3, 6], 8, two_sided: true) == [8, 2]
+}
+
+test "the book's contents starts on a front after a volume's own" {
+  source = "A\n\n".repeat(12) + "\{contents} T\n\{section} S"
+  second = bound(source, 4, height: 4, two_sided: true)[1]
+  expect second.contents.size == 1 and second.offsets == [2, 3] and second.blank_count() == 1
 }
