@@ -47,6 +47,7 @@ spec fn is_her_book(printed: [List<Sheet>], options: Options) -> Bool {
     numbering: options.numbering,
     first_page: options.first_page,
     volume_pages: options.volume_pages,
+    two_sided: options.two_sided,
   }
 
   any read_book(asked) returned book {
@@ -74,6 +75,7 @@ data Options {
   numbering: Numbering = :upper,  // digits in the upper or lower cell, or roman numerals
   first_page: FirstPage = 1,      // the number of the first page
   volume_pages: VolumePages?,     // bind the book in volumes of at most N pages
+  two_sided: Bool,                // start each chapter and contents on the front of a sheet
   code: Code = :brf,              // Braille ASCII for an embosser, or Unicode for a screen
   on_flip: OnFlip = :reserve,     // what to do if the layout keeps flipping
 }
@@ -169,6 +171,7 @@ fn run(options: Options) {
     numbering: options.numbering,
     first_page: options.first_page,
     volume_pages: options.volume_pages,
+    two_sided: options.two_sided,
   }
 
   book = read_book(options)

@@ -489,3 +489,204 @@ test "a volume that can't be written is named" with scenarios {
       == refused(3, "the pages couldn't be written: --out has to name a file")
   })
 }
+
+test "references and entries count the blank page before a chapter" with scenarios {
+  source = "\{contents} TOC\n"
+    + "\{chapter a} ONE\nSEE \{ref c}\n\n{full_lines("A", 2)}\n"
+    + "\{chapter} TWO\nBB\n"
+    + "\{chapter c} SIX\nSEE \{ref a}\n"
+  with_book(source, () => {
+    (pages, message) = laid_out("--height 5 --two-sided", width: 20)
+    expect pages == [
+      ["                  #A", "        TOC", "", `ONE """"""""""""" #C`, `TWO """"""""""""" #E`],
+      ["        TOC       #B", `SIX """"""""""""" #G`],
+      ["                  #C", "        ONE", "", "  SEE #G", "  AAAAAAAAAAAAAAAA"],
+      ["        ONE       #D", "AAAAAAAAAAAAAAAA"],
+      ["                  #E", "        TWO", "", "  BB"],
+      ["                  #F"],
+      ["                  #G", "        SIX", "", "  SEE #C"],
+    ]
+
+    expect message.contains("Blank pages added: 1\n")
+  })
+}
+
+test "the note says so if no blank page was needed" with scenarios {
+  source = "\{chapter} ONE\n{full_lines("A", 3)}\n\{chapter} TWO\nBB\n"
+  with_book(source, () => {
+    (pages, message) = laid_out("--height 5 --two-sided", width: 20)
+    expect pages == [
+      ["                  #A", "        ONE", "", "  AAAAAAAAAAAAAAAA", "AAAAAAAAAAAAAAAA"],
+      ["        ONE       #B", "AAAAAAAAAAAAAAAA"],
+      ["                  #C", "        TWO", "", "  BB"],
+    ]
+
+    expect message.contains("Blank pages added: 0\n")
+  })
+}
+
+test "the first page is a front, whatever its number" with scenarios {
+  source = "\{chapter} ONE\nSEE \{ref b}\n\{chapter b} TWO\nBB\n"
+  with_book(source, () => {
+    (pages, message) =
+      laid_out("--height 5 --numbering lower --first-page 4 --two-sided", width: 20)
+    expect pages == [
+      ["                  #4", "        ONE", "", "  SEE #6"],
+      ["                  #5"],
+      ["                  #6", "        TWO", "", "  BB"],
+    ]
+
+    expect message.starts_with("3 pages,")
+  })
+}
+
+test "the contents starts on a front, and a section needn't" with scenarios {
+  source = "FOR ANN\n\{contents t} TOC\n"
+    + "\{chapter} ONE\n{full_lines("A", 2)}\n\{section} END\nSEE \{ref t}\n"
+  with_book(source, () => {
+    (pages, message) = laid_out("--height 5 --numbering roman --two-sided", width: 20)
+    expect pages == [
+      ["                  ;I", "  FOR ANN"],
+      ["                 ;II"],
+      ["                ;III", "        TOC", "", `ONE """"""""""""" ;V`, `  END """""""""" ;VI`],
+      ["                 ;IV"],
+      ["                  ;V", "        ONE", "", "  AAAAAAAAAAAAAAAA", "AAAAAAAAAAAAAAAA"],
+      ["        ONE      ;VI", "    END", "  SEE ;III"],
+    ]
+
+    expect message.contains("Blank pages added: 2\n")
+  })
+}
+
+test "a blank page is written for a screen too" with scenarios {
+  source = "\{chapter} A\nB\n\{chapter} C\nD\n"
+  with_book(source, () => {
+    result = run_command("book --width 20 --height 5 --code unicode --two-sided")
+    expect result.stdout.replace("\u{2800}", ".")
+      == "..................⠼⠁\n.........⠁\n\n..⠃\n\u{c}"
+        + "..................⠼⠃\n\u{c}"
+        + "..................⠼⠉\n.........⠉\n\n..⠙\n\u{c}"
+    expect result.exit_code == 0 and result.stderr.contains("Blank pages added: 1\n")
+  })
+}
+
+test "a blank page follows a volume's own contents, and doesn't end the volume before"
+    with scenarios {
+  source = "\{contents} TOC\n"
+    + "\{chapter a} ONE\n{full_lines("A", 7)}\n"
+    + "\{chapter} TWO\n{full_lines("B", 14)}\n\nSEE \{ref a}\n"
+  with_book(source, () => {
+    (pages, message) = laid_out("--height 5 --volume-pages 8 --two-sided", width: 20)
+    expect pages == [
+      ["              V#AP#A", "        TOC", "", `ONE """"""""""""" #C`, `TWO """"""""" V#BP#C`],
+      ["                  #B"],
+      ["                  #C", "        ONE", "", "  AAAAAAAAAAAAAAAA", "AAAAAAAAAAAAAAAA"],
+      [
+        "        ONE       #D",
+        "AAAAAAAAAAAAAAAA",
+        "AAAAAAAAAAAAAAAA",
+        "AAAAAAAAAAAAAAAA",
+        "AAAAAAAAAAAAAAAA",
+      ],
+      ["        ONE       #E", "AAAAAAAAAAAAAAAA"],
+      ["              V#BP#A", "        TOC", "", `TWO """"""""""""" #C`],
+      ["                  #B"],
+      ["                  #C", "        TWO", "", "  BBBBBBBBBBBBBBBB", "BBBBBBBBBBBBBBBB"],
+      [
+        "        TWO       #D",
+        "BBBBBBBBBBBBBBBB",
+        "BBBBBBBBBBBBBBBB",
+        "BBBBBBBBBBBBBBBB",
+        "BBBBBBBBBBBBBBBB",
+      ],
+      [
+        "        TWO       #E",
+        "BBBBBBBBBBBBBBBB",
+        "BBBBBBBBBBBBBBBB",
+        "BBBBBBBBBBBBBBBB",
+        "BBBBBBBBBBBBBBBB",
+      ],
+      [
+        "        TWO       #F",
+        "BBBBBBBBBBBBBBBB",
+        "BBBBBBBBBBBBBBBB",
+        "BBBBBBBBBBBBBBBB",
+        "BBBBBBBBBBBBBBBB",
+      ],
+      ["        TWO       #G", "  SEE V#AP#C"],
+    ]
+
+    expect message.contains("Volume 2: 7 pages\n")
+  })
+}
+
+test "a volume's fronts are counted from its own first page" with scenarios {
+  source = "\{chapter} ONE\n{full_lines("A", 11)}\n\{chapter} TWO\nBB\n"
+  with_book(source, () => {
+    (pages, message) = laid_out("--height 5 --volume-pages 3 --two-sided", width: 20)
+    expect pages == [
+      ["              V#AP#A", "        ONE", "", "  AAAAAAAAAAAAAAAA", "AAAAAAAAAAAAAAAA"],
+      [
+        "        ONE       #B",
+        "AAAAAAAAAAAAAAAA",
+        "AAAAAAAAAAAAAAAA",
+        "AAAAAAAAAAAAAAAA",
+        "AAAAAAAAAAAAAAAA",
+      ],
+      [
+        "        ONE       #C",
+        "AAAAAAAAAAAAAAAA",
+        "AAAAAAAAAAAAAAAA",
+        "AAAAAAAAAAAAAAAA",
+        "AAAAAAAAAAAAAAAA",
+      ],
+      ["        ONE   V#BP#A", "AAAAAAAAAAAAAAAA"],
+      ["                  #B"],
+      ["                  #C", "        TWO", "", "  BB"],
+    ]
+
+    expect message.contains("Blank pages added: 1\n")
+  })
+}
+
+test "a chapter can carry on from the volume before on a back" with scenarios {
+  source = "\{contents} TOC\n"
+    + "\{chapter} ONE\n{full_lines("A", 11)}\n"
+    + "\{chapter} TWO\n\{section} END\nBB\n"
+  with_book(source, () => {
+    (pages, message) = laid_out("--height 5 --volume-pages 5 --two-sided", width: 20)
+    expect pages == [
+      ["              V#AP#A", "        TOC", "", `ONE """"""""""""" #C`, `TWO """"""""" V#BP#C`],
+      ["        TOC       #B", `  END """"""" V#BP#C`],
+      ["                  #C", "        ONE", "", "  AAAAAAAAAAAAAAAA", "AAAAAAAAAAAAAAAA"],
+      [
+        "        ONE       #D",
+        "AAAAAAAAAAAAAAAA",
+        "AAAAAAAAAAAAAAAA",
+        "AAAAAAAAAAAAAAAA",
+        "AAAAAAAAAAAAAAAA",
+      ],
+      [
+        "        ONE       #E",
+        "AAAAAAAAAAAAAAAA",
+        "AAAAAAAAAAAAAAAA",
+        "AAAAAAAAAAAAAAAA",
+        "AAAAAAAAAAAAAAAA",
+      ],
+      ["              V#BP#A", "        TOC", "", `TWO """"""""""""" #C`, `  END """"""""""" #C`],
+      ["        ONE       #B", "AAAAAAAAAAAAAAAA"],
+      ["                  #C", "        TWO", "", "    END", "  BB"],
+    ]
+
+    expect message.contains("Blank pages added: 0\n")
+  })
+}
+
+test "--two-sided takes no value" with scenarios {
+  with_book(two_chapters, () => {
+    expect run_command("--two-sided book").stderr.starts_with("3 pages,")
+    for wrong in ["=yes", "=true", "=false", " true"] {
+      expect run_command("book --two-sided{wrong}").exit_code == 2
+    }
+  })
+}

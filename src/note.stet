@@ -28,6 +28,10 @@ pub fn settled(book: Book, format: Format, layout: Layout, leftover: Text? = non
   moves = shifts(book, style, layout)
   if moves.is_empty() { note.add(" Nothing shifted.") }
 
+  if format.two_sided {
+    note.add("\nBlank pages added: {layout.volumes.sum(volume => volume.blank_count())}")
+  }
+
   if format.volume_pages is not none {
     for at, volume in layout.volumes {
       note.add("\nVolume {at + 1}: {volume.size().with_noun("page", "pages")}")

@@ -69,3 +69,13 @@ test "a single volume is listed, and its pages are mentioned without it" {
       a word in the paragraph at line 1: page 1
     """
 }
+
+test "blank pages are counted for the whole book, and in each count of pages" {
+  expect note_for("\{chapter} A\n".repeat(5), Format { volume_pages: 4, two_sided: true }) == """
+    7 pages, settled in 1 pass. Nothing shifted.
+    Blank pages added: 2
+    Volume 1: 3 pages
+    Volume 2: 3 pages
+    Volume 3: 1 page
+    """
+}
