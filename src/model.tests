@@ -210,16 +210,28 @@ fn with_contents(pages: [Page], parts: [Part], rooms: Rooms, format: Format) -> 
   fill(rows_of(chosen, parts, rooms, format.width, true), parts, format.height) + pages
 }
 
+// The fronts are the first page, the third and so on.
+fn with_blanks(pages: [Page], parts: [Part], format: Format) -> List<Page> {
+  var sides = List<Page>()
+  for page in pages {
+    is_on_back = (sides.size + 1) % 2 == 0
+    if format.two_sided and is_on_back and starts_page(page[0], parts) { sides.push([]) }
+    sides.push(page)
+  }
+
+  sides
+}
+
 // Tries each number of pages, from the most down.
 fn bind(pages: [Page], parts: [Part], rooms: Rooms, format: Format) -> List<List<Page>> {
-  limit = format.volume_pages else pages.size
+  limit = format.volume_pages else return [with_blanks(pages, parts, format)]
   var volumes = List<List<Page>>(), rest = pages
   while not rest.is_empty() {
     choices = List.filled_by(min(limit, rest.size) + 1, count => {
       if volumes.is_empty() {
-        copy rest[..count]
+        with_blanks(rest[..count], parts, format)
       } else {
-        with_contents(rest[..count], parts, rooms, format)
+        with_blanks(with_contents(rest[..count], parts, rooms, format), parts, format)
       }
     })
 
@@ -394,7 +406,7 @@ fn Model.owner(self, row: Row) -> Int? {
 
 // The heading whose title belongs at the top of a page.
 fn Model.heading_over(self, place: Place) -> Int? {
-  first = @last().page(place)[0]
+  first = try @last().page(place).first()
   if starts_page(first, @parts) { none } else { @owner(first) }
 }
 
@@ -547,6 +559,11 @@ fn Model.heads_cut_short(self) -> List<Text> {
   items
 }
 
+fn Model.blank_pages(self) -> Text {
+  count = @last().volumes.sum(pages => pages.count(page => page.is_empty()))
+  if @format.two_sided { "\nBlank pages added: {count}" } else { "" }
+}
+
 fn Model.volume_list(self) -> Text {
   if @format.volume_pages is none { return "" }
   var text = ""
@@ -572,6 +589,7 @@ fn Model.note(self, names: [Text]) -> Text {
   (pages, passes, shifts) = (@last().places().size, @passes.size, @shifts(names))
   "{pages.with_noun("page", "pages")}, settled in {passes.with_noun("pass", "passes")}."
     + (if shifts.is_empty() { " Nothing shifted." } else { "" })
+    + @blank_pages()
     + @volume_list()
     + section("Cut between volumes:", @cut_chapters(names))
     + section("Shifted between passes:", shifts)
@@ -694,4 +712,38 @@ test "they agree on long books in volumes, many of which flip" {
   }
 
   expect flipped >= 10 and blamed_own_entries >= 3
+}
+
+test "they agree on two-sided books, whole or in volumes" (
+  steps: List<Step>,
+  contents: Contents,
+  numbering: Numbering,
+  start: Start,
+  extra_width: Extra,
+  extra_height: Extra,
+  binder: Binder?,
+) {
+  format = Format { ..small_format(numbering, start, extra_width, extra_height), two_sided: true }
+  _ = compare(steps, contents, binder.map(limit => in_volumes(format, limit)) else format)
+}
+
+test "they agree on long two-sided books, many of which flip" {
+  set_time_limit(120s)
+  var flipped = 0, blanks = 0
+  for seed in 0..40 {
+    format = Format {
+      width: 16 + seed % 11,
+      height: 2 + seed % 4,
+      numbering: Numbering.all[seed % 3],
+      first_page: 1 + seed % 7,
+      two_sided: true,
+    }
+
+    contents = Contents { ..in_front, after: u8(seed % 5 * 50) }
+    model = compare(chaptered_book(seed), contents, in_volumes(format, 5 + seed % 13))
+    if not model.flips.is_empty() { flipped += 1 }
+    blanks += model.last().places().count(place => model.last().page(place).is_empty())
+  }
+
+  expect flipped >= 5 and blanks >= 50
 }
