@@ -33,14 +33,28 @@ def make_book(paragraphs, chapter_length, reference_share):
     return "\n\n".join(parts)
 
 
+def check_sides(sheets, options):
+    """Leafs through a book or a volume. Only the heading of a chapter or a contents is centered."""
+    pages = [sheet.splitlines() for sheet in sheets]
+    starts = {at for at, rows in enumerate(pages, 1) if rows[1:] and rows[1].startswith(" " * 18)}
+    blanks = {at for at, rows in enumerate(pages, 1) if not rows[1:]}
+    if "--two-sided" not in options:
+        assert not blanks
+        return
+    assert all(at % 2 == 1 for at in starts)
+    assert all(at + 1 in starts and len(sheets[at - 1].split()) == 1 for at in blanks)
+
+
 def proofread(source, *options):
     """Checks the pages of a book, and returns its note."""
     with open("book", "w") as file:
         file.write(source)
     run = subprocess.run([os.environ["PROGRAM"], "book", *options], capture_output=True, check=True)
 
+    sheets = run.stdout.decode().split("\f")[:-1]
+    check_sides(sheets, options)
     cells, targets, numbers = [], [], []
-    for page, sheet in enumerate(run.stdout.decode().split("\f")[:-1], 1):
+    for page, sheet in enumerate(sheets, 1):
         top, *rows = sheet.splitlines()
         assert len(rows) <= 24 and all(len(row) <= 40 for row in [top, *rows])
         assert read_number(top.split()[-1]) == page
@@ -82,6 +96,7 @@ def proofread_volumes(source, limit, *options):
             sheets = file.read().split("\f")[:-1]
         os.remove(f"v-{volume}.brf")
         assert 1 <= len(sheets) == size <= limit
+        check_sides(sheets, options)
         for page, sheet in enumerate(sheets, 1):
             top, *rows = sheet.splitlines()
             assert len(rows) <= 24 and all(len(row) <= 40 for row in [top, *rows])
@@ -90,7 +105,7 @@ def proofread_volumes(source, limit, *options):
             if '"' in body:
                 entries.setdefault(volume, []).extend(follow(body, volume))
                 continue
-            if rows[0].startswith(" " * 18):
+            if rows and rows[0].startswith(" " * 18):
                 chapters.append((volume, page))
             targets += [(volume, page)] * body.count("=")
             numbers += follow(body, volume)
@@ -108,3 +123,8 @@ def proofread_volumes(source, limit, *options):
 
 assert "Volume 25:" in proofread_volumes(make_book(10_000, 100, 0.005), 150)
 assert "Cut between" in proofread_volumes(make_book(1_000, 40, 0.05), 9, "--numbering", "roman")
+
+# It has 2,000 chapters, of two or three pages each.
+short_chapters = make_book(10_000, 5, 0.005)
+assert "Blank pages added" in proofread(short_chapters, "--two-sided")
+assert "Blank pages added" in proofread_volumes(short_chapters, 149, "--two-sided")
