@@ -66,11 +66,26 @@ fn lines_for_page(lines: [Line], height: Height) -> Size {
   count
 }
 
-// Whether a chapter or the contents starts at the top of this page.
-pub fn starts_division(at: Size, pages: [Page], blocks: [Block]) -> Bool {
-  first = pages[at].lines[0].block
-  blocks[first].kind is :chapter | :contents
-    and (at == 0 or pages[at - 1].lines.last()?.block != first)
+// The page's first line is from the heading of a chapter or the contents, and the line before
+// isn't.
+pub spec fn opens_with_heading(at: Int, pages: [Page], blocks: [Block]) -> Bool {
+  pages.get(at) is some(page)
+    and page.lines.first() is some(line)
+    and blocks.get(line.block) is some(block)
+    and block.kind is :chapter | :contents
+    and (at == 0 or pages[at - 1].lines.last()?.block != line.block)
+}
+
+// For each page, whether a chapter or the contents starts on it.
+pub fn find_starts(pages: [Page], blocks: [Block]) -> List<Bool> {
+  claim result.size == pages.size
+  claim every at, is_start in result { is_start == opens_with_heading(at, pages, blocks) }
+
+  List.filled_by(pages.size, at => {
+    first = pages[at].lines[0].block
+    blocks[first].kind is :chapter | :contents
+      and (at == 0 or pages[at - 1].lines.last()?.block != first)
+  })
 }
 
 // Returns the page of each target, counting from 0.

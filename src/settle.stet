@@ -1,5 +1,7 @@
 // Lays a book out again and again, until each page number takes the room that was left for it.
-import ./book { Book, Word, text_of, titles_to_list }
+part proofs/sides
+
+import ./book { Block, Book, Word, text_of, titles_to_list }
 import ./contents { is_entry_for }
 import ./flips { Attempt, Culprit }
 import ./format { Format, Place, VolumePages }
@@ -7,10 +9,10 @@ import ./lengths {
   NumberTooLong, full_numbers_fit, fit_in_line, length_of, lines_at, top_fits, tops_fit,
 }
 import ./lines { fits, follow_blocks, has_its_division, lines_from, set_lines, symbols_in }
-import ./pages { Page, is_well_filled, lines_on, text_on }
+import ./pages { Page, is_well_filled, lines_on, opens_with_heading, text_on }
 import ./rooms { Rooms }
 import ./search { KeepsFlipping, OnFlip, Search }
-import ./volumes { Volume, bind, is_at, is_set, lists_just, place_of, share_out }
+import ./volumes { Volume, bind, is_at, is_set, is_spaced, lists_just, place_of, share_out }
 import ./wrap
 
 pub data Layout {
@@ -26,6 +28,8 @@ pub data Layout {
 pub fn Layout.page(self, place: Place) -> read Page {
   @volumes[place.volume].page(place.page, @pages)
 }
+
+pub spec fn Layout.is_blank(self, place: Place) -> Bool { @page(place).lines.is_empty() }
 
 // Every page of every volume, in order.
 pub fn Layout.places(self) -> List<Place> {
@@ -65,6 +69,7 @@ pub spec fn is_laid_out(layout: Layout, book: Book, format: Format) -> Bool {
     and (every at, volume in layout.volumes {
       is_set(volume, format, layout.rooms) and lists_just(volume, book.blocks, layout.found, at)
     })
+    and (every volume in layout.volumes { is_spaced(volume, layout.pages, book.blocks, format) })
     and tops_fit(layout.volumes, format)
     and full_numbers_fit(layout.volumes, layout.pages, layout.found, format, layout.rooms.by_slot)
     and layout.found.size == book.targets.size
@@ -102,12 +107,59 @@ pub proof fn chapters_start_their_pages(layout: Layout, book: Book, format: Form
     == lines_on(layout.pages[..at]) + layout.pages[at].lines + lines_on(layout.pages[at + 1..])
 }
 
-// Any page of any volume is of the right size, and has room for the numbers that it prints.
+// Some line of the page is from the heading of a chapter or the book's contents, and no earlier
+// page has any of that heading.
+spec fn has_a_start(at: Int, all: [Page], blocks: [Block]) -> Bool {
+  0 <= at < all.size and any line in all[at].lines {
+    blocks.get(line.block) is some(block)
+      and block.kind is :chapter | :contents
+      and every earlier in lines_on(all[..at]) { earlier.block != line.block }
+  }
+}
+
+spec fn Layout.has_start_at(self, place: Place, book: Book) -> Bool {
+  @volumes[place.volume].book_page(place.page) is some(at) and has_a_start(at, @pages, book.blocks)
+}
+
+// Pages count from 0, so the fronts are the even ones. A volume's own contents starts on page 0.
+pub proof fn chapters_start_on_fronts(layout: Layout, book: Book, format: Format, place: Place) {
+  require is_finished(layout, book, format), place.volume < layout.volumes.size
+  claim if format.two_sided and layout.has_start_at(place, book) { place.page % 2 == 0 }
+
+  volume = layout.volumes[place.volume]
+  if volume.book_page(place.page) is some(at) {
+    starts_are_at_the_top(layout.pages, book, format, at)
+  }
+}
+
+// A blank page is on a back, and a chapter or the contents starts on the next page of its volume.
+pub proof fn blanks_stand_before_chapters(
+  layout: Layout,
+  book: Book,
+  format: Format,
+  place: Place,
+) {
+  require is_finished(layout, book, format)
+  require place.volume < layout.volumes.size, place.page < layout.volumes[place.volume].size()
+  require layout.is_blank(place)
+  claim format.two_sided and place.page % 2 == 1
+  claim place.page + 1 < layout.volumes[place.volume].size()
+    and layout.has_start_at(Place { ..place, page: place.page + 1 }, book)
+
+  volume = layout.volumes[place.volume]
+  prove place.page >= volume.contents.size and volume.book_page(place.page) is none
+  next = volume.offsets.partition_point(offset => offset < place.page)
+  prove next < volume.offsets.size and volume.offsets[next] == place.page + 1
+  starts_are_at_the_top(layout.pages, book, format, volume.start + next)
+}
+
+// Any page of any volume is blank or of the right size, and has room for the numbers that it
+// prints.
 pub proof fn every_page_fits(layout: Layout, book: Book, format: Format, place: Place) {
   require is_finished(layout, book, format)
   require place.volume < layout.volumes.size, place.page < layout.volumes[place.volume].size()
   claim top_fits(place, layout.volumes.size, format)
-  claim is_well_filled(layout.page(place), format.height)
+  claim layout.is_blank(place) or is_well_filled(layout.page(place), format.height)
   claim every line in layout.page(place).lines { fits(line, format.width, layout.rooms) }
   claim every line in layout.page(place).lines {
     fit_in_line(line, place.volume, layout.found, format, layout.rooms.by_slot)
@@ -118,6 +170,7 @@ pub proof fn every_page_fits(layout: Layout, book: Book, format: Format, place: 
   }
 
   volume = layout.volumes[place.volume]
+  prove full_numbers_fit(layout.volumes, layout.pages, layout.found, format, layout.rooms.by_slot)
   lengths.fit_on_page(
     layout.volumes, layout.pages, layout.found, format, layout.rooms.by_slot, place,
   )

@@ -121,6 +121,8 @@ spec fn is_printed_from(
   is_inside(sheet, format)
     and has_head_and_number(sheet.top, head, format.top_number(place, layout.volumes.size > 1))
     and shows(sheet.body, layout.page(place).lines, numbers_of(layout.found, format), place.volume)
+    and sheet.body.is_empty() == layout.is_blank(place)
+    and (not layout.is_blank(place) or head.is_empty())
 }
 
 // The sheets of each volume.

@@ -5,7 +5,7 @@ part proofs/volumes
 import ./book { Block, Label, Reference, own_slot }
 import ./format { Format, Place, VolumePages }
 import ./lines { fits, follow_blocks, set_lines }
-import ./pages { Page, fill, is_on_page, is_well_filled, lines_on, starts_division }
+import ./pages { Page, fill, find_starts, is_on_page, is_well_filled, lines_on, opens_with_heading }
 import ./rooms { Rooms }
 
 // A volume has its own contents, if any, and then the book's pages from `start` up to `end`. Any
@@ -18,14 +18,21 @@ pub data Volume {
   contents: List<Page> = [],
 }
 
-pub fn Volume.size(self) -> Size {
+pub fn Volume.size(self) -> Int {
   if @offsets.last() is some(last) { last + 1 } else { 0 }
 }
 
 pub fn Volume.blank_count(self) -> Size { @size() - @contents.size - @offsets.size }
 
 // Which of the book's pages is this page of the volume, if any is.
-pub fn Volume.book_page(self, at: Size) -> Size? {
+pub fn Volume.book_page(self, at: Size) -> Int? {
+  claim if result is some(page) { @offsets.get(page - @start) == at }
+  claim if are_in_order(@offsets, @contents.size) {
+    every index, offset in @offsets {
+      if offset == at { result == @start + index }
+    }
+  }
+
   index = @offsets.partition_point(offset => offset < at)
   if @offsets.get(index) == at { @start + index } else { none }
 }
@@ -55,6 +62,29 @@ pub proof fn volumes_hold_every_page(volumes: [Volume], pages: [Page]) {
 
   if volumes.last() is some(last) {
     volumes_hold_every_page(volumes[..volumes.size - 1], pages[..last.start])
+  }
+}
+
+// The book's pages follow the volume's own contents, and each other. The only gaps are in a
+// two-sided book, of one page, where a chapter or the contents would have started on a back.
+pub spec fn is_spaced(volume: Volume, pages: [Page], blocks: [Block], format: Format) -> Bool {
+  volume.offsets.size == volume.end - volume.start
+    and are_in_order(volume.offsets, volume.contents.size)
+    and every at, offset in volume.offsets {
+      offset == offset_for(
+        if at == 0 { volume.contents.size } else { volume.offsets[at - 1] + 1 },
+        format.two_sided and opens_with_heading(volume.start + at, pages, blocks),
+      )
+    }
+}
+
+spec fn offset_for(next: Int, needs_front: Bool) -> Int {
+  if needs_front { next + next % 2 } else { next }
+}
+
+spec fn are_in_order(offsets: [Size], used: Int) -> Bool {
+  every later, offset in offsets {
+    used <= offset and every at in 0..later { offsets[at] < offset }
   }
 }
 
@@ -135,7 +165,11 @@ pub fn bind(
     }
   }
 
-  starts = List.filled_by(pages.size, at => starts_division(at, pages, blocks))
+  claim if succeeds {
+    every volume in result { is_spaced(volume, pages, blocks, format) }
+  }
+
+  starts = find_starts(pages, blocks)
   limit = volume_pages
     else return [Volume { start: 0, end: pages.size, offsets: offsets_after(0, starts, format) }]
   heading = copy blocks.first_where(block => block.kind == :contents)
@@ -148,6 +182,7 @@ pub fn bind(
 
     volume = binder.next_volume(done, limit)
     proof lists_what_starts_there(binder, volume, blocks, found)
+    proof skips_just_backs(binder, volume, pages, blocks)
     done = volume.end
     volumes.push(volume)
   }
@@ -228,8 +263,13 @@ fn Binder.volume(self, start: Size, end: Size) -> Volume {
 // Where some of the book's pages go in a volume whose first `used` pages are taken. One that
 // starts a chapter or the contents skips the back of a sheet, which has an odd offset.
 fn offsets_after(used: Size, starts: [Bool], format: Format) -> List<Size> {
+  claim are_offsets_for(result, used, starts, format)
+
   var offsets = List<Size>(), next = used
-  for is_start in starts {
+  for at, is_start in starts {
+    invariant are_offsets_for(offsets, used, starts[..at], format)
+    invariant next == if at == 0 { used } else { offsets[at - 1] + 1 }
+
     if format.two_sided and is_start and next % 2 == 1 { next += 1 }
     offsets.push(next)
     next += 1

@@ -1,4 +1,5 @@
-// Why each volume's own contents lists just the headings that start in it.
+// Why each volume's own contents lists just the headings that start in it, and why its blank
+// pages are where they belong.
 part of volumes
 
 spec fn are_by_page(entries: [List<Block>], blocks: [Block], found: [Size]) -> Bool {
@@ -7,11 +8,33 @@ spec fn are_by_page(entries: [List<Block>], blocks: [Block], found: [Size]) -> B
   }
 }
 
-// The volume's own contents is made from the binder's heading and entries.
+spec fn are_offsets_for(offsets: [Size], used: Int, starts: [Bool], format: Format) -> Bool {
+  offsets.size == starts.size and are_in_order(offsets, used) and every at, offset in offsets {
+    offset == offset_for(
+      if at == 0 { used } else { offsets[at - 1] + 1 },
+      format.two_sided and starts[at],
+    )
+  }
+}
+
+// The volume is made from the binder's heading, entries and starts.
 spec fn Binder.made(self, volume: Volume) -> Bool {
   is_set(volume, @format, @rooms)
     and volume.start < volume.end <= @entries.size
     and volume.listing == @listing(volume.start, volume.end)
+    and volume.end <= @starts.size
+    and are_offsets_for(
+      volume.offsets,
+      volume.contents.size,
+      @starts[volume.start..volume.end],
+      @format,
+    )
+}
+
+proof fn skips_just_backs(binder: Binder, volume: Volume, pages: [Page], blocks: [Block]) {
+  require binder.made(volume)
+  require every at, is_start in binder.starts { is_start == opens_with_heading(at, pages, blocks) }
+  claim is_spaced(volume, pages, blocks, binder.format)
 }
 
 spec fn Binder.listing(self, start: Int, end: Int) -> [Block] {
