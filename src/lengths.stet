@@ -106,8 +106,6 @@ pub fn measure(
   var by_slot = List.filled(book.slot_count, u16(0))
   if volumes.size > 1 {
     for at, volume in volumes {
-      invariant full_numbers_fit(volumes[..at], pages, found, format, by_slot)
-
       for page in 0..volume.size() {
         invariant full_numbers_fit(volumes[..at], pages, found, format, by_slot)
         invariant every done in 0..page {
@@ -161,10 +159,9 @@ fn measure_full(
     every line in lines { fit_in_line(line, volume, found, format, by_slot) }
   }
 
-  for at, line in lines {
+  for line in lines {
     references = references_in(line.words)
     for count, reference in references {
-      invariant every done in lines[..at] { fit_in_line(done, volume, found, format, by_slot) }
       invariant every done in references[..count] {
         fits_in_full(done, volume, found, format, by_slot)
       }

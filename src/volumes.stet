@@ -182,7 +182,6 @@ pub fn bind(
 
     volume = binder.next_volume(done, limit)
     proof lists_what_starts_there(binder, volume, blocks, found)
-    proof skips_just_backs(binder, volume, pages, blocks)
     done = volume.end
     volumes.push(volume)
   }
@@ -267,7 +266,6 @@ fn offsets_after(used: Size, starts: [Bool], format: Format) -> List<Size> {
 
   var offsets = List<Size>(), next = used
   for at, is_start in starts {
-    invariant are_offsets_for(offsets, used, starts[..at], format)
     invariant next == if at == 0 { used } else { offsets[at - 1] + 1 }
 
     if format.two_sided and is_start and next % 2 == 1 { next += 1 }

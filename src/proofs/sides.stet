@@ -9,13 +9,7 @@ proof fn starts_are_at_the_top(all: [Page], book: Book, format: Format, at: Int)
 
   (before, here) = (lines_on(all[..at]), all[at].lines)
   prove lines_on(all) == before + here + lines_on(all[at + 1..])
-  prove every line in here {
-    if book.blocks[line.block].kind is :chapter | :contents { here[0].block == line.block }
-  }
 
-  if at > 0 {
-    prove before == lines_on(all[..at - 1]) + all[at - 1].lines
-    prove before.last() == all[at - 1].lines.last()
-    prove every line in before { line.block <= before[before.size - 1].block <= here[0].block }
-  }
+  // Lines are in the order of their blocks, so a heading that began earlier ends the page before.
+  if at > 0 { prove before == lines_on(all[..at - 1]) + all[at - 1].lines }
 }

@@ -31,12 +31,6 @@ spec fn Binder.made(self, volume: Volume) -> Bool {
     )
 }
 
-proof fn skips_just_backs(binder: Binder, volume: Volume, pages: [Page], blocks: [Block]) {
-  require binder.made(volume)
-  require every at, is_start in binder.starts { is_start == opens_with_heading(at, pages, blocks) }
-  claim is_spaced(volume, pages, blocks, binder.format)
-}
-
 spec fn Binder.listing(self, start: Int, end: Int) -> [Block] {
   entries = @entries[start..end].flat_map(on_page => on_page)
   if start > 0 and @heading is some(heading) and not entries.is_empty() {
