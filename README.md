@@ -22,6 +22,7 @@ The pages go to `--out`, or else to standard output. The note goes to standard e
 | `--numbering` | `upper` | Page 12 is `#AB` in `upper`, `#12` in `lower` and `;XII` in `roman`. |
 | `--first-page` | 1 | The number of the first page. |
 | `--volume-pages` | | Binds the book in volumes of at most this many pages. See below. |
+| `--two-sided` | | Starts each chapter and contents on the front of a sheet. It takes no value. See below. |
 | `--code` | `brf` | `brf` is Braille ASCII with CR LF, and `unicode` is for a screen. A form feed ends each page. |
 | `--on-flip` | `reserve` | If the layout keeps flipping, `reserve` leaves room for the longer number, and `stop` names the references responsible. |
 
@@ -46,9 +47,10 @@ The volumes may go to any folder that `--out` names. For that reason, package.st
 to write anywhere.
 
 - A book that has at most N pages without the option keeps those pages, as one volume.
-- Otherwise each volume takes as many pages as fit, counting its own contents. If that ends inside a
-  chapter, it gives back pages to end before the last chapter or contents that starts in it, provided
-  that it keeps half of N. If it wouldn't, the chapter is cut, and carries on under its running head.
+- Otherwise each volume takes as many pages as fit, counting its own contents and any blank pages. If
+  that ends inside a chapter, it gives back pages to end before the last chapter or contents that
+  starts in it, provided that it keeps half of N. If it wouldn't, the chapter is cut, and carries on
+  under its running head.
 - Each volume numbers its pages from `--first-page`. The full number of volume 2, page 13 is
   `V#BP#AC`, or `V#2P#13` in `lower` and `V#BP;XIII` in `roman`. It's printed at the top of each
   volume's first page, and in each reference or entry that leads to another volume.
@@ -56,6 +58,17 @@ to write anywhere.
   with its own, for the chapters and sections that start in it, unless none does.
 - The note lists the volumes and the chapters that were cut. It warns if the file after the last
   volume's exists, which is left alone.
+
+## Embossing on both sides
+    tmp/main sample/gull-rock.txt --width 30 --height 10 --two-sided --out tmp/gull-rock.brf
+
+The fronts are the first, third, fifth page and so on of the book, or of each volume, whatever
+`--first-page` is. Where a chapter or the contents would start on a back, one blank page goes before it.
+
+- Nothing else gets one: not a section, a chapter that carries on from the volume before, or the end of
+  a book or a volume.
+- A blank page is counted and numbered like any other. It has only its top line, with no running head.
+- The note has a line such as `Blank pages added: 18`, for the whole book, even if that's 0.
 
 ## Marking up a book
 Write cells in Braille ASCII, with letters in either case, or as six-dot Unicode braille. A blank
@@ -94,8 +107,11 @@ how the proofs understand the markup, and the claims in src/main.stet join the s
   pages, and nothing else.
 - A page's running head is the contents' title if its first line is part of a contents, and
   otherwise that of the latest chapter, with as many words as fit. There's none if no chapter has
-  begun, or if that heading starts on the page.
-- Each chapter and the contents starts a page.
+  begun, if that heading starts on the page, or if the page is blank.
+- Each chapter and the contents starts a page. With `--two-sided` that page is a front, counting from
+  its volume's first page, which is where a volume's own contents starts.
+- A blank page only ever stands on a back, directly before a chapter or the contents in the same volume.
+  It has just its top line, with nothing but its number. Without `--two-sided` no page is blank.
 - No pages are written unless the layout has settled. Without `--volume-pages`, they go where `--out`
   says. With both options, the proof ends where each volume's bytes are handed over to be saved.
 
@@ -110,7 +126,7 @@ These are proved of the step between passes.
 
 ## What's checked on every run
 - textwrap's lines are checked for width and content, and a wrong one stops the run.
-- No volume has more pages than `--volume-pages`. If one has, the run is refused.
+- No volume has more pages than `--volume-pages`, counting blank ones. If one has, the run is refused.
 - Each flip has at least one reference that's responsible. If it had none, the program would panic
   and write no pages.
 
@@ -128,16 +144,17 @@ These are proved of the step between passes.
 - That the step between passes is taken after each one, with the `--on-flip` that was asked for.
 - Which passes make up a flip, which paragraphs count as having a mark or as lying in two volumes,
   how many lines a volume's own entries took, and the words of the note and of a stop,
-  including what shifted and the line numbers.
+  including what shifted, the line numbers and the count of blank pages.
 - The one line of src/main.stet that hands the proved bytes to the file, where a proof wouldn't see a
   second write, and that `--out` is replaced whole or not at all.
 
 Made-up books are checked in three ways, by code that shares nothing with the program:
 - src/output.tests reads the finished file as a reader would, in both codes.
 - src/model.tests is a slow, plain paginator. The program has to match its pages, its note and the
-  references that it names, on books that flip in circles, books that wander and books in volumes.
+  references that it names, on books that flip in circles, books that wander, books in volumes and
+  two-sided books.
 - test/large.py proofreads the built program's largest books, one with about 4,000 pages, both whole
-  and in volumes.
+  and in volumes, on one side and on two.
 
 A book of 1,200 pages takes about a second. With roman numerals, thousands of references and no
 headings to absorb a shift, it can take over a hundred passes, and ten seconds or more. With
