@@ -1,0 +1,55 @@
+# Reviews
+
+## 2027-01-06, at 2c58923
+One bug was found, which is rare. None was found in the layout.
+
+### Bug: two runs at once can leave a mixed edition, and both report success
+    python3 -c "print('{contents} TOC'); print(('{chapter} ONE\n' + 'WORD ' * 2750 + '\n') * 40)" > tmp/novel.txt
+    tmp/main tmp/novel.txt --volume-pages 60 --out tmp/g.brf &
+    tmp/main tmp/novel.txt --volume-pages 60 --out tmp/g.brf --two-sided &
+    wait
+
+Repeat the two runs, and compare the 14 files with those that each run writes alone.
+
+**The right answer** is 14 files from the same run, whether the other is replaced or refused. README.md
+says that the volumes are replaced all together or not at all, and rule 2 of NOTES.md that every entry
+leads to the right page of the right volume.
+
+**The program** left some files from each run in 2 of 300 tries. Both runs exited with 0, and neither
+gave a warning. In one, volumes 1 and 7 to 10 were one-sided and the rest two-sided, and 25 of the 40
+entries in the contents led to a page on which no chapter starts. Another book, of 13 volumes, was
+mixed in 1 of 20 tries. Books of 4 and 5 volumes never were, in 400.
+
+### For the owner to decide
+1. **Should Ctrl-C be able to leave a mixed edition?** NOTES.md allows that for a kill. Sent just after
+   the first file was replaced, it left 1 new volume, 12 old ones and 25 hidden files, and printed
+   nothing, in 3 of 3 tries. References between such volumes can be wrong. Later runs leave the hidden
+   files there.
+2. **Should two-sided volumes on standard output come with a warning?** Nothing goes between them, as the
+   tickets ask, so a volume with an odd count of pages turns the next one over if they're embossed as
+   one job. With the sample and `--width 30 --height 10 --volume-pages 5 --two-sided`, volume 3 starts
+   on the tenth page, which is a back.
+3. **Should the note name every file that's left from a longer edition?** With three volumes and an old
+   `g-4.brf` and `g-5.brf`, it only warns against `g-4.brf`, as the ticket asks. If just `g-5.brf` is
+   there, it gives no warning.
+4. **Is three minutes acceptable for the slowest book?** One of 3,788 pages, with 12,000 references and no
+   headings, took 183 s and 256 passes with `--numbering roman --volume-pages 150`, on a busy machine.
+   It took 8 s in `upper`, and a like book with 40 chapters took 31 s in `roman`. README.md warns of
+   such books, and it's an unlikely one, so it isn't counted as a bug.
+
+### What was tried
+- 25,793 made-up books on small pages, in each numbering, whole and in volumes of 1 to 20 pages, on one
+  side and on two. A new proofreader checked the 18,903 that got pages, 777 of them after a flip: cells,
+  references, both kinds of contents, page sizes and numbers, fronts, blank pages and the note's counts.
+  The rest were refused or stopped at a flip, for a reason that the documents give. None panicked.
+- Odd markup: marks beside blanks, comments and references, digits that touch a reference, a name given
+  twice, byte-order marks, CR LF, empty chapters, and the program's own output as its book.
+- Files: links to the book and to other files, links that lead nowhere, a pipe or a folder in a volume's
+  place, names that aren't UTF-8, a full or closed standard output, and a `textwrap.py` in the working
+  folder.
+- Sizes: books of 600 to 3,800 pages, one paragraph of 1,176 pages, a word of two million cells,
+  thousands of volumes, and the largest width, height and `--volume-pages`.
+- What README.md calls proved, against the claims. Two slips in a scratch copy left all 199 claims
+  proved, though the tests caught each. One gave a volume's own entries the wrong title and target, in
+  `own_entry`, which the claims share with the code. The other made `Search.advance` forget the
+  references of earlier flips. So those two jobs are only tested.
