@@ -87,42 +87,43 @@ line ends a paragraph. A name has letters, digits, `-` and `_`.
 | `{ref NAME}` | Becomes the number of the page that the heading or mark starts on. |
 
 ## What's proved
-These hold from the bytes of the book's file to the bytes that are written, in either code and
-whatever Python's textwrap proposes. They're about a run that writes its pages. src/source.stet says
-how the proofs understand the markup, and the claims in src/main.stet join the stages.
+These hold for any run that writes its pages, from the bytes of the book's file to the bytes that are
+handed over to be saved, with either `--code` and whatever Python's textwrap proposes. Saving them is
+only tested. The proofs ignore blanks, so they wouldn't notice two words that ran together.
+src/source.stet says how they understand the markup, and the claims in src/main.stet join the stages.
 
 - Every cell with dots in the file, outside tags and comments, is printed once and in order, even in
   a word longer than the line, and when the volumes are read in order. Contents and running heads are
   copies, and don't count.
 - No volume is empty. Without `--volume-pages` there's just one.
-- A reference or entry prints the number of the page that its mark or heading starts on: the plain
-  number in that page's volume, and the full one in any other. The same page has that number at its
-  top, in full if it's the first of one of several volumes. A volume's number has the right digits,
-  and so does a page's in `upper` and `lower`.
-- The book's headings are the file's, each with the text of its line. If there's a contents, each
-  chapter and section has one entry there, in order, with its title and the number of its own page.
-- A later volume's own contents has the same title, and the entries of just those headings that start
-  in that volume. It has pages to itself, and is left out if it would have no entries.
-- No line is wider than the page, and no page has too many lines. The file has just those lines and
+- A reference prints the number of the page that its mark or heading starts on: the plain number in
+  that page's volume, and the full one in any other.
+- Each page has its number at the top, in full on a volume's first page if there are several volumes.
+  Every number has the right digits, though roman numerals are only tested.
+- The book's headings are the file's, each with the text of its line. If the book has a contents, each
+  chapter and section has one entry there, in order, with its title and a reference to its page.
+- If the book has a contents, each later volume in which a chapter or section starts opens with its
+  own, under the same title and on pages to itself. No other volume does. Its entries are only tested.
+- No line is wider than the page, and no page has too many lines. The output has just those lines and
   pages, and nothing else.
 - A page's running head is the contents' title if its first line is part of a contents, and
   otherwise that of the latest chapter, with as many words as fit. There's none if no chapter has
   begun, if that heading starts on the page, or if the page is blank.
-- Each chapter and the contents starts a page. With `--two-sided` that page is a front, counting from
-  its volume's first page, which is where a volume's own contents starts.
+- Each chapter and contents starts a page. With `--two-sided` that page is a front, as long as each
+  volume is embossed by itself.
 - A blank page only ever stands on a back, directly before a chapter or the contents in the same volume.
   It has just its top line, with nothing but its number. Without `--two-sided` no page is blank.
 - No pages are written unless the layout has settled. Without `--volume-pages`, they go where `--out`
-  says. With both options, the proof ends where each volume's bytes are handed over to be saved.
+  says.
 
-These are proved of the step between passes.
+A pass lays the book out once. These are proved of the step that decides what to do after a pass that
+didn't settle it. NOTES.md says when a reference counts as responsible for a flip.
 
-- Each pass that doesn't settle the book uses up something finite, so the passes can't go on forever.
-  That doesn't say how long a pass or Python takes.
-- A stop names every reference that's responsible in some run of the latest passes and no other, with
-  the pages that it led to. NOTES.md says what counts as responsible.
-- Room is only reserved for the number of a mark or heading that's listed for the note. Every
-  reference to it then gets that room, though the note lists only those responsible.
+- The passes can't go on forever. That doesn't say how long a pass or Python takes.
+- A stop at a flip names every reference that's responsible and no other, with the pages that it led
+  to. Choosing which of the latest passes make up the flip is only tested.
+- Whenever room is reserved for the number of a mark or heading, every reference to it gets that room,
+  and at least one is listed for the note. That the list keeps those of earlier flips is only tested.
 
 ## What's checked on every run
 - textwrap's lines are checked for width and content, and a wrong one stops the run.
@@ -135,16 +136,20 @@ These are proved of the step between passes.
   So is most of what's refused, and the messages.
 - Roman numerals, and the table that pairs Braille ASCII with Unicode's patterns.
 - Blanks, indents, where paragraphs end, where lines and pages break, and where a running head stands
-  in its line. The proofs ignore blanks, so they wouldn't notice two words that ran together.
+  in its line.
 - Where volumes end, that one is only refused when no page fits beside its contents, and that a book
-  which fits in one keeps its pages. So is that a volume's own entries come once each and in order.
+  which fits in one keeps its pages.
+- That a volume's own contents has one entry for each heading that starts in it, in order, with that
+  heading's title and page.
 - That a full number's `V` never follows a roman numeral.
 - The names of the volumes' files, that each gets its own volume, that none is the book, and that
-  they're replaced all together or not at all.
-- That the step between passes is taken after each one, with the `--on-flip` that was asked for.
-- Which passes make up a flip, which paragraphs count as having a mark or as lying in two volumes,
-  how many lines a volume's own entries took, and the words of the note and of a stop,
-  including what shifted, the line numbers and the count of blank pages.
+  they're replaced all together or not at all. Two runs at once with the same `--out` can still leave
+  some volumes from each, as REVIEWS.md shows.
+- That the deciding step follows each pass that didn't settle, with the `--on-flip` that was asked for.
+- What that step is told: which paragraphs have a mark or lie in two volumes, and how many lines a
+  volume's own entries took.
+- The words of the note and of a stop, including what shifted, the line numbers and the count of blank
+  pages.
 - The one line of src/main.stet that hands the proved bytes to the file, where a proof wouldn't see a
   second write, and that `--out` is replaced whole or not at all.
 
