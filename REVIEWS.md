@@ -53,3 +53,47 @@ mixed in 1 of 20 tries. Books of 4 and 5 volumes never were, in 400.
   proved, though the tests caught each. One gave a volume's own entries the wrong title and target, in
   `own_entry`, which the claims share with the code. The other made `Search.advance` forget the
   references of earlier flips. So those two jobs are only tested.
+
+## 2027-01-06, at cc351c9
+No new bug was found. This review looked where the one above didn't. The code is the same, so that
+one's bug and questions are still open.
+
+### For the owner to decide
+1. **Should `{comment check}` be refused?** It looks like a note that ends at its brace, but the rest of
+   its line is left out too, with no warning. A book with the three lines `ONE`,
+   `{comment check} TWO THREE` and `FOUR` comes out as `ONE FOUR`. README.md only gives
+   `{comment} anything`, and `{comment check this}` is refused.
+2. **Is a range of pages clear enough when it crosses volumes?** In volume 2, `{ref a}-{ref b}` comes out
+   as `V#AP#A-#A` if the two are on the first pages of volumes 1 and 2. Each number is as the ticket
+   asks, but a reader may look for both in volume 1.
+3. **Should `--out` be refused with `--volume-pages` if it's a folder?** With a folder called `shelf`,
+   `--volume-pages 4 --out shelf` writes the sample to `shelf-1` and `shelf-2` beside it, and exits
+   with 0. That follows the ticket, but README.md says that the volumes "may go to any folder that
+   `--out` names", and the note doesn't name the files. `--out shelf/` exits with 3, as does a folder
+   without the option.
+4. **Should the note name a heading that's parted from its text?** That happens when a run of headings
+   fills a page. At the default size, with a chapter, ten empty sections and then one with a two-line
+   title, that title ends page 1 and its text starts page 2. Some heading has to end that page, so it
+   isn't counted as a bug.
+
+### What was tried
+- 6,000 made-up books, half of them on pages of a real size, with long titles, runs of headings, several
+  blanks between words, and marks and references inside words. A new proofreader checked the 5,967 that
+  got pages for what's only tested: the blanks between words, indents, blank lines, where pages and
+  volumes end, where a running head stands, and the note's lists of shifts, divided words, shortened
+  heads and cut chapters. It also followed every reference. The other 33 were refused for a page number
+  that didn't fit, or no room beside a contents.
+- The 5,967 again with `--on-flip stop`. Each of the 237 that had flipped stopped, naming only references
+  that its note had listed. The rest got the same pages.
+- All 63 cells against iconv's table for Braille ASCII, both ways, and roman numerals up to 5,000.
+- A dictionary, a hymnal, a textbook with an index, a word list and 8,000 short chapters, of up to 16,893
+  pages, whole and in two-sided volumes. The slowest took 5 s.
+- Trouble during the layout, whole and in volumes: Ctrl-C, a kill, Python killed or paused, the run
+  suspended for up to 65 s, and the book overwritten. Trouble while saving: a file-size limit that only
+  the largest file passes, and a folder put in the place of volume 3 of 102. Each left all the old files
+  or all the new ones, and no hidden file. No Python outlived an interrupted run.
+- Two runs at once with the same `--out` and no volumes, 200 times. The file was always one run's.
+- 26 odd names for `--out`, odd and repeated options, a book from a pipe, a book cut short, a closed or
+  full standard error, the program started through a link, and an empty or misleading environment.
+
+A write-protected file and a disk that's really full still haven't been tried.
