@@ -54,6 +54,28 @@ test "a comment doesn't hide a chapter whose lines have another ending" with sce
   })
 }
 
+test "a note inside a comment's braces is refused, and doesn't swallow her text" with scenarios {
+  (source, line, tag) = each(
+    ("ONE\n\{comment check} TWO THREE\nFOUR\n", 2, `{comment check}`),
+    ("ONE\n\n\{comment check}\nFOUR\n", 3, `{comment check}`),
+    ("ONE\n\{comment check this} TWO\n", 2, `{comment check this}`),
+  )
+
+  with_book(source, () => {
+    expect run_command("book --width 20 --height 5") == refused(
+      1,
+      "line {line}: there's no markup called {tag}. "
+        + "To leave out a whole line, begin it with \{comment}",
+    )
+  })
+}
+
+test "a line that begins with a comment's bare tag is left out" with scenarios {
+  with_book("ONE\n\{comment} check \{comment this} TWO\nFOUR\n", () => {
+    expect laid_out("--height 5", width: 20).0 == [["                  #A", "  ONE FOUR"]]
+  })
+}
+
 test "a reference is checked against the numbering that was asked for" with scenarios {
   with_book(`{mark a}A {ref a}4`, () => {
     expect run_command("book").exit_code == 0
