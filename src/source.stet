@@ -70,9 +70,10 @@ pub spec fn pieces_on(lines: [List<u8>]) -> [Piece] {
   lines.flat_map(line => pieces_on_line(tidied(line)))
 }
 
-// A comment begins its line, and hides nothing that an editor could show on a later one.
+// A line is only left out if it begins with exactly `{comment}`. Even then, it hides nothing that
+// an editor could show on a later one.
 pub spec fn pieces_on_line(line: [u8]) -> [Piece] {
-  pieces_in(if opening_keyword(line) == "comment" { later_lines(line) } else { line })
+  pieces_in(if line.starts_with("\{comment}") { later_lines(line) } else { line })
 }
 
 // All of the text from its first line break on.
