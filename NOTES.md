@@ -1,18 +1,14 @@
 # Notes
 
 ## Open questions
-- **Does the blank page before a chapter that's given back count toward the half of N that a volume has
-  to keep?** Here it doesn't, since no volume ends with one. So with N = 8, a volume of 3 pages isn't
-  enough, and the next chapter starts on its page 5 and is cut. The alternative is to count it, which
-  would cut fewer chapters, but leave some volumes a page short of half.
-- **Should a book be refused if a volume has no room for its own contents, a blank page and the first
-  page of a chapter?** Here it is, with exit 1, as when no page fits beside the contents. So an N that
-  works one-sided, such as 2, can fail with `--two-sided`. The alternative is to leave out that
-  volume's own contents.
+- **Does a line with blanks before `{comment}` begin with exactly that tag?** Here it does, and is left
+  out, since blanks at the start of a line count for nothing anywhere else. The alternative is to
+  refuse it, which would stop books with indented comments that work today.
 
 ## Rules that must always hold
 1. No cell of my text is lost, doubled or reordered, even in a word longer than the line. Read in
-   order, the volumes hold every cell once.
+   order, the volumes hold every cell once. No cell is left out, unless its line begins with exactly
+   `{comment}`.
 2. Every reference and every entry in a contents leads to the right page of the right volume.
 3. No line is wider than my page, and no page has more lines than I said.
 4. A running head names the chapter that its page belongs to, and the contents' title heads only a

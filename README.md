@@ -79,7 +79,7 @@ line ends a paragraph. A name has letters, digits, `-` and `_`.
 | `{chapter NAME} ,TITLE` | Starts a page, and gives the running head. The name can be left out. |
 | `{section NAME} ,TITLE` | A heading within a chapter. The name can be left out. |
 | `{contents} ,TITLE` | Starts a page, and lists every chapter and section there. |
-| `{comment} anything` | The line is left out. |
+| `{comment} anything` | The line is left out. Anything else inside the braces, as in `{comment check}`, is refused. |
 
 | In a paragraph | |
 |-|-|
@@ -93,8 +93,9 @@ only tested. The proofs ignore blanks, so they wouldn't notice two words that ra
 src/source.stet says how they understand the markup, and the claims in src/main.stet join the stages.
 
 - Every cell with dots in the file, outside tags and comments, is printed once and in order, even in
-  a word longer than the line, and when the volumes are read in order. Contents and running heads are
-  copies, and don't count.
+  a word longer than the line, and when the volumes are read in order. A line is only a comment if it
+  begins with exactly `{comment}`, after any blanks. Contents and running heads are copies, and don't
+  count.
 - No volume is empty. Without `--volume-pages` there's just one.
 - A reference prints the number of the page that its mark or heading starts on: the plain number in
   that page's volume, and the full one in any other.

@@ -131,6 +131,11 @@ fn read_tag(text: Str, line: Int) -> Tag {
   (inside, some(rest)) = text[1..].cut('}')
     else fail Mistake { line, reason: "a \{ isn't closed on its line" }
 
+  if inside.starts_with("comment") and inside != "comment" {
+    advice = `To leave out a whole line, begin it with {comment}`
+    fail Mistake { line, reason: "there's no markup called \{{inside}}. {advice}" }
+  }
+
   (keyword, name) = inside.cut(' ')
   if name is some(written) and not is_name(written) {
     fail Mistake { line, reason: "\{{inside}} needs a name that has only letters, digits, - and _" }

@@ -22,6 +22,17 @@ test "a comment can hold any character but a line break" {
   }
 }
 
+test "a comment's braces can hold nothing else, wherever they are" {
+  tag = "\{comment{each(" ", "  a", " a", " a b", "\ta", ":a", "s", "⠁", " \{a")}}"
+  expect refusal("A\n{each("", " ", "B ")}{tag}{each("", " C")}")
+    == "2: there's no markup called {tag}. To leave out a whole line, begin it with \{comment}"
+}
+
+test "a comment's tag needs no blank after it, and may have some before it" {
+  expect outline("A\n{each("", "  ", "\u{2800}")}\{comment}{each("", "B", "}")}\nC")
+    == ["1 paragraph: A C"]
+}
+
 test "blanks are kept inside a line" {
   expect outline("  A   B  \n  C") == ["1 paragraph: A   B C"]
 }
