@@ -1,0 +1,46 @@
+#!/usr/bin/env python3
+"""Disturbs the built program, $PROGRAM, while it saves 60 volumes, with real locks and signals."""
+import os
+import signal
+import subprocess
+import time
+from pathlib import Path
+
+Path("book").write_text("{chapter} ONE\nAA\n" * 120)
+os.mkdir("shelf")
+
+
+def start(first_page):
+    options = ["--volume-pages", "2", "--first-page", str(first_page), "--out", "shelf/g.brf"]
+    return subprocess.Popen([os.environ["PROGRAM"], "book", *options], stderr=subprocess.DEVNULL)
+
+
+def shelf():
+    """Every file there, even a hidden one."""
+    return {file.name: file.read_bytes() for file in Path("shelf").iterdir()}
+
+
+def save(first_page):
+    assert start(first_page).wait(60) == 0
+    return shelf()
+
+
+def start_replacing(first_page):
+    """Returns a run that has just replaced its first volume."""
+    old = os.stat("shelf/g-1.brf").st_ino
+    run = start(first_page)
+    while os.stat("shelf/g-1.brf").st_ino == old and run.poll() is None:
+        pass
+    return run
+
+
+editions = {first_page: save(first_page) for first_page in [1, 3]}
+
+# A second run has time to overtake the first.
+first = start_replacing(1)
+first.send_signal(signal.SIGSTOP)
+second = start(3)
+time.sleep(1)
+first.send_signal(signal.SIGCONT)
+assert (first.wait(60), second.wait(60)) == (0, 0)
+assert shelf() == editions[3], "two runs left a mixed edition"
