@@ -1,6 +1,8 @@
 // These tests run the real main on a simulated machine.
+import file_details
 import server/scenarios {
-  CommandResult, check_all_or_nothing, main_host, read_file, run_command, write_file,
+  CommandResult, check_all_or_nothing, check_concurrent, main_host, read_file, run_command,
+  write_file,
 }
 import ./helpers { flipping_book }
 import ./proposer { Proposer }
@@ -501,6 +503,29 @@ test "whichever change to the disk fails, she has all of the old files or all of
       expect file_names() == ["book", "gull-2.brf", "old"]
     }
   })
+}
+
+fn make_link(target: Path, at: Path) {
+  main_host().run_function(() => file_details.make_symlink(target, at) catch e { panic("{e}") })
+}
+
+test "two runs take turns, whichever way each leads to the files" with scenarios {
+  other = each("shelf/g", "/here/links/../shelf//g", "alias/g", "links/h", "shelf/g --height 2")
+  with_book(two_chapters, () => {
+    for name in ["shelf/g-1", "shelf/g-2", "links/notes"] { write_file(name, "OLD") }
+    make_link("shelf", "alias")
+    make_link("../shelf/g-1", "links/h-1")
+    make_link("../shelf/g-2", "links/h-2")
+    check_concurrent(
+      "book --volume-pages 1 --out shelf/g",
+      "book --volume-pages 1 --first-page 3 --out {other}",
+    )
+  })
+}
+
+test "two runs take turns in a folder that has no edition yet" with scenarios {
+  command = each(into_files, "book --out gull.brf")
+  with_book(two_chapters, () => check_concurrent(command, "{command} --first-page 3"))
 }
 
 test "a volume that can't be written is named" with scenarios {
