@@ -4,6 +4,9 @@
 - **Does a line with blanks before `{comment}` begin with exactly that tag?** Here it does, and is left
   out, since blanks at the start of a line count for nothing anywhere else. The alternative is to
   refuse it, which would stop books with indented comments that work today.
+- **Should volumes be saved in a folder that can't be read, or on a disk with no locks?** Here they
+  aren't, and the run exits with 3, since runs couldn't take turns there. The alternative is to save
+  them with a warning, and risk a mixed edition.
 
 ## Rules that must always hold
 1. No cell of my text is lost, doubled or reordered, even in a word longer than the line. Read in
@@ -20,6 +23,7 @@
 8. No volume is empty, or has more pages than I said, counting the blank ones.
 9. With `--two-sided`, every chapter and every contents starts on the front of a sheet.
 10. A blank page only ever stands on a back, directly before a chapter or my contents.
+11. A second run never leaves my volumes part old and part new.
 
 ## Other rules
 - A paragraph starts in cell 3 and runs over in cell 1. A section's heading is in cell 5, after a
@@ -88,6 +92,8 @@
 - Every volume is written to a hidden file before any old one is replaced, and the old ones are put
   back if one then can't be. A kill or a power cut can leave hidden files, and some volumes old and
   some new, but each is whole.
+- Runs take turns by folder, so one also waits for a run that's saving another book there, for as long
+  as that takes, even if it's suspended. After 10 seconds it says what it's waiting for.
 - A volume's file may be a link to a file, which is then replaced. It can't be a pipe, a device, a
   link that leads nowhere or a link to another volume's file, which all exit with 3.
 - `--out` itself may be the book, since that name isn't written.

@@ -43,6 +43,9 @@ This writes `tmp/gull-1.brf`, `tmp/gull-2.brf` and so on, and no `tmp/gull.brf`.
 before the last dot of the file's name, or else at its end. If any volume can't be written, the old
 files stay as they were. Without `--out`, the volumes are printed one after another.
 
+Runs that save volumes in the same folder take turns, however `--out` is spelled, and the last leaves
+its whole edition. A run that was killed holds up no other.
+
 The volumes may go to any folder that `--out` names. For that reason, package.stet allows the program
 to write anywhere.
 
@@ -144,8 +147,8 @@ didn't settle it. NOTES.md says when a reference counts as responsible for a fli
   heading's title and page.
 - That a full number's `V` never follows a roman numeral.
 - The names of the volumes' files, that each gets its own volume, that none is the book, and that
-  they're replaced all together or not at all. Two runs at once with the same `--out` can still leave
-  some volumes from each, as REVIEWS.md shows.
+  they're replaced all together or not at all.
+- That two runs take turns. One is paused before each of its file operations, while the other runs.
 - That the deciding step follows each pass that didn't settle, with the `--on-flip` that was asked for.
 - What that step is told: which paragraphs have a mark or lie in two volumes, and how many lines a
   volume's own entries took.

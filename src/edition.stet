@@ -18,6 +18,10 @@ fn folder_of(file: Str) -> Str { file[..(file.find_last('/') else -1) + 1] }
 // Each name here is made from --out, or is where a link with such a name leads.
 pub fn path(name: Str) -> Path { system.any_path(name) }
 
+fn folder_path(file: Str) -> Path {
+  path(if file.has('/') { folder_of(file) } else { "./" })
+}
+
 // `new` and `backup` are hidden files beside `name`.
 data Draft { name: Text, new: Text, backup: Text, has_old: Bool }
 
@@ -26,6 +30,7 @@ pub data NotSaved { message: Text }
 pub fn save(names: [Text], files: [List<u8>]) fails NotSaved {
   require names.size == files.size
 
+  _locks = wait_for_turn(names) catch e { fail NotSaved { message: "{e}" } }
   var drafts = List<Draft>(), begun = 0
   {
     drafts = plan(names)
@@ -55,6 +60,19 @@ pub fn save(names: [Text], files: [List<u8>]) fails NotSaved {
   }
 
   for draft in drafts { discard(draft) }
+}
+
+// Locks each folder that a volume will be saved in. That makes no file, and ends with the run.
+fn wait_for_turn(names: [Text]) -> List<io.Lock> {
+  var folders = Map<(Int, Int), Path>()
+  for given in names {
+    name = io.real_path(path(given)) catch io.Error { reason: :missing, .. } { copy given }
+    stat = io.stat(folder_path(name)) else fail io.error(path(given), :missing)
+    folders[(stat.device, stat.inode)] = folder_path(name)
+  }
+
+  // Every run takes them in the same order, so that no two wait for each other.
+  folders.keys().sorted().map(id => io.lock(folders[id]))
 }
 
 // A failure gives the name that she knows, and not that of a hidden file.

@@ -510,6 +510,7 @@ fn make_link(target: Path, at: Path) {
 }
 
 test "two runs take turns, whichever way each leads to the files" with scenarios {
+  set_time_limit(120s)
   other = each("shelf/g", "/here/links/../shelf//g", "alias/g", "links/h", "shelf/g --height 2")
   with_book(two_chapters, () => {
     for name in ["shelf/g-1", "shelf/g-2", "links/notes"] { write_file(name, "OLD") }
@@ -526,6 +527,13 @@ test "two runs take turns, whichever way each leads to the files" with scenarios
 test "two runs take turns in a folder that has no edition yet" with scenarios {
   command = each(into_files, "book --out gull.brf")
   with_book(two_chapters, () => check_concurrent(command, "{command} --first-page 3"))
+}
+
+test "nothing is saved on a disk where runs couldn't take turns" with scenarios {
+  with_book(two_chapters, () => {
+    main_host().edit_disk((edit disk) => disk.has_flock = false)
+    expect run_command(into_files).exit_code == 3 and file_names() == ["book", "old"]
+  })
 }
 
 test "a volume that can't be written is named" with scenarios {

@@ -44,3 +44,12 @@ time.sleep(1)
 first.send_signal(signal.SIGCONT)
 assert (first.wait(60), second.wait(60)) == (0, 0)
 assert shelf() == editions[3], "two runs left a mixed edition"
+
+# A run that's killed in its turn doesn't hold up the next, though it may leave hidden files.
+killed = start_replacing(1)
+killed.kill()
+killed.wait()
+for hidden in Path("shelf").glob(".paginate-*"):
+    if hidden.suffix in [".new", ".old"]:
+        hidden.unlink()
+assert save(3) == editions[3]
