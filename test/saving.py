@@ -6,13 +6,18 @@ import subprocess
 import time
 from pathlib import Path
 
+STOPS = [signal.SIGINT, signal.SIGTERM, signal.SIGHUP]
+for stop in STOPS:
+    signal.signal(stop, signal.SIG_DFL)  # Or the program would ignore any that this script does.
+
 Path("book").write_text("{chapter} ONE\nAA\n" * 120)
 os.mkdir("shelf")
 
 
 def start(first_page):
     options = ["--volume-pages", "2", "--first-page", str(first_page), "--out", "shelf/g.brf"]
-    return subprocess.Popen([os.environ["PROGRAM"], "book", *options], stderr=subprocess.DEVNULL)
+    command = [os.environ["PROGRAM"], "book", *options]
+    return subprocess.Popen(command, stderr=subprocess.DEVNULL, process_group=0)
 
 
 def shelf():
@@ -53,3 +58,12 @@ for hidden in Path("shelf").glob(".paginate-*"):
     if hidden.suffix in [".new", ".old"]:
         hidden.unlink()
 assert save(3) == editions[3]
+
+# As a terminal does, this signals Python too.
+for stop in STOPS:
+    stopped = start_replacing(1)
+    if stopped.returncode is None:
+        os.killpg(stopped.pid, stop)
+    assert stopped.wait(60) in [-stop, 0]  # It may have finished first.
+    assert shelf() == editions[1], f"{stop.name} left a mixed edition"
+    save(3)
