@@ -2,8 +2,9 @@
 import file_details
 import server/scenarios {
   CommandResult, check_all_or_nothing, check_concurrent, main_host, read_file, run_command,
-  write_file,
+  start_command, wait, write_file,
 }
+import sim
 import ./helpers { flipping_book }
 import ./proposer { Proposer }
 
@@ -533,6 +534,34 @@ test "nothing is saved on a disk where runs couldn't take turns" with scenarios 
   with_book(two_chapters, () => {
     main_host().edit_disk((edit disk) => disk.has_flock = false)
     expect run_command(into_files).exit_code == 3 and file_names() == ["book", "old"]
+  })
+}
+
+fn all_files() -> Map<Text, List<u8>> { main_host().edit_disk((edit disk) => copy disk.files) }
+
+test "whenever she stops it, she has just the old files or just the new ones" with scenarios {
+  set_time_limit(120s)
+  command = each(into_files, "book --out old", "book --out new")
+  operation = each(1..=100)
+  with_book(two_chapters, () => {
+    write_file("gull-2.brf", "OLD")
+    before = all_files()
+    process = start_command(command)
+    (exit_code, stopped) = sim.pause_at_file_operation(
+      operation,
+      1h,
+      () => process.wait_for_exit(1h),
+      _ => {
+        process.signal(each(:int, :term, :hup))
+        wait(1m)  // A slow disk is no reason to give up halfway.
+      },
+    )
+
+    if operation == 100 { expect stopped is none }  // So no operation was left out.
+    left = all_files()
+    expect run_command(command).exit_code == 0
+    expect left == all_files() or (left == before and exit_code != 0)
+    expect exit_code is some(code) and (code == 0) == (stopped is none)
   })
 }
 
