@@ -23,7 +23,7 @@
 8. No volume is empty, or has more pages than I said, counting the blank ones.
 9. With `--two-sided`, every chapter and every contents starts on the front of a sheet.
 10. A blank page only ever stands on a back, directly before a chapter or my contents.
-11. A second run never leaves my volumes part old and part new.
+11. Neither a second run nor one Ctrl-C leaves my volumes part old and part new.
 
 ## Other rules
 - A paragraph starts in cell 3 and runs over in cell 1. A section's heading is in cell 5, after a
@@ -90,8 +90,7 @@
 - The note gives a page as `volume 2, page 13` if any pass had several volumes. A stop does if any pass
   of the flip had.
 - Every volume is written to a hidden file before any old one is replaced, and the old ones are put
-  back if one then can't be. A kill or a power cut can leave hidden files, and some volumes old and
-  some new, but each is whole.
+  back if one then can't be.
 - Runs take turns by folder, so one also waits for a run that's saving another book there, for as long
   as that takes, even if it's suspended. After 10 seconds it says what it's waiting for.
 - A volume's file may be a link to a file, which is then replaced. It can't be a pipe, a device, a

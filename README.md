@@ -62,6 +62,15 @@ to write anywhere.
 - The note lists the volumes and the chapters that were cut. It warns if the file after the last
   volume's exists, which is left alone.
 
+## Stopping it
+After one Ctrl-C, an ordinary kill or a closed terminal, you have all of your old files or all of the
+new ones, and no hidden file. It stops at once, unless it has begun to save files. Then it finishes,
+and prints its note first. Either way its exit code is that signal's, such as 130 for Ctrl-C. Exit 0
+always means that the files are the new ones.
+
+A forced kill, a second Ctrl-C, a stalled disk or a power cut may still leave some volumes old and some
+new, and hidden files. Run it again before you emboss, and remove any files called `.paginate-*`.
+
 ## Embossing on both sides
     tmp/main sample/gull-rock.txt --width 30 --height 10 --two-sided --out tmp/gull-rock.brf
 
@@ -149,6 +158,7 @@ didn't settle it. NOTES.md says when a reference counts as responsible for a fli
 - The names of the volumes' files, that each gets its own volume, that none is the book, and that
   they're replaced all together or not at all.
 - That two runs take turns. One is paused before each of its file operations, while the other runs.
+- What Ctrl-C, a kill or a closed terminal leaves. Each is tried before every file operation.
 - That the deciding step follows each pass that didn't settle, with the `--on-flip` that was asked for.
 - What that step is told: which paragraphs have a mark or lie in two volumes, and how many lines a
   volume's own entries took.

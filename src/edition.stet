@@ -2,6 +2,7 @@
 import codec
 import io
 import system
+import ./signals
 
 // The file for a volume, counting from 0. Returns none if `out` doesn't end in a file's name.
 pub fn file_name(out: Str, volume: Size) -> Text? {
@@ -31,6 +32,11 @@ pub fn save(names: [Text], files: [List<u8>]) fails NotSaved {
   require names.size == files.size
 
   _locks = wait_for_turn(names) catch e { fail NotSaved { message: "{e}" } }
+
+  signals.held_during(() => replace_all(names, files))
+}
+
+fn replace_all(names: [Text], files: [List<u8>]) fails NotSaved {
   var drafts = List<Draft>(), begun = 0
   {
     drafts = plan(names)

@@ -15,6 +15,7 @@ import ./output { Code, is_file_of }
 import ./search { OnFlip }
 import ./settle { Layout, is_finished }
 import ./sheets { Sheet, are_printed_from }
+import ./signals
 import ./source { has_headings_of, is_read_from }
 import ./wrap
 
@@ -182,9 +183,7 @@ fn run(options: Options) {
     leftover = save_volumes(printed, options.code, out.text(), options.book.path())
   } else {
     bytes = output.encode(joined(printed), options.code)
-    io.save_or_print(options.out?.path(), add => add_pages(add, bytes)) catch e {
-      fail not_written("{e}")
-    }
+    save_pages(options.out?.path(), bytes) catch e { fail not_written("{e}") }
   }
 
   io.print_error(note.settled(book, format, layout, leftover))
@@ -197,6 +196,16 @@ fn joined(take volumes: List<List<Sheet>>) -> List<Sheet> {
   for volume in take volumes { all.append(volume) }
 
   all
+}
+
+// A signal would leave a hidden file beside a file that's being replaced. But it mustn't wait for a
+// pipe or a device, which may never take the pages.
+fn save_pages(out: Path?, bytes: [u8]) {
+  if out is some(path) and io.stat(path)?.kind is none | some(:file) {
+    signals.held_during(() => io.save_or_print(out, add => add_pages(add, bytes)))
+  } else {
+    io.save_or_print(out, add => add_pages(add, bytes))
+  }
 }
 
 // Returns the name of the file after the last volume's, if it exists.

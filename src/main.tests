@@ -562,6 +562,7 @@ test "whenever she stops it, she has just the old files or just the new ones" wi
     expect run_command(command).exit_code == 0
     expect left == all_files() or (left == before and exit_code != 0)
     expect exit_code is some(code) and (code == 0) == (stopped is none)
+    expect process.stderr().starts_with("2 pages,") == (left != before)
   })
 }
 

@@ -1,5 +1,6 @@
 #!/usr/bin/env python3
 """Disturbs the built program, $PROGRAM, while it saves 60 volumes, with real locks and signals."""
+import fcntl
 import os
 import signal
 import subprocess
@@ -14,10 +15,13 @@ Path("book").write_text("{chapter} ONE\nAA\n" * 120)
 os.mkdir("shelf")
 
 
-def start(first_page):
-    options = ["--volume-pages", "2", "--first-page", str(first_page), "--out", "shelf/g.brf"]
-    command = [os.environ["PROGRAM"], "book", *options]
+def paginate(*arguments):
+    command = [os.environ["PROGRAM"], *arguments]
     return subprocess.Popen(command, stderr=subprocess.DEVNULL, process_group=0)
+
+
+def start(first_page, book="book"):
+    return paginate(book, "--volume-pages=2", f"--first-page={first_page}", "--out=shelf/g.brf")
 
 
 def shelf():
@@ -67,3 +71,24 @@ for stop in STOPS:
     assert stopped.wait(60) in [-stop, 0]  # It may have finished first.
     assert shelf() == editions[1], f"{stop.name} left a mixed edition"
     save(3)
+
+
+def check_stops_at_once(run, source):
+    Path("feed").write_text(source)  # This waits until the program has started.
+    time.sleep(0.5)
+    os.killpg(run.pid, signal.SIGINT)
+    try:
+        assert run.wait(5) == -signal.SIGINT and shelf() == editions[3]
+    finally:
+        run.kill()
+
+
+# Ctrl-C doesn't wait for the layout, for a pipe that nobody reads or for another run's turn.
+os.mkfifo("feed")
+check_stops_at_once(start(1, "feed"), "".join(f"{at} {'WORD ' * 60}\n\n" for at in range(50_000)))
+
+os.mkfifo("pipe")
+check_stops_at_once(paginate("feed", "--out", "pipe"), "AA")
+
+fcntl.flock(os.open("shelf", os.O_RDONLY), fcntl.LOCK_EX)
+check_stops_at_once(start(1, "feed"), "AA")
