@@ -472,6 +472,28 @@ test "each volume gets a file, and one that's left from a longer edition is name
   })
 }
 
+fn warnings(note_text: Str) -> List<Text> {
+  note_text.lines().filter(line => line.starts_with("Warning")).map(line => Text(line))
+}
+
+fn not_in_edition(names: [Text]) -> List<Text> {
+  names.map(name => "Warning: {name} isn't part of this edition, so don't emboss it.")
+}
+
+test "every file that's left from a longer edition is named, even past a gap" with scenarios {
+  with_book(two_chapters, () => {
+    for name in ["g-3.brf", "g-4.brf", "shelf/g-10.brf", "shelf/g-04.brf", "shelf/g-4.txt"] {
+      write_file(name, "OLD")
+    }
+
+    command = "book --width 20 --height 5 --volume-pages 1 --out"
+    (here, shelved) = (run_command("{command} g.brf"), run_command("{command} shelf/g.brf"))
+    expect here.exit_code == 0 and shelved.exit_code == 0
+    expect warnings(here.stderr) == not_in_edition(["g-3.brf", "g-4.brf"])
+    expect warnings(shelved.stderr) == not_in_edition(["shelf/g-10.brf"])
+  })
+}
+
 test "a single volume's file is numbered too, so --out can be the book" with scenarios {
   with_book(two_chapters, () => {
     expect not run_command("book --volume-pages 2 --out book").stderr.contains("Warning")
