@@ -494,6 +494,57 @@ test "every file that's left from a longer edition is named, even past a gap" wi
   })
 }
 
+type Shelf = List<u8> where it.size <= 8
+
+test "of all that's in the folder, just the later volumes are named, in order, and left alone" (
+  numbers: Shelf,
+  lookalikes: Shelf,
+  spelling: u8,
+) with scenarios {
+  spellings = [("g", ".brf"), ("./a.b/g", ""), ("g-3.2nd", ".b-7"), ("a/", ".brf"), ("é", ".")]
+  (stem, ending) = spellings[Int(spelling) % spellings.size]
+  with_book(two_chapters, () => {
+    others = (lookalikes + [4]).flat_map(number => [
+      "{stem}-0{number}{ending}",
+      "{stem}-+{number}{ending}",
+      "{stem}--{number}{ending}",
+      "{stem}{number}{ending}",
+      "{stem}x-{number}{ending}",
+      "{stem}-{number}x{ending}",
+      "{stem}-{number}.txt",
+      "{stem}-{number}{ending}.bak",
+      "{stem}-{ending}",
+    ])
+
+    for name in others + numbers.map(number => "{stem}-{number}{ending}") {
+      write_file(name, "OLD")
+    }
+
+    result = run_command("book --volume-pages 1 --out {stem}{ending}")
+    later = Set.of(numbers).filter(number => number > 2).keys().sorted()
+    stale = later.map(number => "{stem}-{number}{ending}")
+    expect result.exit_code == 0 and warnings(result.stderr) == not_in_edition(stale)
+    expect (stale + others).all(name => read_file(name) == "OLD")
+  })
+}
+
+test "the run that saves last names what a longer one has just left" with scenarios {
+  operation = each(1..=100)
+  with_book(two_chapters, () => {
+    (shorter, longer) = sim.pause_at_file_operation(
+      operation,
+      5s,
+      () => run_command(into_files),
+      _ => run_command("book --height 2 --volume-pages 1 --out gull.brf"),
+    )
+
+    if operation == 100 { expect longer is none }  // So no operation was left out.
+    was_last = longer is not none and read_file("gull-1.brf") == volume_one
+    stale: List<Text> = if was_last { ["gull-3.brf", "gull-4.brf"] } else { [] }
+    expect shorter.exit_code == 0 and warnings(shorter.stderr) == not_in_edition(stale)
+  })
+}
+
 test "a single volume's file is numbered too, so --out can be the book" with scenarios {
   with_book(two_chapters, () => {
     expect not run_command("book --volume-pages 2 --out book").stderr.contains("Warning")
