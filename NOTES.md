@@ -95,6 +95,7 @@
   as that takes, even if it's suspended. After 10 seconds it says what it's waiting for.
 - A volume's file may be a link to a file, which is then replaced. It can't be a pipe, a device, a
   link that leads nowhere or a link to another volume's file, which all exit with 3.
+- Anything that has a later volume's name gets the warning, even a folder or a link that leads nowhere.
 - `--out` itself may be the book, since that name isn't written.
 
 ## Other rules, with `--two-sided`

@@ -59,8 +59,8 @@ to write anywhere.
   volume's first page, and in each reference or entry that leads to another volume.
 - The book's contents lists the whole book. If there is one, each volume after the first also opens
   with its own, for the chapters and sections that start in it, unless none does.
-- The note lists the volumes and the chapters that were cut. It warns if the file after the last
-  volume's exists, which is left alone.
+- The note lists the volumes and the chapters that were cut. It warns of every file that has the
+  name of a later volume, in order of number, and leaves them all alone.
 
 ## Stopping it
 After one Ctrl-C, an ordinary kill or a closed terminal, you have all of your old files or all of the

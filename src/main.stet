@@ -33,7 +33,7 @@ claim before add_pages(_, bytes) {
   }
 }
 
-claim before edition.save(_, files) {
+claim before edition.save(_, files, _) {
   any cli.read<Options>(_, _, _, _, _) returned options {
     any sheets.print(_, _, _) returned printed {
       is_her_book(printed, options) and are_files_of(files, printed, options.code)
@@ -178,15 +178,15 @@ fn run(options: Options) {
   book = read_book(options)
   layout = lay_out(book, format, options.on_flip)
   printed = sheets.print(book, format, layout)
-  var leftover: Text? = none
+  var leftovers = List<Text>()
   if options.volume_pages is not none and options.out is some(out) {
-    leftover = save_volumes(printed, options.code, out.text(), options.book.path())
+    leftovers = save_volumes(printed, options.code, out.text(), options.book.path())
   } else {
     bytes = output.encode(joined(printed), options.code)
     save_pages(options.out?.path(), bytes) catch e { fail not_written("{e}") }
   }
 
-  io.print_error(note.settled(book, format, layout, leftover))
+  io.print_error(note.settled(book, format, layout, leftovers))
 }
 
 fn joined(take volumes: List<List<Sheet>>) -> List<Sheet> {
@@ -208,30 +208,22 @@ fn save_pages(out: Path?, bytes: [u8]) {
   }
 }
 
-// Returns the name of the file after the last volume's, if it exists.
-fn save_volumes(volumes: [List<Sheet>], code: Code, out: Str, book: Path) -> Text? {
-  claim before edition.save(_, files) { are_files_of(files, volumes, code) }
+// Returns the names of the files that are left from a longer edition.
+fn save_volumes(volumes: [List<Sheet>], code: Code, out: Str, book: Path) -> List<Text> {
+  claim before edition.save(_, files, _) { are_files_of(files, volumes, code) }
 
   var names = List<Text>()
-  for at in 0..volumes.size + 1 {
-    names.push(edition.file_name(out, at) else fail not_written("--out has to name a file"))
-  }
-
-  next = names.remove(volumes.size)
-  has_leftover = {
-    for name in names {
-      if io.is_same_file(book, edition.path(name)) {
-        fail Failure { trouble: :setup, message: "--out would overwrite the book, with {name}" }
-      }
+  for at in 0..volumes.size {
+    name = edition.file_name(out, at) else fail not_written("--out has to name a file")
+    is_book = io.is_same_file(book, edition.path(name)) catch e { fail not_written("{e}") }
+    if is_book {
+      fail Failure { trouble: :setup, message: "--out would overwrite the book, with {name}" }
     }
 
-    io.exists(edition.path(next))
-  } catch io.Error(e) {
-    fail not_written("{e}")
+    names.push(name)
   }
 
-  edition.save(names, encode_each(volumes, code)) catch e { fail not_written(e.message) }
-  if has_leftover { next } else { none }
+  edition.save(names, encode_each(volumes, code), out) catch e { fail not_written(e.message) }
 }
 
 fn encode_each(volumes: [List<Sheet>], code: Code) -> List<List<u8>> {

@@ -494,6 +494,17 @@ test "every file that's left from a longer edition is named, even past a gap" wi
   })
 }
 
+test "a stale volume is found whatever its number, and in the disk's own way" with scenarios {
+  with_book(two_chapters, () => {
+    ignores_case = each(false, true)
+    main_host().edit_disk((edit disk) => disk.ignores_case = ignores_case)
+    huge = "gull-1{"0".repeat(30)}.brf"
+    for name in [huge, "GULL-3.BRF", "x-{"9".repeat(250)}"] { write_file(name, "OLD") }
+    stale: List<Text> = if ignores_case { ["gull-3.brf", huge] } else { [huge] }
+    expect warnings(run_command(into_files).stderr) == not_in_edition(stale)
+  })
+}
+
 type Shelf = List<u8> where it.size <= 8
 
 test "of all that's in the folder, just the later volumes are named, in order, and left alone" (

@@ -20,8 +20,8 @@ fn Style.pages(self, places: [Place], separator: Str) -> Text {
   "page " + places.map(place => "{@first_page + place.page}").join(separator)
 }
 
-// `leftover` is the file after the last volume's, if that exists.
-pub fn settled(book: Book, format: Format, layout: Layout, leftover: Text? = none) -> Text {
+// `leftovers` are the files that are left from a longer edition.
+pub fn settled(book: Book, format: Format, layout: Layout, leftovers: [Text] = []) -> Text {
   style = Style { first_page: format.first_page, has_volumes: layout.had_volumes }
   pages = layout.places().size.with_noun("page", "pages")
   var note = "{pages}, settled in {layout.passes.size.with_noun("pass", "passes")}."
@@ -38,7 +38,7 @@ pub fn settled(book: Book, format: Format, layout: Layout, leftover: Text? = non
     }
   }
 
-  if leftover is some(name) {
+  for name in leftovers {
     note.add("\nWarning: {name} isn't part of this edition, so don't emboss it.")
   }
 

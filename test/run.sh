@@ -62,3 +62,9 @@ ls -l linked | grep -q '^-rw-r-----'
 cat ../shelf/gull-1.brf linked > both
 "$PROGRAM" book --volume-pages 1 | cmp both -
 test "$(ls -A ../shelf | wc -l)" = 2
+
+# A neighbor whose name isn't UTF-8 doesn't hide the stale volumes.
+touch "../shelf/$(printf 'caf\351-5.brf')" ../shelf/gull-10.brf ../shelf/gull-9.brf
+bind
+test "$code" = 0
+test "$(grep Warning note | cut -d ' ' -f 2 | tr '\n' ' ')" = '../shelf/gull-9.brf ../shelf/gull-10.brf '
