@@ -851,6 +851,38 @@ test "a chapter can carry on from the volume before on a back" with scenarios {
   })
 }
 
+fn starts_on_back(volume: Int) -> Text {
+  "Warning: emboss each volume by itself, or volume {volume} will start on a back."
+}
+
+test "two-sided volumes that are printed as one job come with a warning" with scenarios {
+  with_book(two_chapters, () => {
+    printing = "book --width 20 --height 5 --volume-pages 1"
+    result = run_command("{printing} --two-sided")
+    expect result.exit_code == 0 and result.stdout == volume_one + volume_two
+    expect result.stderr.ends_with("Volume 2: 1 page\n{starts_on_back(2)}\n")
+    for command in [printing, "{into_files} --two-sided", "book --volume-pages 3 --two-sided"] {
+      quiet = run_command(command)
+      expect quiet.exit_code == 0 and warnings(quiet.stderr).is_empty()
+    }
+  })
+}
+
+test "that warning names the first volume that would start on a back" with scenarios {
+  source = "\{chapter} ONE\n{full_lines("A", 3)}\n\{chapter} TWO\nBB\n\{chapter} SIX\nCC\n"
+  with_book(source, () => {
+    (pages, message) = laid_out("--height 5 --volume-pages 2 --two-sided", width: 20)
+    expect pages == [
+      ["              V#AP#A", "        ONE", "", "  AAAAAAAAAAAAAAAA", "AAAAAAAAAAAAAAAA"],
+      ["        ONE       #B", "AAAAAAAAAAAAAAAA"],
+      ["              V#BP#A", "        TWO", "", "  BB"],
+      ["              V#CP#A", "        SIX", "", "  CC"],
+    ]
+
+    expect warnings(message) == [starts_on_back(3)]
+  })
+}
+
 test "--two-sided takes no value" with scenarios {
   with_book(two_chapters, () => {
     expect run_command("--two-sided book").stderr.starts_with("3 pages,")

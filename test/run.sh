@@ -17,6 +17,9 @@ grep -qx '14 pages, settled in 2 passes.' note
 grep -qx '  storm (line 23): page 7 -> 8' note
 grep -q '^,THE ,STORM "* #H' pages
 
+"$PROGRAM" "$sample" --width 30 --height 10 --volume-pages 5 --two-sided > pages 2> note
+grep -qx 'Warning: emboss each volume by itself, or volume 3 will start on a back.' note
+
 flipping='--width 28 --height 11 --numbering roman'
 "$PROGRAM" "$sample" $flipping --out pages 2> note
 grep -q 'room was reserved' note
