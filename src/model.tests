@@ -574,6 +574,20 @@ fn Model.volume_list(self) -> Text {
   text
 }
 
+// The volumes go through the embosser as one job, which turns the sheet after every page.
+fn Model.side_warning(self) -> Text {
+  var is_front = true
+  for at, pages in @last().volumes {
+    if @format.two_sided and not is_front {
+      return "\nWarning: emboss each volume by itself, or volume {at + 1} will start on a back."
+    }
+
+    for _ in pages { is_front = not is_front }
+  }
+
+  ""
+}
+
 fn Model.cut_chapters(self, names: [Text]) -> List<Text> {
   owners = @last().volumes.flat_map(pages => {
     Set.of(
@@ -591,6 +605,7 @@ fn Model.note(self, names: [Text]) -> Text {
     + (if shifts.is_empty() { " Nothing shifted." } else { "" })
     + @blank_pages()
     + @volume_list()
+    + @side_warning()
     + section("Cut between volumes:", @cut_chapters(names))
     + section("Shifted between passes:", shifts)
     + section(
