@@ -81,6 +81,8 @@ The fronts are the first, third, fifth page and so on of the book, or of each vo
   a book or a volume.
 - A blank page is counted and numbered like any other. It has only its top line, with no running head.
 - The note has a line such as `Blank pages added: 18`, for the whole book, even if that's 0.
+- Without `--out`, nothing is printed between volumes. So if any but the last has an odd count of pages,
+  the note warns you to emboss each by itself, and names the first that would start on a back.
 
 ## Marking up a book
 Write cells in Braille ASCII, with letters in either case, or as six-dot Unicode braille. A blank

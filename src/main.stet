@@ -178,15 +178,15 @@ fn run(options: Options) {
   book = read_book(options)
   layout = lay_out(book, format, options.on_flip)
   printed = sheets.print(book, format, layout)
-  var leftovers = List<Text>()
+  var destination = note.Destination.one_stream
   if options.volume_pages is not none and options.out is some(out) {
-    leftovers = save_volumes(printed, options.code, out.text(), options.book.path())
+    destination = :own_files(save_volumes(printed, options.code, out.text(), options.book.path()))
   } else {
     bytes = output.encode(joined(printed), options.code)
     save_pages(options.out?.path(), bytes) catch e { fail not_written("{e}") }
   }
 
-  io.print_error(note.settled(book, format, layout, leftovers))
+  io.print_error(note.settled(book, format, layout, destination))
 }
 
 fn joined(take volumes: List<List<Sheet>>) -> List<Sheet> {

@@ -20,8 +20,15 @@ fn Style.pages(self, places: [Place], separator: Str) -> Text {
   "page " + places.map(place => "{@first_page + place.page}").join(separator)
 }
 
-// `leftovers` are the files that are left from a longer edition.
-pub fn settled(book: Book, format: Format, layout: Layout, leftovers: [Text] = []) -> Text {
+// Where the volumes went. `leftovers` are the files beside them that are from a longer edition.
+pub type Destination = one_stream | own_files(leftovers: List<Text>)
+
+pub fn settled(
+  book: Book,
+  format: Format,
+  layout: Layout,
+  destination: Destination = :one_stream,
+) -> Text {
   style = Style { first_page: format.first_page, has_volumes: layout.had_volumes }
   pages = layout.places().size.with_noun("page", "pages")
   var note = "{pages}, settled in {layout.passes.size.with_noun("pass", "passes")}."
@@ -38,8 +45,13 @@ pub fn settled(book: Book, format: Format, layout: Layout, leftovers: [Text] = [
     }
   }
 
-  for name in leftovers {
-    note.add("\nWarning: {name} isn't part of this edition, so don't emboss it.")
+  match destination {
+    :one_stream => if format.two_sided and first_volume_on_back(layout) is some(at) {
+      note.add("\nWarning: emboss each volume by itself, or volume {at + 1} will start on a back.")
+    }
+    :own_files(leftovers) => for name in leftovers {
+      note.add("\nWarning: {name} isn't part of this edition, so don't emboss it.")
+    }
   }
 
   add_section(edit note, "Cut between volumes:", cut_chapters(book, layout))
@@ -68,6 +80,12 @@ fn add_section(edit note: Text, title: Str, items: [Text]) {
 
 // Puts each item on a line of its own, and leaves out repeats.
 fn indented(items: [Text]) -> Text { Set.of(items).map(item => "\n  {item}").join("") }
+
+// If they're embossed as one job, that's the volume after the first with an odd count of pages.
+fn first_volume_on_back(layout: Layout) -> Int? {
+  odd = try layout.volumes.find_where(volume => volume.size() % 2 == 1)
+  if odd + 1 < layout.volumes.size { odd + 1 } else { none }
+}
 
 // Each chapter whose lines are in more than one volume, and the contents if its are.
 fn cut_chapters(book: Book, layout: Layout) -> List<Text> {

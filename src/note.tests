@@ -77,5 +77,6 @@ test "blank pages are counted for the whole book, and in each count of pages" {
     Volume 1: 3 pages
     Volume 2: 3 pages
     Volume 3: 1 page
+    Warning: emboss each volume by itself, or volume 2 will start on a back.
     """
 }
