@@ -201,6 +201,8 @@ fn joined(take volumes: List<List<Sheet>>) -> List<Sheet> {
 // A signal would leave a hidden file beside a file that's being replaced. But it mustn't wait for a
 // pipe or a device, which may never take the pages.
 fn save_pages(out: Path?, bytes: [u8]) {
+  claim before add_pages(_, added) { added == bytes }
+
   if out is some(path) and io.stat(path)?.kind is none | some(:file) {
     signals.held_during(() => io.save_or_print(out, add => add_pages(add, bytes)))
   } else {
