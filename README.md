@@ -46,8 +46,9 @@ files stay as they were. Without `--out`, the volumes are printed one after anot
 Runs that save volumes in the same folder take turns, however `--out` is spelled, and the last leaves
 its whole edition. A run that was killed holds up no other.
 
-The volumes may go to any folder that `--out` names. For that reason, package.stet allows the program
-to write anywhere.
+`--out` always names a file, never a folder. So `--out shelf` writes `shelf-1` beside a folder called
+`shelf`, and not in it. To put the volumes in that folder, write `--out shelf/gull.brf`. Since they may
+go in any folder, package.stet allows the program to write anywhere.
 
 - A book that has at most N pages without the option keeps those pages, as one volume.
 - Otherwise each volume takes as many pages as fit, counting its own contents and any blank pages. If
@@ -69,7 +70,8 @@ and prints its note first. Either way its exit code is that signal's, such as 13
 always means that the files are the new ones.
 
 A forced kill, a second Ctrl-C, a stalled disk or a power cut may still leave some volumes old and some
-new, and hidden files. Run it again before you emboss, and remove any files called `.paginate-*`.
+new, though each is whole, and hidden files. Run it again before you emboss, and then remove any files
+called `.paginate-*`.
 
 ## Embossing on both sides
     tmp/main sample/gull-rock.txt --width 30 --height 10 --two-sided --out tmp/gull-rock.brf
@@ -164,9 +166,9 @@ didn't settle it. NOTES.md says when a reference counts as responsible for a fli
 - That the deciding step follows each pass that didn't settle, with the `--on-flip` that was asked for.
 - What that step is told: which paragraphs have a mark or lie in two volumes, and how many lines a
   volume's own entries took.
-- The words of the note and of a stop, including what shifted, the line numbers and the count of blank
-  pages.
-- The one line of src/main.stet that hands the proved bytes to the file, where a proof wouldn't see a
+- The words of the note and of a stop, including what shifted, the line numbers, the count of blank
+  pages, and the warnings of stale files and of a volume that would start on a back.
+- The two lines of src/main.stet that hand the proved bytes to the file, where a proof wouldn't see a
   second write, and that `--out` is replaced whole or not at all.
 
 Made-up books are checked in three ways, by code that shares nothing with the program:

@@ -563,6 +563,14 @@ test "a single volume's file is numbered too, so --out can be the book" with sce
   })
 }
 
+test "volumes go beside a folder that has the name of --out" with scenarios {
+  with_book(two_chapters, () => {
+    write_file("shelf/notes", "OLD")
+    expect run_command("book --volume-pages 1 --out shelf").exit_code == 0
+    expect file_names() == ["book", "old", "shelf-1", "shelf-2", "shelf/notes"]
+  })
+}
+
 test "no volume overwrites the book" with scenarios {
   with_book(two_chapters, () => {
     write_file("gull-2", two_chapters)
