@@ -79,6 +79,29 @@ test "a line that begins with a comment's bare tag is left out" with scenarios {
   })
 }
 
+test "a book may mix both codes, and have a byte-order mark, CR LF and an indented comment"
+    with scenarios {
+  with_book("\u{feff}⠠⠁\u{2800}b  c\r\n  \{comment} check\r\nd\r\n\u{2800}\r\n#e\r\n", () => {
+    (pages, message) = laid_out("--height 4", width: 14)
+    expect pages == [["            #A", "  ,A B  C D", "  #E"]] and message.starts_with("1 page,")
+  })
+}
+
+test "a word with a mark and a reference in it is divided, but not in the number" with scenarios {
+  with_book("X KLMNOPQRST\{mark m}UVWXYZKLM\{ref m}ZZ Y\n", () => {
+    (pages, message) = laid_out("--height 3", width: 10)
+    expect pages == [["        #A", "  X", "KLMNOPQRST"], ["        #B", "UVWXYZKLM", "#BZZ Y"]]
+    expect message.contains("a word in the paragraph at line 1: page 2")
+  })
+}
+
+test "a refusal gives the line of the reference, and not of its mark" with scenarios {
+  with_book("\{mark a}ONE\nSEE \{ref a}4\n", () => {
+    expect run_command("book --numbering lower")
+      == refused(1, "line 2: 4 would be read as part of the page number before it")
+  })
+}
+
 test "a reference is checked against the numbering that was asked for" with scenarios {
   with_book(`{mark a}A {ref a}4`, () => {
     expect run_command("book").exit_code == 0
@@ -125,6 +148,20 @@ test "an entry in the contents can be responsible for a flip" with scenarios {
     result =
       run_command("book --width 12 --height 2 --numbering roman --first-page 6 --on-flip stop")
     expect result.stderr.ends_with("the contents entry for the heading at line 2: page 8 or 9\n")
+  })
+}
+
+test "room is reserved for an entry that flips, and the note names it" with scenarios {
+  with_book("\{contents} C\n\{chapter} AAAA BB\n", () => {
+    (pages, message) = laid_out("--height 2 --numbering roman --first-page 6", width: 12)
+    expect pages == [
+      ["         ;VI", "     C"],
+      ["    C   ;VII", "AAAA"],
+      ["   C   ;VIII", "    BB   ;IX"],
+      ["         ;IX", "  AAAA BB"],
+    ]
+
+    expect message.contains("the contents entry for the heading at line 2: page 8 or 9")
   })
 }
 
@@ -580,6 +617,26 @@ test "no volume overwrites the book" with scenarios {
   })
 }
 
+test "the volumes before the one that would overwrite the book aren't written" with scenarios {
+  with_book(two_chapters, () => {
+    write_file("g-2", "\{chapter} A\n\{chapter} B\n")
+    before = all_files()
+    expect run_command("g-2 --volume-pages 1 --out g")
+      == refused(2, "--out would overwrite the book, with g-2")
+    expect all_files() == before
+  })
+}
+
+test "--out is checked before the book is read, and a volume's file after it's laid out"
+    with scenarios {
+  with_book(two_chapters, () => {
+    write_file("g-1", `{ref a}`)
+    expect run_command("g-1 --out g-1") == refused(2, "--out would overwrite the book")
+    expect run_command("g-1 --volume-pages 1 --out g")
+      == refused(1, "line 1: no heading or mark is named a")
+  })
+}
+
 test "whichever change to the disk fails, she has all of the old files or all of the new"
     with scenarios {
   failing = each(0..40)
@@ -596,6 +653,29 @@ test "whichever change to the disk fails, she has all of the old files or all of
       expect file_names() == ["book", "gull-2.brf", "old"]
     }
   })
+}
+
+test "if an old volume can't be put back, she's told where its pages are" with scenarios {
+  var told = 0
+  for working in 0..40 {
+    with_book(two_chapters, () => {
+      for name in ["gull-1.brf", "gull-2.brf"] { write_file(name, "OLD") }
+
+      // The disk takes that many changes, and refuses the rest.
+      main_host().edit_disk((edit disk) => disk.failing_changes = [working] + List.filled(40, 0))
+      result = run_command(into_files)
+      if result.exit_code == 3 and read_file("gull-1.brf") != "OLD" {
+        lines = result.stderr.lines()
+        expect lines[0].starts_with(`paginate: the pages couldn't be written: "gull-`)
+        expect lines[1].starts_with("and /here/gull-1.brf couldn't be put back as it was: ")
+        expect lines[2].strip_prefix("Its old pages are there, or in ") is some(backup)
+          and read_file(backup) == "OLD"
+        told += 1
+      }
+    })
+  }
+
+  expect told > 0
 }
 
 fn make_link(target: Path, at: Path) {
@@ -856,6 +936,56 @@ test "a chapter can carry on from the volume before on a back" with scenarios {
     ]
 
     expect message.contains("Blank pages added: 0\n")
+  })
+}
+
+test "a volume's own contents can take several pages, and be followed by a blank one"
+    with scenarios {
+  source = "\{contents} TOC\n"
+    + "\{chapter a} ONE\nAA\n\nAA\n\nAA\n"
+    + "\{chapter} TWO\n\{section} END\nSEE \{ref a}\n"
+  with_book(source, () => {
+    (pages, message) = laid_out("--height 2 --volume-pages 8 --two-sided", width: 20)
+    expect pages == [
+      ["              V#AP#A", "        TOC"],
+      ["        TOC       #B", `ONE """"""""""""" #E`],
+      ["        TOC       #C", `TWO """"""""" V#BP#E`],
+      ["        TOC       #D", `  END """"""" V#BP#F`],
+      ["                  #E", "        ONE"],
+      ["        ONE       #F", "  AA"],
+      ["        ONE       #G", "  AA"],
+      ["        ONE       #H", "  AA"],
+      ["              V#BP#A", "        TOC"],
+      ["        TOC       #B", `TWO """"""""""""" #E`],
+      ["        TOC       #C", `  END """"""""""" #F`],
+      ["                  #D"],
+      ["                  #E", "        TWO"],
+      ["        TWO       #F", "    END"],
+      ["        TWO       #G", "  SEE V#AP#E"],
+    ]
+
+    expect message.contains("Blank pages added: 1\n")
+  })
+}
+
+test "a chapter's heading can carry on to a back, under its own running head" with scenarios {
+  with_book("\{chapter} FIRST SECOND THIRD\n\{chapter} TWO\nBB\n", () => {
+    (pages, message) = laid_out("--height 2 --two-sided", width: 14)
+    expect pages == [
+      ["            #A", " FIRST SECOND"],
+      ["    FIRST   #B", "    THIRD"],
+      ["            #C", "     TWO"],
+      ["     TWO    #D", "  BB"],
+    ]
+
+    expect message.contains("Blank pages added: 0\n")
+  })
+}
+
+test "a book is refused if a blank page's number doesn't fit" with scenarios {
+  with_book("\{chapter} A\n\{chapter} B\n", () => {
+    expect run_command("book --width 10 --height 2 --numbering roman --first-page 7 --two-sided")
+      == refused(1, "page 8 needs a wider line for its number")
   })
 }
 
