@@ -1,4 +1,5 @@
-// These tests run the real main on a simulated machine.
+// These tests run the real main on a simulated machine. They cover the options, the markup and
+// flips. Each other subject has a file in scenes/, and scenes/common.tests has what they all share.
 import file_details
 import server/scenarios {
   CommandResult, check_all_or_nothing, check_concurrent, main_host, read_file, run_command,
@@ -7,13 +8,13 @@ import server/scenarios {
 import sim
 import ./helpers { flipping_book }
 import ./proposer { Proposer }
-
-fn with_book(source: Str, scene: fn()) {
-  scenarios.run(main, autostart: false, files: [("book", source), ("old", "OLD")], scene)
+import ./scenes/common {
+  full_lines, into_files, laid_out, refused, two_chapters, volume_one, volume_two, warnings,
 }
 
-fn refused(exit_code: u8, message: Str) -> CommandResult {
-  CommandResult { exit_code, stderr: "paginate: {message}\n" }
+// The tests in scenes/ use this too. It has to be here, since no other file can name main.
+pub fn with_book(source: Str, scene: fn()) {
+  scenarios.run(main, autostart: false, files: [("book", source), ("old", "OLD")], scene)
 }
 
 const two_pages = "A \{ref b}\n\{chapter b} B"
@@ -172,108 +173,6 @@ test "a wrong answer from Python gives no pages" with scenarios {
       == refused(5, "textwrap's lines were refused: the end of the text is missing")
   })
 }
-
-// The rows of each page that's written, and the note.
-fn laid_out(options: Str, width: Int = 16) -> (List<List<Text>>, Text) {
-  result = run_command("book --width {width} {options}")
-  expect result.exit_code == 0 and result.stdout.ends_with("\r\n\u{c}")
-  pages = result.stdout.trim_suffix("\r\n\u{c}").split_text("\r\n\u{c}")
-  (pages.map(page => page.split_text("\r\n").map(row => Text(row))), result.stderr)
-}
-
-const story = "AAAAAA BBBBBB CCCCCC DDDDDD EEEEEE FFFFFF GGGGGG"
-
-test "a booklet with no chapters has no running head after its contents" with scenarios {
-  with_book("\{contents} TOC\n\{section} ONE\n{story}\n", () => {
-    expect laid_out("--height 5").0 == [
-      ["              #A", "      TOC", "", `  ONE """"""" #B`],
-      ["              #B", "    ONE", "  AAAAAA BBBBBB", "CCCCCC DDDDDD", "EEEEEE FFFFFF"],
-      ["              #C", "GGGGGG"],
-    ]
-  })
-}
-
-test "a preface between the contents and the first chapter has no running head" with scenarios {
-  with_book("\{contents} TOC\n{story}\n\{chapter a} ONE\n{story}\nSEE \{ref a}\n", () => {
-    expect laid_out("--height 5").0 == [
-      ["              #A", "      TOC", "", `ONE """"""""" #C`],
-      ["              #B", "  AAAAAA BBBBBB", "CCCCCC DDDDDD", "EEEEEE FFFFFF", "GGGGGG"],
-      ["              #C", "      ONE", "", "  AAAAAA BBBBBB", "CCCCCC DDDDDD"],
-      ["      ONE     #D", "EEEEEE FFFFFF", "GGGGGG SEE #C"],
-    ]
-  })
-}
-
-test "a chapter gets its running head back after the contents" with scenarios {
-  with_book("\{chapter} ONE\nAAAAAA\n\{contents} TOC\n{story}\n\{chapter} TWO\nZZ\n", () => {
-    expect laid_out("--height 5").0 == [
-      ["              #A", "      ONE", "", "  AAAAAA"],
-      ["              #B", "      TOC", "", `ONE """"""""" #A`, `TWO """"""""" #D`],
-      ["      ONE     #C", "  AAAAAA BBBBBB", "CCCCCC DDDDDD", "EEEEEE FFFFFF", "GGGGGG"],
-      ["              #D", "      TWO", "", "  ZZ"],
-    ]
-  })
-}
-
-test "a page that starts with an entry has the contents' title, whatever follows" with scenarios {
-  sections = ["S\nAA", "T\nBB", "U\nCC", "V\nDD", "W\nEE"].map(text => "\{section} {text}\n")
-  with_book("\{contents} TOC\n{sections.join("")}", () => {
-    expect laid_out("--height 7").0 == [
-      [
-        "              #A",
-        "      TOC",
-        "",
-        `  S """"""""" #B`,
-        `  T """"""""" #C`,
-        `  U """"""""" #C`,
-        `  V """"""""" #D`,
-      ],
-      ["      TOC     #B", `  W """"""""" #D`, "", "    S", "  AA"],
-      ["              #C", "    T", "  BB", "", "    U", "  CC"],
-      ["              #D", "    V", "  DD", "", "    W", "  EE"],
-    ]
-  })
-}
-
-const first_heading_cut = "\nRunning heads cut short:\n  the heading at line 1\n"
-
-test "the note names a chapter whose head is cut short after the contents" with scenarios {
-  with_book("\{chapter} ONE TWO THREE\n\{contents} TOC\n{story}\n", () => {
-    (pages, message) = laid_out("--height 4")
-    expect pages == [
-      ["              #A", " ONE TWO THREE"],
-      ["              #B", "      TOC", "", "ONE TWO THREE #A"],
-      ["    ONE TWO   #C", "  AAAAAA BBBBBB", "CCCCCC DDDDDD", "EEEEEE FFFFFF"],
-      ["    ONE TWO   #D", "GGGGGG"],
-    ]
-
-    expect message.ends_with(first_heading_cut)
-  })
-}
-
-test "the note names the contents if its own head is cut short" with scenarios {
-  with_book("\{contents} THE LIST OF IT\n\{section} S\nAAAAAA BBBBBB CCCCCC\n", () => {
-    (pages, message) = laid_out("--height 2 --numbering lower --first-page 7")
-    expect pages == [
-      ["              #7", " THE LIST OF IT"],
-      ["THE LIST OF   #8", `  S """"""""" #9`],
-      ["              #9", "    S"],
-      ["             #10", "  AAAAAA BBBBBB"],
-      ["             #11", "CCCCCC"],
-    ]
-
-    expect message.ends_with(first_heading_cut)
-  })
-}
-
-test "the note doesn't name a contents that heads no page" with scenarios {
-  with_book("\{contents} THE LIST OF IT\n{story}\n", () => {
-    expect laid_out("--height 4").1 == "2 pages, settled in 1 pass. Nothing shifted.\n"
-  })
-}
-
-// At 20 cells, each of these words takes a line.
-fn full_lines(letter: Str, count: Int) -> Text { List.filled(count, letter.repeat(16)).join(" ") }
 
 test "each volume has contents, and a number is full if it leads to another" with scenarios {
   source = "\{contents} TOC\n"
@@ -478,11 +377,6 @@ test "a number that a full one would run into is refused" with scenarios {
   })
 }
 
-const two_chapters = "\{chapter} ONE\nAA\n\{chapter} TWO\nBB\n"
-const into_files = "book --width 20 --height 5 --volume-pages 1 --out gull.brf"
-const volume_one = "              V#AP#A\r\n        ONE\r\n\r\n  AA\r\n\u{c}"
-const volume_two = "              V#BP#A\r\n        TWO\r\n\r\n  BB\r\n\u{c}"
-
 fn file_names() -> List<Text> {
   var names = List<Text>()
   main_host().edit_disk((edit disk) => names = disk.files.keys().sorted())
@@ -507,10 +401,6 @@ test "each volume gets a file, and one that's left from a longer edition is name
     expect read_file("gull-3.brf") == "OLD\r\n\u{c}"
     expect file_names() == ["book", "gull-1.brf", "gull-2.brf", "gull-3.brf", "old"]
   })
-}
-
-fn warnings(note_text: Str) -> List<Text> {
-  note_text.lines().filter(line => line.starts_with("Warning")).map(line => Text(line))
 }
 
 fn not_in_edition(names: [Text]) -> List<Text> {
