@@ -22,6 +22,7 @@ pub fn full_lines(letter: Str, count: Int) -> Text {
   List.filled(count, letter.repeat(16)).join(" ")
 }
 
+pub const two_pages = "A \{ref b}\n\{chapter b} B"
 pub const two_chapters = "\{chapter} ONE\nAA\n\{chapter} TWO\nBB\n"
 pub const into_files = "book --width 20 --height 5 --volume-pages 1 --out gull.brf"
 pub const volume_one = "              V#AP#A\r\n        ONE\r\n\r\n  AA\r\n\u{c}"
