@@ -22,6 +22,11 @@ pub fn full_lines(letter: Str, count: Int) -> Text {
   List.filled(count, letter.repeat(16)).join(" ")
 }
 
+// A page of five lines that has nothing under its top line but four of those words.
+pub fn full_page(top: Str, letter: Str) -> List<Text> {
+  [Text(top)] + List.filled(4, letter.repeat(16))
+}
+
 pub const two_pages = "A \{ref b}\n\{chapter b} B"
 pub const two_chapters = "\{chapter} ONE\nAA\n\{chapter} TWO\nBB\n"
 pub const into_files = "book --width 20 --height 5 --volume-pages 1 --out gull.brf"

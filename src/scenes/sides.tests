@@ -2,7 +2,8 @@
 import server/scenarios { run_command }
 import ../main { with_book }
 import ./common {
-  full_lines, into_files, laid_out, refused, two_chapters, volume_one, volume_two, warnings,
+  full_lines, full_page, into_files, laid_out, refused, two_chapters, volume_one, volume_two,
+  warnings,
 }
 
 fn starts_on_back(volume: Int) -> Text {
@@ -100,38 +101,14 @@ test "a blank page follows a volume's own contents, and doesn't end the volume b
       ["              V#AP#A", "        TOC", "", `ONE """"""""""""" #C`, `TWO """"""""" V#BP#C`],
       ["                  #B"],
       ["                  #C", "        ONE", "", "  AAAAAAAAAAAAAAAA", "AAAAAAAAAAAAAAAA"],
-      [
-        "        ONE       #D",
-        "AAAAAAAAAAAAAAAA",
-        "AAAAAAAAAAAAAAAA",
-        "AAAAAAAAAAAAAAAA",
-        "AAAAAAAAAAAAAAAA",
-      ],
+      full_page("        ONE       #D", "A"),
       ["        ONE       #E", "AAAAAAAAAAAAAAAA"],
       ["              V#BP#A", "        TOC", "", `TWO """"""""""""" #C`],
       ["                  #B"],
       ["                  #C", "        TWO", "", "  BBBBBBBBBBBBBBBB", "BBBBBBBBBBBBBBBB"],
-      [
-        "        TWO       #D",
-        "BBBBBBBBBBBBBBBB",
-        "BBBBBBBBBBBBBBBB",
-        "BBBBBBBBBBBBBBBB",
-        "BBBBBBBBBBBBBBBB",
-      ],
-      [
-        "        TWO       #E",
-        "BBBBBBBBBBBBBBBB",
-        "BBBBBBBBBBBBBBBB",
-        "BBBBBBBBBBBBBBBB",
-        "BBBBBBBBBBBBBBBB",
-      ],
-      [
-        "        TWO       #F",
-        "BBBBBBBBBBBBBBBB",
-        "BBBBBBBBBBBBBBBB",
-        "BBBBBBBBBBBBBBBB",
-        "BBBBBBBBBBBBBBBB",
-      ],
+      full_page("        TWO       #D", "B"),
+      full_page("        TWO       #E", "B"),
+      full_page("        TWO       #F", "B"),
       ["        TWO       #G", "  SEE V#AP#C"],
     ]
 
@@ -145,20 +122,8 @@ test "a volume's fronts are counted from its own first page" with scenarios {
     (pages, message) = laid_out("--height 5 --volume-pages 3 --two-sided", width: 20)
     expect pages == [
       ["              V#AP#A", "        ONE", "", "  AAAAAAAAAAAAAAAA", "AAAAAAAAAAAAAAAA"],
-      [
-        "        ONE       #B",
-        "AAAAAAAAAAAAAAAA",
-        "AAAAAAAAAAAAAAAA",
-        "AAAAAAAAAAAAAAAA",
-        "AAAAAAAAAAAAAAAA",
-      ],
-      [
-        "        ONE       #C",
-        "AAAAAAAAAAAAAAAA",
-        "AAAAAAAAAAAAAAAA",
-        "AAAAAAAAAAAAAAAA",
-        "AAAAAAAAAAAAAAAA",
-      ],
+      full_page("        ONE       #B", "A"),
+      full_page("        ONE       #C", "A"),
       ["        ONE   V#BP#A", "AAAAAAAAAAAAAAAA"],
       ["                  #B"],
       ["                  #C", "        TWO", "", "  BB"],
@@ -178,20 +143,8 @@ test "a chapter can carry on from the volume before on a back" with scenarios {
       ["              V#AP#A", "        TOC", "", `ONE """"""""""""" #C`, `TWO """"""""" V#BP#C`],
       ["        TOC       #B", `  END """"""" V#BP#C`],
       ["                  #C", "        ONE", "", "  AAAAAAAAAAAAAAAA", "AAAAAAAAAAAAAAAA"],
-      [
-        "        ONE       #D",
-        "AAAAAAAAAAAAAAAA",
-        "AAAAAAAAAAAAAAAA",
-        "AAAAAAAAAAAAAAAA",
-        "AAAAAAAAAAAAAAAA",
-      ],
-      [
-        "        ONE       #E",
-        "AAAAAAAAAAAAAAAA",
-        "AAAAAAAAAAAAAAAA",
-        "AAAAAAAAAAAAAAAA",
-        "AAAAAAAAAAAAAAAA",
-      ],
+      full_page("        ONE       #D", "A"),
+      full_page("        ONE       #E", "A"),
       ["              V#BP#A", "        TOC", "", `TWO """"""""""""" #C`, `  END """"""""""" #C`],
       ["        ONE       #B", "AAAAAAAAAAAAAAAA"],
       ["                  #C", "        TWO", "", "    END", "  BB"],

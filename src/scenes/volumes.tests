@@ -1,7 +1,7 @@
 // Where volumes end, what their contents list and which numbers are full.
 import server/scenarios { run_command }
 import ../main { with_book }
-import ./common { full_lines, laid_out, refused }
+import ./common { full_lines, full_page, laid_out, refused }
 
 const flips_between_volumes = "\{chapter} ONE\n{full_lines("A", 3)}\n"
   + "\{chapter} TWO\n{full_lines("B", 1)} CCCCCCCCCC SEE \{ref finale}\n\{chapter finale} SIX\nZZ\n"
@@ -57,36 +57,12 @@ test "a chapter is cut if giving it back would leave under half a volume" with s
     expect pages == [
       ["              V#AP#A", "        ONE", "", "  AA"],
       ["                  #B", "        TWO", "", "  BBBBBBBBBBBBBBBB", "BBBBBBBBBBBBBBBB"],
-      [
-        "        TWO       #C",
-        "BBBBBBBBBBBBBBBB",
-        "BBBBBBBBBBBBBBBB",
-        "BBBBBBBBBBBBBBBB",
-        "BBBBBBBBBBBBBBBB",
-      ],
-      [
-        "        TWO       #D",
-        "BBBBBBBBBBBBBBBB",
-        "BBBBBBBBBBBBBBBB",
-        "BBBBBBBBBBBBBBBB",
-        "BBBBBBBBBBBBBBBB",
-      ],
-      [
-        "        TWO   V#BP#A",
-        "BBBBBBBBBBBBBBBB",
-        "BBBBBBBBBBBBBBBB",
-        "BBBBBBBBBBBBBBBB",
-        "BBBBBBBBBBBBBBBB",
-      ],
+      full_page("        TWO       #C", "B"),
+      full_page("        TWO       #D", "B"),
+      full_page("        TWO   V#BP#A", "B"),
       ["                  #B", "        SIX", "", "  CC"],
       ["              V#CP#A", "        TEN", "", "  DDDDDDDDDDDDDDDD", "DDDDDDDDDDDDDDDD"],
-      [
-        "        TEN       #B",
-        "DDDDDDDDDDDDDDDD",
-        "DDDDDDDDDDDDDDDD",
-        "DDDDDDDDDDDDDDDD",
-        "DDDDDDDDDDDDDDDD",
-      ],
+      full_page("        TEN       #B", "D"),
       ["        TEN       #C", "DDDDDDDDDDDDDDDD"],
     ]
 
@@ -104,43 +80,13 @@ test "a volume in which nothing starts has no contents" with scenarios {
     expect pages == [
       ["              V#1P#9", "        TOC", "", `ONE """""""""""" #10`, `TWO """""""" V#3P#10`],
       ["                 #10", "        ONE", "", "  AAAAAAAAAAAAAAAA", "AAAAAAAAAAAAAAAA"],
-      [
-        "        ONE      #11",
-        "AAAAAAAAAAAAAAAA",
-        "AAAAAAAAAAAAAAAA",
-        "AAAAAAAAAAAAAAAA",
-        "AAAAAAAAAAAAAAAA",
-      ],
-      [
-        "        ONE   V#2P#9",
-        "AAAAAAAAAAAAAAAA",
-        "AAAAAAAAAAAAAAAA",
-        "AAAAAAAAAAAAAAAA",
-        "AAAAAAAAAAAAAAAA",
-      ],
-      [
-        "        ONE      #10",
-        "AAAAAAAAAAAAAAAA",
-        "AAAAAAAAAAAAAAAA",
-        "AAAAAAAAAAAAAAAA",
-        "AAAAAAAAAAAAAAAA",
-      ],
-      [
-        "        ONE      #11",
-        "AAAAAAAAAAAAAAAA",
-        "AAAAAAAAAAAAAAAA",
-        "AAAAAAAAAAAAAAAA",
-        "AAAAAAAAAAAAAAAA",
-      ],
+      full_page("        ONE      #11", "A"),
+      full_page("        ONE   V#2P#9", "A"),
+      full_page("        ONE      #10", "A"),
+      full_page("        ONE      #11", "A"),
       ["              V#3P#9", "        TOC", "", `TWO """""""""""" #10`],
       ["                 #10", "        TWO", "", "  BBBBBBBBBBBBBBBB", "BBBBBBBBBBBBBBBB"],
-      [
-        "        TWO      #11",
-        "BBBBBBBBBBBBBBBB",
-        "BBBBBBBBBBBBBBBB",
-        "BBBBBBBBBBBBBBBB",
-        "BBBBBBBBBBBBBBBB",
-      ],
+      full_page("        TWO      #11", "B"),
       ["        TWO   V#4P#9", "BBBBBBBBBBBBBBBB ZZ", "  SEE #9"],
     ]
 
