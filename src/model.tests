@@ -708,20 +708,25 @@ test "they agree on books in volumes" (
   _ = compare(steps, contents, in_volumes(format, binder))
 }
 
+// The seed also chooses the size of the pages, their numbers and where the contents stands.
+fn compare_long_book(seed: Int, volume_pages: Int, two_sided: Bool) -> Model {
+  format = Format {
+    width: 16 + seed % 11,
+    height: 2 + seed % 4,
+    numbering: Numbering.all[seed % 3],
+    first_page: 1 + seed % 7,
+    two_sided,
+  }
+
+  contents = Contents { ..in_front, after: u8(seed % 5 * 50) }
+  compare(chaptered_book(seed), contents, in_volumes(format, volume_pages))
+}
+
 test "they agree on long books in volumes, many of which flip" {
   set_time_limit(120s)
   var flipped = 0, blamed_own_entries = 0
   for seed in 600..660 {
-    numbering = Numbering.all[seed % 3]
-    format = Format {
-      width: 16 + seed % 11,
-      height: 2 + seed % 4,
-      numbering,
-      first_page: 1 + seed % 7,
-    }
-
-    contents = Contents { ..in_front, after: u8(seed % 5 * 50) }
-    model = compare(chaptered_book(seed), contents, in_volumes(format, 4 + seed % 13))
+    model = compare_long_book(seed, volume_pages: 4 + seed % 13, two_sided: false)
     if not model.flips.is_empty() { flipped += 1 }
     blamed_own_entries += model.flips.count(flip => flip.blamed.any(each => each.id == own))
   }
@@ -746,16 +751,7 @@ test "they agree on long two-sided books, many of which flip" {
   set_time_limit(120s)
   var flipped = 0, blanks = 0
   for seed in 0..40 {
-    format = Format {
-      width: 16 + seed % 11,
-      height: 2 + seed % 4,
-      numbering: Numbering.all[seed % 3],
-      first_page: 1 + seed % 7,
-      two_sided: true,
-    }
-
-    contents = Contents { ..in_front, after: u8(seed % 5 * 50) }
-    model = compare(chaptered_book(seed), contents, in_volumes(format, 5 + seed % 13))
+    model = compare_long_book(seed, volume_pages: 5 + seed % 13, two_sided: true)
     if not model.flips.is_empty() { flipped += 1 }
     blanks += model.last().places().count(place => model.last().page(place).is_empty())
   }
