@@ -6,7 +6,7 @@ import re
 import subprocess
 
 ROMAN = dict(zip("IVXLCDM", [1, 5, 10, 50, 100, 500, 1000]))
-NUMBER = r"[#;][A-JVXLM]+"
+PAGE_NUMBER = r"(?:V(#[A-J]+)P)?([#;][A-JVXLM]+)"  # In full, it begins with its volume.
 
 
 def read_number(cells):
@@ -33,87 +33,90 @@ def make_book(paragraphs, chapter_length, reference_share):
     return "\n\n".join(parts)
 
 
-def check_sides(sheets, options):
-    """Leafs through a book or a volume. Only the heading of a chapter or a contents is centered."""
-    pages = [sheet.splitlines() for sheet in sheets]
-    starts = {at for at, rows in enumerate(pages, 1) if rows[1:] and rows[1].startswith(" " * 18)}
-    blanks = {at for at, rows in enumerate(pages, 1) if not rows[1:]}
+def follow(text, here):
+    """The volume and the page that each number leads to, for a reader who's in volume `here`."""
+    places = re.findall(PAGE_NUMBER, text)
+    assert all(not volume or read_number(volume) != here for volume, _ in places)
+    return [(read_number(v) if v else here, read_number(page)) for v, page in places]
+
+
+def pages_of(file):
+    """The rows of each page."""
+    return [page.splitlines() for page in file.split("\f")[:-1]]
+
+
+def starts_chapter(page):
+    """Only the heading of a chapter or a contents is centered."""
+    return len(page) > 1 and page[1].startswith(" " * 18)
+
+
+def check_sides(pages, options):
+    """Leafs through a book or a volume."""
+    starts = {at for at, page in enumerate(pages, 1) if starts_chapter(page)}
+    blanks = {at for at, page in enumerate(pages, 1) if len(page) == 1}
     if "--two-sided" not in options:
         assert not blanks
         return
     assert all(at % 2 == 1 for at in starts)
-    assert all(at + 1 in starts and len(sheets[at - 1].split()) == 1 for at in blanks)
+    assert all(at + 1 in starts and len(pages[at - 1][0].split()) == 1 for at in blanks)
 
 
-def proofread(source, *options):
-    """Checks the pages of a book, and returns its note."""
+def proofread(source, volumes, options):
+    """Reads the volumes in order. Returns where chapters start, and where each contents leads."""
+    cells, targets, numbers, chapters, entries = [], [], [], [], {}
+    for volume, pages in enumerate(volumes, 1):
+        check_sides(pages, options)
+        for at, page in enumerate(pages, 1):
+            assert len(page) <= 25 and all(len(row) <= 40 for row in page)
+            number, is_full = page[0].split()[-1], at == 1 and len(volumes) > 1
+            assert re.fullmatch(PAGE_NUMBER, number)
+            assert follow(number, None) == [(volume if is_full else None, at)]
+
+            body = " ".join(page[1:])
+            if '"' in body:  # Only a contents has guide dots.
+                entries.setdefault(volume, []).extend(follow(body, volume))
+                continue
+            if starts_chapter(page):
+                chapters.append((volume, at))
+            targets += [(volume, at)] * body.count("=")
+            numbers += follow(body, volume)
+            cells.append(re.sub(PAGE_NUMBER, "#", body).replace(" ", ""))
+
+    assert "".join(cells) == re.sub(r"\{.*?\}|\s", "", re.sub(r"\{ref .*?\}", "#", source))
+    assert numbers == [targets[int(at)] for at in re.findall(r"\{ref p(\d+)\}", source)]
+    return chapters, entries
+
+
+def paginate(source, *options):
+    """Returns what the program printed, and its note."""
     with open("book", "w") as file:
         file.write(source)
     run = subprocess.run([os.environ["PROGRAM"], "book", *options], capture_output=True, check=True)
-
-    sheets = run.stdout.decode().split("\f")[:-1]
-    check_sides(sheets, options)
-    cells, targets, numbers = [], [], []
-    for page, sheet in enumerate(sheets, 1):
-        top, *rows = sheet.splitlines()
-        assert len(rows) <= 24 and all(len(row) <= 40 for row in [top, *rows])
-        assert read_number(top.split()[-1]) == page
-        body = " ".join(rows)
-        targets += [page] * body.count("=")
-        numbers += map(read_number, re.findall(NUMBER, body))
-        cells.append(re.sub(NUMBER, "#", body).replace(" ", ""))
-
-    assert "".join(cells) == re.sub(r"\{.*?\}|\s", "", re.sub(r"\{ref .*?\}", "#", source))
-    assert numbers == [targets[int(at)] for at in re.findall(r"\{ref p(\d+)\}", source)]
-    return run.stderr.decode()
+    return run.stdout.decode(), run.stderr.decode()
 
 
-assert "Shifted" in proofread(make_book(10_000, 100, 0.005))
+def check_whole(source, *options):
+    """Proofreads a book that has no contents, and returns its note."""
+    printed, note = paginate(source, *options)
+    _, entries = proofread(source, [pages_of(printed)], options)
+    assert not entries
+    return note
 
-# With no chapters to absorb a shift, and roman numerals, this one wanders without repeating.
-assert "room was reserved" in proofread(make_book(1_000, 1_000, 0.05), "--numbering", "roman")
 
-assert "Divided" in proofread("KNOPQRS" * 300_000)
+def check_volumes(source, limit, *options):
+    """Gives a book a contents, proofreads its volumes' files, and returns its note."""
+    binding = ["--volume-pages", str(limit), "--out", "v.brf"]
+    _, note = paginate("{contents} LIST\n" + source, *binding, *options)
 
-
-def proofread_volumes(source, limit, *options):
-    """Reads the files as a reader would take them down. Every chapter is called TOP."""
-    with open("book", "w") as file:
-        file.write("{contents} LIST\n" + source)
-    command = [os.environ["PROGRAM"], "book", "--volume-pages", str(limit), *options]
-    run = subprocess.run([*command, "--out", "v.brf"], capture_output=True, check=True)
-    note = run.stderr.decode()
-
-    def follow(text, here):
-        places = re.findall(f"(?:V(#[A-J]+)P)?({NUMBER})", text)
-        assert all(not volume or read_number(volume) != here for volume, _ in places)
-        return [(read_number(v) if v else here, read_number(page)) for v, page in places]
-
-    sizes = [int(size) for size in re.findall(r"^Volume \d+: (\d+) page", note, re.M)]
-    cells, targets, numbers, chapters, entries = [], [], [], [], {}
-    for volume, size in enumerate(sizes, 1):
+    volumes = []
+    for volume, size in enumerate(re.findall(r"^Volume \d+: (\d+) page", note, re.M), 1):
         with open(f"v-{volume}.brf") as file:
-            sheets = file.read().split("\f")[:-1]
+            volumes.append(pages_of(file.read()))
         os.remove(f"v-{volume}.brf")
-        assert 1 <= len(sheets) == size <= limit
-        check_sides(sheets, options)
-        for page, sheet in enumerate(sheets, 1):
-            top, *rows = sheet.splitlines()
-            assert len(rows) <= 24 and all(len(row) <= 40 for row in [top, *rows])
-            assert follow(top.split()[-1], None) == [(volume if page == 1 else None, page)]
-            body = " ".join(rows)
-            if '"' in body:
-                entries.setdefault(volume, []).extend(follow(body, volume))
-                continue
-            if rows and rows[0].startswith(" " * 18):
-                chapters.append((volume, page))
-            targets += [(volume, page)] * body.count("=")
-            numbers += follow(body, volume)
-            cells.append(re.sub(f"(V#[A-J]+P)?{NUMBER}", "#", body).replace(" ", ""))
+        assert 1 <= len(volumes[-1]) == int(size) <= limit
+    assert len(volumes) > 1 and os.listdir() == ["book"]
 
-    assert os.listdir() == ["book"]
-    assert "".join(cells) == re.sub(r"\{.*?\}|\s", "", re.sub(r"\{ref .*?\}", "#", source))
-    assert numbers == [targets[int(at)] for at in re.findall(r"\{ref p(\d+)\}", source)]
+    chapters, entries = proofread(source, volumes, options)
     assert entries.pop(1) == chapters
     assert [(at, place) for at in entries for place in entries[at]] == [
         (place[0], place) for place in chapters if place[0] > 1
@@ -121,10 +124,17 @@ def proofread_volumes(source, limit, *options):
     return note
 
 
-assert "Volume 25:" in proofread_volumes(make_book(10_000, 100, 0.005), 150)
-assert "Cut between" in proofread_volumes(make_book(1_000, 40, 0.05), 9, "--numbering", "roman")
+largest = make_book(10_000, 100, 0.005)
+assert "Shifted" in check_whole(largest)
+assert "Volume 25:" in check_volumes(largest, 150)
+
+# With no chapters to absorb a shift, and roman numerals, this one wanders without repeating.
+assert "room was reserved" in check_whole(make_book(1_000, 1_000, 0.05), "--numbering", "roman")
+
+assert "Divided" in check_whole("KNOPQRS" * 300_000)
+assert "Cut between" in check_volumes(make_book(1_000, 40, 0.05), 9, "--numbering", "roman")
 
 # It has 2,000 chapters, of two or three pages each.
 short_chapters = make_book(10_000, 5, 0.005)
-assert "Blank pages added" in proofread(short_chapters, "--two-sided")
-assert "Blank pages added" in proofread_volumes(short_chapters, 149, "--two-sided")
+assert "Blank pages added" in check_whole(short_chapters, "--two-sided")
+assert "Blank pages added" in check_volumes(short_chapters, 149, "--two-sided")
