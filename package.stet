@@ -4,7 +4,7 @@ stet 55 sha384:26ddffcae810c9e652173bd82c143449b901fbec22662ef3d37be99e9c436ea6b
 limits src/main.stet
   // The volumes' files are beside --out, and a limit has no way to name that folder.
   may edit anything
-  only src/main, src/edition may use files
-  only src/edition may use system.any_path
+  only src/main, src/saving may use files
+  only src/saving may use system.any_path
 
 foreign src/proposer sandboxed

@@ -5,13 +5,13 @@
 import cli
 import io
 import ./book { Book }
-import ./edition
 import ./format { FirstPage, Format, Height, VolumePages, Width }
 import ./lengths
 import ./markup
 import ./note
 import ./numbering { Numbering }
 import ./output { Code, is_file_of }
+import ./saving
 import ./search { OnFlip }
 import ./settle { Layout, is_finished }
 import ./sheets { Sheet, are_printed_from }
@@ -21,7 +21,7 @@ import ./wrap
 
 // Nothing is written unless the layout has settled.
 claim before io.save_or_print { settle.settle returned _ }
-claim before edition.save { settle.settle returned _ }
+claim before saving.save { settle.settle returned _ }
 
 // What's written is the book in her file, laid out and encoded as her options ask.
 claim before add_pages(_, bytes) {
@@ -33,7 +33,7 @@ claim before add_pages(_, bytes) {
   }
 }
 
-claim before edition.save(_, files, _) {
+claim before saving.save(_, files, _) {
   any cli.read<Options>(_, _, _, _, _) returned options {
     any sheets.print(_, _, _) returned printed {
       is_her_book(printed, options) and are_files_of(files, printed, options.code)
@@ -64,7 +64,7 @@ spec fn are_files_of(files: [List<u8>], volumes: [List<Sheet>], code: Code) -> B
   files.size == volumes.size and every at, volume in volumes { is_file_of(files[at], volume, code) }
 }
 
-claim never uses files except [files.read, io.save_or_print, edition.save]
+claim never uses files except [files.read, io.save_or_print, saving.save]
 claim never uses Stdout except [io.save_or_print, cli.read, cli.report]
 
 // Lays out a braille book until its contents, running heads and page references agree.
@@ -158,8 +158,8 @@ fn lay_out(book: Book, format: Format, on_flip: OnFlip) -> Layout {
 fn run(options: Options) {
   // The pages are written once, where she asked for them, and a failure to write isn't passed over.
   spec has_volume_files = options.volume_pages is not none and options.out is not none
-  claim add_pages.calls.size + edition.save.calls.size <= 1
-  claim if succeeds and has_volume_files { edition.save returned _ }
+  claim add_pages.calls.size + saving.save.calls.size <= 1
+  claim if succeeds and has_volume_files { saving.save returned _ }
   claim if succeeds and not has_volume_files {
     add_pages returned _ and io.save_or_print returned _
   }
@@ -212,12 +212,12 @@ fn save_pages(out: Path?, bytes: [u8]) {
 
 // Returns the names of the files that are left from a longer edition.
 fn save_volumes(volumes: [List<Sheet>], code: Code, out: Str, book: Path) -> List<Text> {
-  claim before edition.save(_, files, _) { are_files_of(files, volumes, code) }
+  claim before saving.save(_, files, _) { are_files_of(files, volumes, code) }
 
   var names = List<Text>()
   for at in 0..volumes.size {
-    name = edition.file_name(out, at) else fail not_written("--out has to name a file")
-    is_book = io.is_same_file(book, edition.path(name)) catch e { fail not_written("{e}") }
+    name = saving.file_name(out, at) else fail not_written("--out has to name a file")
+    is_book = io.is_same_file(book, saving.path(name)) catch e { fail not_written("{e}") }
     if is_book {
       fail Failure { trouble: :setup, message: "--out would overwrite the book, with {name}" }
     }
@@ -225,7 +225,7 @@ fn save_volumes(volumes: [List<Sheet>], code: Code, out: Str, book: Path) -> Lis
     names.push(name)
   }
 
-  edition.save(names, encode_each(volumes, code), out) catch e { fail not_written(e.message) }
+  saving.save(names, encode_each(volumes, code), out) catch e { fail not_written(e.message) }
 }
 
 fn encode_each(volumes: [List<Sheet>], code: Code) -> List<List<u8>> {

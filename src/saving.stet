@@ -1,4 +1,6 @@
 // The files of a book's volumes, which are replaced all together or not at all.
+part saving/replacing
+
 import codec
 import io
 import system
@@ -36,9 +38,6 @@ fn folder_path(file: Str) -> Path {
   path(if file.has('/') { folder_of(file) } else { "./" })
 }
 
-// `new` and `backup` are hidden files beside `name`.
-data Draft { name: Text, new: Text, backup: Text, has_old: Bool }
-
 pub data NotSaved { message: Text }
 
 // Returns the files that `out` would name for later volumes, which it leaves alone.
@@ -66,38 +65,6 @@ fn later_files(out: Str, volume_count: Size) -> List<Text> {
   names.filter(name => io.exists(path(name)) catch io.Error { reason: :invalid, .. } { false })
 }
 
-fn replace_all(names: [Text], files: [List<u8>]) fails NotSaved {
-  var drafts = List<Draft>(), begun = 0
-  {
-    drafts = plan(names)
-    for at, draft in drafts { as_volume(names[at], () => write(draft, files[at])) }
-    for at, draft in drafts {
-      begun += 1
-      as_volume(names[at], () => io.rename(path(draft.new), path(draft.name)))
-    }
-  } catch io.Error(e) {
-    var message = "{e}"
-    for at, draft in drafts {
-      if at < begun {
-        restore(draft) catch io.Error(stuck) {
-          message.add("\nand {draft.name} couldn't be put back as it was: {stuck}")
-          if draft.has_old {
-            message.add("\nIts old pages are there, or in {draft.backup}")
-          }
-
-          continue
-        }
-      }
-
-      discard(draft)
-    }
-
-    fail NotSaved { message }
-  }
-
-  for draft in drafts { discard(draft) }
-}
-
 // Locks each folder that a volume will be saved in. That makes no file, and ends with the run.
 fn wait_for_turn(names: [Text]) -> List<io.Lock> {
   var folders = Map<(Int, Int), Path>()
@@ -109,51 +76,4 @@ fn wait_for_turn(names: [Text]) -> List<io.Lock> {
 
   // Every run takes them in the same order, so that no two wait for each other.
   folders.keys().sorted().map(id => io.lock(folders[id]))
-}
-
-// A failure gives the name that she knows, and not that of a hidden file.
-fn as_volume(name: Str, step: fn() fails io.Error) {
-  step() catch e { fail io.error(path(name), e.reason) }
-}
-
-fn plan(names: [Text]) -> List<Draft> {
-  run = codec.hex(Random.bytes(8))
-  var drafts = List<Draft>(), seen = Set<Text>()
-  for at, given in names {
-    has_old = io.exists(path(given))
-    name = if has_old { io.real_path(path(given)) } else { copy given }
-    if not seen.add(name) {
-      fail NotSaved { message: "{given} is the same file as an earlier volume" }
-    }
-
-    hidden = "{folder_of(name)}.paginate-{run}-{at + 1}"
-    drafts.push(Draft { name, new: "{hidden}.new", backup: "{hidden}.old", has_old })
-  }
-
-  drafts
-}
-
-fn write(draft: Draft, bytes: [u8]) {
-  file = path(draft.name)
-  io.stage(file, bytes, at: path(draft.new))
-  if draft.has_old {
-    _ = io.open_to_write(file)  // A rename would replace even a file that she has protected.
-    io.stage(file, io.read(file), at: path(draft.backup))
-  }
-}
-
-// A rename that failed may still have moved its file.
-fn restore(draft: Draft) {
-  if io.exists(path(draft.new)) { return }
-  if draft.has_old {
-    io.rename(path(draft.backup), path(draft.name))
-  } else {
-    io.remove(path(draft.name))
-  }
-}
-
-// A hidden file that can't be removed does no harm to her volumes.
-fn discard(draft: Draft) {
-  io.remove(path(draft.new), durable: false) catch _ {}
-  io.remove(path(draft.backup), durable: false) catch _ {}
 }
