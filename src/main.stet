@@ -11,20 +11,19 @@ import ./markup
 import ./note
 import ./numbering { Numbering }
 import ./output { Code, is_file_of }
-import ./saving
+import ./saving { Destination, Saved, are_files_of }
 import ./search { OnFlip }
 import ./settle { Layout, is_finished }
 import ./sheets { Sheet, are_printed_from }
-import ./signals
 import ./source { has_headings_of, is_read_from }
 import ./wrap
 
 // Nothing is written unless the layout has settled.
 claim before io.save_or_print { settle.settle returned _ }
-claim before saving.save { settle.settle returned _ }
+claim before saving.save_volumes { settle.settle returned _ }
 
 // What's written is the book in her file, laid out and encoded as her options ask.
-claim before add_pages(_, bytes) {
+claim before saving.add_pages(_, bytes) {
   any cli.read<Options>(_, _, _, _, _) returned options {
     any sheets.print(_, _, _) returned printed {
       is_her_book(printed, options)
@@ -33,7 +32,7 @@ claim before add_pages(_, bytes) {
   }
 }
 
-claim before saving.save(_, files, _) {
+claim before saving.save_volumes(files, _, _) {
   any cli.read<Options>(_, _, _, _, _) returned options {
     any sheets.print(_, _, _) returned printed {
       is_her_book(printed, options) and are_files_of(files, printed, options.code)
@@ -60,11 +59,7 @@ spec fn is_her_book(printed: [List<Sheet>], options: Options) -> Bool {
   }
 }
 
-spec fn are_files_of(files: [List<u8>], volumes: [List<Sheet>], code: Code) -> Bool {
-  files.size == volumes.size and every at, volume in volumes { is_file_of(files[at], volume, code) }
-}
-
-claim never uses files except [files.read, io.save_or_print, saving.save]
+claim never uses files except [files.read, io.save_or_print, saving.save_volumes]
 claim never uses Stdout except [io.save_or_print, cli.read, cli.report]
 
 // Lays out a braille book until its contents, running heads and page references agree.
@@ -101,6 +96,16 @@ table Trouble | exit_code: u8 {
 
 data Failure { trouble: Trouble, message: Text }
 
+fn choose_destination(options: Options) -> Destination {
+  has_volume_pages = options.volume_pages is not none
+  saving.choose_destination(options.out, has_volume_pages, options.book.path()) catch e {
+    fail match e {
+      saving.OverwritesBook(clash) => would_overwrite(clash)
+      io.Error(error) => Failure { trouble: :setup, message: "{error}" }
+    }
+  }
+}
+
 fn read_book(options: Options) -> Book {
   claim if succeeds {
     any io.read(path, _) returned file {
@@ -108,18 +113,7 @@ fn read_book(options: Options) -> Book {
     }
   }
 
-  file = {
-    if options.volume_pages is none
-        and options.out is some(out)
-        and io.is_same_file(options.book.path(), out.path()) {
-      fail Failure { trouble: :setup, message: "--out would overwrite the book" }
-    }
-
-    io.read(options.book.path())
-  } catch io.Error(e) {
-    fail Failure { trouble: :setup, message: "{e}" }
-  }
-
+  file = io.read(options.book.path()) catch e { fail Failure { trouble: :setup, message: "{e}" } }
   markup.parse(file, options.numbering) catch e {
     fail Failure { trouble: :book, message: "line {e.line}: {e.reason}" }
   }
@@ -155,13 +149,32 @@ fn lay_out(book: Book, format: Format, on_flip: OnFlip) -> Layout {
   }
 }
 
+fn save(take printed: List<List<Sheet>>, destination: Destination, options: Options) -> Saved {
+  saving.save(printed, options.code, destination, options.book.path()) catch e {
+    fail match e {
+      saving.OverwritesBook(clash) => would_overwrite(clash)
+      saving.NotSaved(unsaved) => not_written(unsaved.message)
+      io.Error(error) => not_written("{error}")
+    }
+  }
+}
+
+fn would_overwrite(clash: saving.OverwritesBook) -> Failure {
+  culprit = if clash.volume_file is some(name) { ", with {name}" } else { "" }
+  Failure { trouble: :setup, message: "--out would overwrite the book{culprit}" }
+}
+
+fn not_written(reason: Str) -> Failure {
+  Failure { trouble: :output, message: "the pages couldn't be written: {reason}" }
+}
+
 fn run(options: Options) {
   // The pages are written once, where she asked for them, and a failure to write isn't passed over.
   spec has_volume_files = options.volume_pages is not none and options.out is not none
-  claim add_pages.calls.size + saving.save.calls.size <= 1
-  claim if succeeds and has_volume_files { saving.save returned _ }
+  claim saving.add_pages.calls.size + saving.save_volumes.calls.size <= 1
+  claim if succeeds and has_volume_files { saving.save_volumes returned _ }
   claim if succeeds and not has_volume_files {
-    add_pages returned _ and io.save_or_print returned _
+    saving.add_pages returned _ and io.save_or_print returned _
   }
 
   claim before io.save_or_print(out, _) { out == options.out?.path() and not has_volume_files }
@@ -175,71 +188,13 @@ fn run(options: Options) {
     two_sided: options.two_sided,
   }
 
+  destination = choose_destination(options)
   book = read_book(options)
   layout = lay_out(book, format, options.on_flip)
   printed = sheets.print(book, format, layout)
-  var destination = note.Destination.one_stream
-  if options.volume_pages is not none and options.out is some(out) {
-    destination = :own_files(save_volumes(printed, options.code, out.text(), options.book.path()))
-  } else {
-    bytes = output.encode(joined(printed), options.code)
-    save_pages(options.out?.path(), bytes) catch e { fail not_written("{e}") }
-  }
-
-  io.print_error(note.settled(book, format, layout, destination))
+  saved = save(printed, destination, options)
+  io.print_error(note.settled(book, format, layout, saved))
 }
-
-fn joined(take volumes: List<List<Sheet>>) -> List<Sheet> {
-  claim result == (old volumes).flat_map(volume => volume)
-
-  var all = List<Sheet>()
-  for volume in take volumes { all.append(volume) }
-
-  all
-}
-
-// A signal would leave a hidden file beside a file that's being replaced. But it mustn't wait for a
-// pipe or a device, which may never take the pages.
-fn save_pages(out: Path?, bytes: [u8]) {
-  claim before add_pages(_, added) { added == bytes }
-
-  if out is some(path) and io.stat(path)?.kind is none | some(:file) {
-    signals.held_during(() => io.save_or_print(out, add => add_pages(add, bytes)))
-  } else {
-    io.save_or_print(out, add => add_pages(add, bytes))
-  }
-}
-
-// Returns the names of the files that are left from a longer edition.
-fn save_volumes(volumes: [List<Sheet>], code: Code, out: Str, book: Path) -> List<Text> {
-  claim before saving.save(_, files, _) { are_files_of(files, volumes, code) }
-
-  var names = List<Text>()
-  for at in 0..volumes.size {
-    name = saving.file_name(out, at) else fail not_written("--out has to name a file")
-    is_book = io.is_same_file(book, saving.path(name)) catch e { fail not_written("{e}") }
-    if is_book {
-      fail Failure { trouble: :setup, message: "--out would overwrite the book, with {name}" }
-    }
-
-    names.push(name)
-  }
-
-  saving.save(names, encode_each(volumes, code), out) catch e { fail not_written(e.message) }
-}
-
-fn encode_each(volumes: [List<Sheet>], code: Code) -> List<List<u8>> {
-  claim are_files_of(result, volumes, code)
-
-  volumes.map(volume => output.encode(volume, code))
-}
-
-fn not_written(reason: Str) -> Failure {
-  Failure { trouble: :output, message: "the pages couldn't be written: {reason}" }
-}
-
-// A claim can name this call, though it can't name one of `add`.
-fn add_pages(add: fn([u8]) fails io.Error, bytes: [u8]) { add(bytes) }
 
 fn main() -> u8 {
   options = cli.read<Options>("paginate") catch e { return cli.report(e) }

@@ -3,6 +3,7 @@ import ./book { Block, Book, Target }
 import ./flips { Culprit }
 import ./format { Format, Place }
 import ./lengths { NumberTooLong }
+import ./saving { Saved }
 import ./search { KeepsFlipping }
 import ./settle { Layout }
 import ./sheets
@@ -20,15 +21,7 @@ fn Style.pages(self, places: [Place], separator: Str) -> Text {
   "page " + places.map(place => "{@first_page + place.page}").join(separator)
 }
 
-// Where the volumes went. `leftovers` are the files beside them that are from a longer edition.
-pub type Destination = one_stream | own_files(leftovers: List<Text>)
-
-pub fn settled(
-  book: Book,
-  format: Format,
-  layout: Layout,
-  destination: Destination = :one_stream,
-) -> Text {
+pub fn settled(book: Book, format: Format, layout: Layout, saved: Saved = :one_stream) -> Text {
   style = Style { first_page: format.first_page, has_volumes: layout.had_volumes }
   pages = layout.places().size.with_noun("page", "pages")
   var note = "{pages}, settled in {layout.passes.size.with_noun("pass", "passes")}."
@@ -45,7 +38,7 @@ pub fn settled(
     }
   }
 
-  match destination {
+  match saved {
     :one_stream => if format.two_sided and first_volume_on_back(layout) is some(at) {
       note.add("\nWarning: emboss each volume by itself, or volume {at + 1} will start on a back.")
     }

@@ -1,68 +1,84 @@
-// The files of a book's volumes, which are replaced all together or not at all.
-part saving/replacing
+// Chooses where a book's pages go, and puts them there.
+part saving/names, saving/replacing
 
+import cli
 import codec
 import io
 import system
+import ./output { Code, is_file_of }
+import ./sheets { Sheet }
 import ./signals
 
-// The file for a volume, counting from 0. Returns none if `out` doesn't end in a file's name.
-pub fn file_name(out: Str, volume: Size) -> Text? {
-  if out[folder_of(out).size..] is "" | "." | ".." { return none }
-  with_number(out, "{volume + 1}")
-}
+// Either all the pages go to `out`, which is standard output if it's none, or each volume has a
+// file of its own that's named after `out`.
+pub type Destination = one_stream(out: Path?) | own_files(out: Text)
 
-fn with_number(out: Str, number: Str) -> Text {
-  (stem, extension) = out[folder_of(out).size..].cut_last('.')
-  numbered = "{folder_of(out)}{stem}-{number}"
-  if extension is some(ending) { "{numbered}.{ending}" } else { numbered }
-}
+// How the pages were saved. `leftovers` are the files beside them that are from a longer edition.
+pub type Saved = one_stream | own_files(leftovers: List<Text>)
 
-// The number that stands where a volume's would. It's kept as text, since it may be of any length.
-fn number_in(name: Str) -> Text? {
-  number = try name.cut_last('.').0.cut_last('-').1
-  if number.get(0) is some('1'..='9') and number.bytes.all(c => c.is_digit()) {
-    number
-  } else {
-    none
-  }
-}
-
-// All of a path up to its last slash, if it has one.
-fn folder_of(file: Str) -> Str { file[..(file.find_last('/') else -1) + 1] }
-
-// Each name here is made from --out, or is where a link with such a name leads.
-pub fn path(name: Str) -> Path { system.any_path(name) }
-
-fn folder_path(file: Str) -> Path {
-  path(if file.has('/') { folder_of(file) } else { "./" })
-}
+// The book is this volume's file, or --out itself if that's none.
+pub data OverwritesBook { volume_file: Text? }
 
 pub data NotSaved { message: Text }
 
-// Returns the files that `out` would name for later volumes, which it leaves alone.
-pub fn save(names: [Text], files: [List<u8>], out: Str) -> List<Text> fails NotSaved {
-  require names.size == files.size
+// A single file is checked against the book at once. The volumes' files have to wait for the
+// layout, which says how many there are.
+pub fn choose_destination(out: cli.File?, has_volume_pages: Bool, book: Path) -> Destination {
+  file = out else return :one_stream(none)
+  if has_volume_pages { return :own_files(file.text()) }
+  protect_book(book, file.path())
+  :one_stream(file.path())
+}
 
-  {
-    _locks = wait_for_turn(names)
-    leftovers = later_files(out, names.size)  // The run before this one may have just left some.
-    signals.held_during(() => replace_all(names, files))
-    leftovers
-  } catch io.Error(e) {
-    fail NotSaved { message: "{e}" }
+fn protect_book(book: Path, file: Path, volume_file: Str? = none) {
+  if io.is_same_file(book, file) { fail OverwritesBook { volume_file } }
+}
+
+pub fn save(
+  take volumes: List<List<Sheet>>,
+  code: Code,
+  destination: Destination,
+  book: Path,
+) -> Saved fails OverwritesBook | NotSaved | io.Error {
+  claim before save_volumes(files, _, _) { are_files_of(files, old volumes, code) }
+
+  match destination {
+    :one_stream(out) => {
+      save_stream(output.encode(joined(volumes), code), out)
+      :one_stream
+    }
+    :own_files(out) => :own_files(save_volumes(encode_each(volumes, code), out, book))
   }
 }
 
-fn later_files(out: Str, volume_count: Size) -> List<Text> {
-  last = "{volume_count}"
-  numbers = Set.of(io.list_names(folder_path(out)).filter_map(name => number_in(name))).keys()
-  later = numbers.filter(number => (number.size, number) > (last.size, last))
-  names =
-    later.sorted_by(number => (number.size, number[..])).map(number => with_number(out, number))
+// A signal would leave a hidden file beside a file that's being replaced. But it mustn't wait for a
+// pipe or a device, which may never take the pages.
+fn save_stream(bytes: [u8], out: Path?) {
+  claim before add_pages(_, added) { added == bytes }
 
-  // The disk decides which are there, since it may ignore case. A name that's too long is invalid.
-  names.filter(name => io.exists(path(name)) catch io.Error { reason: :invalid, .. } { false })
+  if out is some(path) and io.stat(path)?.kind is none | some(:file) {
+    signals.held_during(() => io.save_or_print(out, add => add_pages(add, bytes)))
+  } else {
+    io.save_or_print(out, add => add_pages(add, bytes))
+  }
+}
+
+// A claim can name this call, though it can't name one of `add`.
+fn add_pages(add: fn([u8]) fails io.Error, bytes: [u8]) { add(bytes) }
+
+// Returns the names of the files that are left from a longer edition, which it leaves alone.
+fn save_volumes(files: [List<u8>], out: Str, book: Path) -> List<Text> {
+  var names = List<Text>()
+  for at in 0..files.size {
+    name = file_name(out, at) else fail NotSaved { message: "--out has to name a file" }
+    protect_book(book, path(name), volume_file: name)
+    names.push(name)
+  }
+
+  _locks = wait_for_turn(names)
+  leftovers = later_files(out, names.size)  // The run before this one may have just left some.
+  signals.held_during(() => replace_all(names, files))
+  leftovers
 }
 
 // Locks each folder that a volume will be saved in. That makes no file, and ends with the run.
@@ -76,4 +92,23 @@ fn wait_for_turn(names: [Text]) -> List<io.Lock> {
 
   // Every run takes them in the same order, so that no two wait for each other.
   folders.keys().sorted().map(id => io.lock(folders[id]))
+}
+
+fn joined(take volumes: List<List<Sheet>>) -> List<Sheet> {
+  claim result == (old volumes).flat_map(volume => volume)
+
+  var all = List<Sheet>()
+  for volume in take volumes { all.append(volume) }
+
+  all
+}
+
+pub spec fn are_files_of(files: [List<u8>], volumes: [List<Sheet>], code: Code) -> Bool {
+  files.size == volumes.size and every at, volume in volumes { is_file_of(files[at], volume, code) }
+}
+
+fn encode_each(volumes: [List<Sheet>], code: Code) -> List<List<u8>> {
+  claim are_files_of(result, volumes, code)
+
+  volumes.map(volume => output.encode(volume, code))
 }

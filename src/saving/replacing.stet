@@ -7,6 +7,8 @@ data Draft { given: Text, name: Text, new: Text, backup: Text, has_old: Bool }
 
 // No old file is touched until every new one, and a backup of every old one, has been written.
 fn replace_all(names: [Text], files: [List<u8>]) fails NotSaved | io.Error {
+  require names.size == files.size
+
   drafts = plan(names)
   stage_all(drafts, files)
   rename_all(drafts)
