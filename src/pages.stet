@@ -5,6 +5,8 @@ import ./lines { Line, text_in }
 
 pub data Page { lines: List<Line> }
 
+pub fn Page.first_block(self) -> Size { @lines[0].block }
+
 pub spec fn lines_on(pages: [Page]) -> [Line] { pages.flat_map(page => page.lines) }
 
 pub spec fn text_on(pages: [Page]) -> [Symbol] { text_in(lines_on(pages)) }
@@ -76,15 +78,18 @@ pub spec fn opens_with_heading(at: Int, pages: [Page], blocks: [Block]) -> Bool 
     and (at == 0 or pages[at - 1].lines.last()?.block != line.block)
 }
 
+// Whether a page's first line carries on a block that began on an earlier page.
+pub fn carries_on(at: Size, pages: [Page]) -> Bool {
+  at > 0 and pages[at - 1].lines.last()?.block == pages[at].first_block()
+}
+
 // For each page, whether a chapter or the contents starts on it.
 pub fn find_starts(pages: [Page], blocks: [Block]) -> List<Bool> {
   claim result.size == pages.size
   claim every at, is_start in result { is_start == opens_with_heading(at, pages, blocks) }
 
   List.filled_by(pages.size, at => {
-    first = pages[at].lines[0].block
-    blocks[first].kind is :chapter | :contents
-      and (at == 0 or pages[at - 1].lines.last()?.block != first)
+    blocks[pages[at].first_block()].kind is :chapter | :contents and not carries_on(at, pages)
   })
 }
 

@@ -37,3 +37,9 @@ test "a target is on the page of its own cell, even in a divided word" {
   source = "\{mark a}ABCDEFG\{mark b}H\{mark c}IJ\n\{section d} K"
   expect locate(markup.parse(source).targets, pages_of(source, 2)) == [0, 0, 1, 2]
 }
+
+test "a page carries on from the one before only if they share a paragraph or a heading" {
+  pages = pages_of("AAAAAAAA BBBB\n\nC\n\{section} DDDD EEEE", 2)
+  expect List.filled_by(pages.size, at => carries_on(at, pages))
+    == [false, true, false, false, true]
+}

@@ -3,7 +3,7 @@ import ./book { Block, Book, Reference, Symbol, Word, heading_over, symbols_of }
 import ./braille { Cell, CellOrBlank, blank }
 import ./format { Format, Place }
 import ./lines { Line, fits, symbols_in }
-import ./pages { Page, lines_on, rows_for }
+import ./pages { Page, carries_on, lines_on, rows_for }
 import ./rooms { Rooms, measure, no_rooms, room_for, span, symbol_room }
 import ./settle { Layout, is_finished }
 
@@ -234,10 +234,9 @@ fn continued_heading(book: Book, pages: [Page], at: Size) -> Size? {
     every before in 0..opening { book.blocks[before].kind != :chapter }
   }
 
-  first = pages[at].lines[0].block
+  first = pages[at].first_block()
   heading = try book.headings[first]
-  starts_block = at == 0 or pages[at - 1].lines.last()?.block != first
-  if heading == first and starts_block { none } else { heading }
+  if heading == first and not carries_on(at, pages) { none } else { heading }
 }
 
 // The head is centered, unless that would bring it too near the number.

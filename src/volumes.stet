@@ -5,7 +5,9 @@ part proofs/volumes
 import ./book { Block, Label, Reference, own_slot }
 import ./format { Format, Place, VolumePages }
 import ./lines { fits, follow_blocks, set_lines }
-import ./pages { Page, fill, find_starts, is_on_page, is_well_filled, lines_on, opens_with_heading }
+import ./pages {
+  Page, carries_on, fill, find_starts, is_on_page, is_well_filled, lines_on, opens_with_heading,
+}
 import ./rooms { Rooms }
 
 // A volume has its own contents, if any, and then the book's pages from `start` up to `end`. Any
@@ -301,8 +303,7 @@ pub spec fn is_place_of(place: Place, page: Int, volumes: [Volume]) -> Bool {
 // The blocks that end one volume and carry on in the next.
 pub fn cut_blocks(volumes: [Volume], pages: [Page]) -> Set<Size> {
   Set.of(volumes[1..].filter_map(volume => {
-    first = pages[volume.start].lines[0].block
-    if pages[volume.start - 1].lines.last()?.block == first { first } else { none }
+    if carries_on(volume.start, pages) { pages[volume.start].first_block() } else { none }
   }))
 }
 
