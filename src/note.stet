@@ -113,7 +113,12 @@ fn divided_words(book: Book, style: Style, layout: Layout) -> List<Text> {
   var items = List<Text>()
   for place in layout.places() {
     volume = layout.volumes[place.volume]
-    blocks = if place.page < volume.contents.size { volume.listing } else { book.blocks }
+    blocks = if volume.origin(place.page) is :own_contents(_) {
+      volume.listing
+    } else {
+      book.blocks
+    }
+
     for line in layout.page(place).lines {
       // Only the later parts of a divided word have no gap.
       if line.words[0].gap > 0 { continue }

@@ -208,12 +208,11 @@ pub fn running_head(book: Book, format: Format, layout: Layout, place: Place) ->
 // The heading that gives a page its running head.
 pub fn heading_at(book: Book, layout: Layout, place: Place) -> read Block? {
   volume = layout.volumes[place.volume]
-  if place.page < volume.contents.size {
-    return if place.page == 0 { none } else { volume.listing[0] }
+  match volume.origin(place.page) {
+    :own_contents(at) => if at == 0 { none } else { volume.listing[0] }
+    :book(at) => book.blocks[try continued_heading(book, layout.pages, at)]
+    :blank => none
   }
-
-  at = try volume.book_page(place.page)
-  book.blocks[try continued_heading(book, layout.pages, at)]
 }
 
 // The heading that a page's first line comes under, if it started on an earlier page.

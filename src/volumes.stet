@@ -39,12 +39,23 @@ pub fn Volume.book_page(self, at: Size) -> Int? {
   if @offsets.get(index) == at { @start + index } else { none }
 }
 
+// What a page of a volume is, with its index in the volume's own contents or in the book's pages.
+pub type Origin = own_contents(Size) | book(Size) | blank
+
+pub fn Volume.origin(self, at: Size) -> Origin {
+  if at < @contents.size { return :own_contents(at) }
+  if @book_page(at) is some(page) { :book(page) } else { :blank }
+}
+
 const blank_page = Page { lines: [] }
 
 // A page of the volume, where `pages` are the book's.
 pub fn Volume.page(self, at: Size, pages: [Page]) -> read Page {
-  if at < @contents.size { return @contents[at] }
-  if @book_page(at) is some(page) { pages[page] } else { blank_page }
+  match @origin(at) {
+    :own_contents(page) => @contents[page]
+    :book(page) => pages[page]
+    :blank => blank_page
+  }
 }
 
 // Each of the book's pages is in one volume, in order, and each volume has at least one.

@@ -88,4 +88,6 @@ test "the book's contents starts on a front after a volume's own" {
   source = "A\n\n".repeat(12) + "\{contents} T\n\{section} S"
   second = bound(source, 4, height: 4, two_sided: true)[1]
   expect second.contents.size == 1 and second.offsets == [2, 3] and second.blank_count() == 1
+  expect List.filled_by(3, at => second.origin(at))
+    == [:own_contents(0), :blank, :book(second.start)]
 }
