@@ -11,10 +11,10 @@ import ./markup
 import ./note
 import ./numbering { Numbering }
 import ./output { Code, is_file_of }
+import ./printing { PrintedPage, are_printed_from }
 import ./saving { Destination, Saved, are_files_of }
 import ./search { OnFlip }
 import ./settle { Layout, is_finished }
-import ./sheets { Sheet, are_printed_from }
 import ./source { has_headings_of, is_read_from }
 import ./wrap
 
@@ -25,7 +25,7 @@ claim before saving.save_volumes { settle.settle returned _ }
 // What's written is the book in her file, laid out and encoded as her options ask.
 claim before saving.add_pages(_, bytes) {
   any cli.read<Options>(_, _, _, _, _) returned options {
-    any sheets.print(_, _, _) returned printed {
+    any printing.print(_, _, _) returned printed {
       is_her_book(printed, options)
         and is_file_of(bytes, printed.flat_map(volume => volume), options.code)
     }
@@ -34,13 +34,13 @@ claim before saving.add_pages(_, bytes) {
 
 claim before saving.save_volumes(files, _, _) {
   any cli.read<Options>(_, _, _, _, _) returned options {
-    any sheets.print(_, _, _) returned printed {
+    any printing.print(_, _, _) returned printed {
       is_her_book(printed, options) and are_files_of(files, printed, options.code)
     }
   }
 }
 
-spec fn is_her_book(printed: [List<Sheet>], options: Options) -> Bool {
+spec fn is_her_book(printed: [List<PrintedPage>], options: Options) -> Bool {
   format = Format {
     width: options.width,
     height: options.height,
@@ -149,7 +149,11 @@ fn lay_out(book: Book, format: Format, on_flip: OnFlip) -> Layout {
   }
 }
 
-fn save(take printed: List<List<Sheet>>, destination: Destination, options: Options) -> Saved {
+fn save(
+  take printed: List<List<PrintedPage>>,
+  destination: Destination,
+  options: Options,
+) -> Saved {
   saving.save(printed, options.code, destination, options.book.path()) catch e {
     fail match e {
       saving.OverwritesBook(clash) => would_overwrite(clash)
@@ -191,7 +195,7 @@ fn run(options: Options) {
   destination = choose_destination(options)
   book = read_book(options)
   layout = lay_out(book, format, options.on_flip)
-  printed = sheets.print(book, format, layout)
+  printed = printing.print(book, format, layout)
   saved = save(printed, destination, options)
   io.print_error(note.settled(book, format, layout, saved))
 }

@@ -7,9 +7,9 @@ import ./markup
 import ./note
 import ./numbering { Numbering }
 import ./output
+import ./printing
 import ./search { KeepsFlipping, OnFlip }
 import ./settle
-import ./sheets
 import ./writer {
   Binder, Contents, Due, Extra, Start, Step, Style, chaptered_book, in_volumes, long_book,
   small_format, write,
@@ -650,7 +650,7 @@ fn compare_run(made: writer.Writer, model: Model, on_flip: OnFlip) {
       and paragraph.line == line
   } else {
     layout = settle.settle(book, format, on_flip)
-    printed = sheets.print(book, format, layout)
+    printed = printing.print(book, format, layout)
     expect printed.map(volume => output.encode(volume, :brf).into_text_lossy()) == model.files()
     expect note.settled(book, format, layout) == model.note(names)
   }

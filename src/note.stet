@@ -3,10 +3,10 @@ import ./book { Block, Book, Target }
 import ./flips { Culprit }
 import ./format { Format, Place }
 import ./lengths { NumberTooLong }
+import ./printing
 import ./saving { Saved }
 import ./search { KeepsFlipping }
 import ./settle { Layout }
-import ./sheets
 
 // How pages are mentioned.
 data Style { first_page: Int, has_volumes: Bool }
@@ -133,8 +133,8 @@ fn divided_words(book: Book, style: Style, layout: Layout) -> List<Text> {
 fn shortened_heads(book: Book, format: Format, layout: Layout) -> List<Text> {
   var items = List<Text>()
   for place in layout.places() {
-    title = sheets.heading_at(book, layout, place) else continue
-    if sheets.running_head(book, format, layout, place).size < title.words.size {
+    title = printing.heading_at(book, layout, place) else continue
+    if printing.running_head(book, format, layout, place).size < title.words.size {
       items.push("the heading at line {title.source_line}")
     }
   }

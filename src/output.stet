@@ -1,22 +1,22 @@
 // The file that goes to the embosser.
 import ./braille { CellOrBlank, are_patterns_of }
-import ./sheets { Row, Sheet }
+import ./printing { Row, PrintedPage }
 
 pub type Code = brf | unicode
 
 const form_feed: u8 = 0x0c
 
 // Cutting the file at its form feeds and line ends gives back just these rows.
-pub spec fn is_file_of(file: [u8], sheets: [Sheet], code: Code) -> Bool {
-  pages = ended_parts(file, 0x0c)
+pub spec fn is_file_of(file: [u8], pages: [PrintedPage], code: Code) -> Bool {
+  parts = ended_parts(file, 0x0c)
   is_ended(file, 0x0c)
-    and pages.size == sheets.size
-    and every at, sheet in sheets { is_page_of(pages[at], [sheet.top] + sheet.body, code) }
+    and parts.size == pages.size
+    and every at, page in pages { is_page_of(parts[at], [page.top] + page.body, code) }
 }
 
-spec fn is_page_of(page: [u8], rows: [Row], code: Code) -> Bool {
-  lines = ended_parts(page, '\n')
-  is_ended(page, '\n')
+spec fn is_page_of(bytes: [u8], rows: [Row], code: Code) -> Bool {
+  lines = ended_parts(bytes, '\n')
+  is_ended(bytes, '\n')
     and lines.size == rows.size
     and every at, row in rows { is_line_of(lines[at], row, code) }
 }
@@ -35,24 +35,24 @@ spec fn ended_parts(bytes: [u8], end: u8) -> [List<u8>] {
   parts[..parts.size - 1]
 }
 
-// Every row ends a line, and every sheet ends with a form feed.
-pub fn encode(sheets: [Sheet], code: Code) -> List<u8> {
-  claim is_file_of(result, sheets, code)
+// Every row ends a line, and every page ends with a form feed.
+pub fn encode(pages: [PrintedPage], code: Code) -> List<u8> {
+  claim is_file_of(result, pages, code)
 
   var file = List<u8>()
-  for sheet in sheets { add_ended(edit file, encode_sheet(sheet, code), form_feed) }
+  for page in pages { add_ended(edit file, encode_page(page, code), form_feed) }
 
   file
 }
 
-fn encode_sheet(sheet: Sheet, code: Code) -> List<u8> {
-  claim is_page_of(result, [sheet.top] + sheet.body, code) and not result.has(form_feed)
+fn encode_page(page: PrintedPage, code: Code) -> List<u8> {
+  claim is_page_of(result, [page.top] + page.body, code) and not result.has(form_feed)
 
-  var page = List<u8>()
-  add_ended(edit page, encode_row(sheet.top, code), '\n')
-  for row in sheet.body { add_ended(edit page, encode_row(row, code), '\n') }
+  var bytes = List<u8>()
+  add_ended(edit bytes, encode_row(page.top, code), '\n')
+  for row in page.body { add_ended(edit bytes, encode_row(row, code), '\n') }
 
-  page
+  bytes
 }
 
 fn encode_row(row: [CellOrBlank], code: Code) -> List<u8> {

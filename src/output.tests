@@ -6,8 +6,8 @@ import ./lengths
 import ./markup
 import ./note
 import ./numbering { Numbering }
+import ./printing
 import ./settle
-import ./sheets
 import ./writer { Contents, Due, Extra, Start, Step, Title, long_book, small_format, write }
 
 const number_cells = ascii_set("ABCDEFGHIJ0123456789VXLM")
@@ -131,7 +131,7 @@ fn check(steps: [Step], contents: Contents, format: Format) -> settle.Layout {
   made = write(steps, contents)
   book = markup.parse(made.source, format.numbering)
   layout = settle.settle(book, format)
-  printed = sheets.print(book, format, layout)[0]
+  printed = printing.print(book, format, layout)[0]
   pages = read_pages(encode(printed, :brf), :brf)
   proofread(pages, note.settled(book, format, layout), made.due, format)
   expect read_pages(encode(printed, :unicode), :unicode) == pages
@@ -143,7 +143,7 @@ test "every cell reads back from either code" {
   cells = Text(List.filled_by(63, at => u8('!' + at)).utf8_lossy())
   book = markup.parse(each(cells, cells.lower_ascii(), braille.to_unicode(cells)))
   format = Format { width: 65 }
-  file = encode(sheets.print(book, format, settle.settle(book, format))[0], code)
+  file = encode(printing.print(book, format, settle.settle(book, format))[0], code)
   expect read_pages(file, code) == [["#A".pad_start(65), "  {cells}"]]
 }
 

@@ -6,7 +6,7 @@ import codec
 import io
 import system
 import ./output { Code, is_file_of }
-import ./sheets { Sheet }
+import ./printing { PrintedPage }
 import ./signals
 
 // Either all the pages go to `out`, which is standard output if it's none, or each volume has a
@@ -35,7 +35,7 @@ fn protect_book(book: Path, file: Path, volume_file: Str? = none) {
 }
 
 pub fn save(
-  take volumes: List<List<Sheet>>,
+  take volumes: List<List<PrintedPage>>,
   code: Code,
   destination: Destination,
   book: Path,
@@ -94,20 +94,20 @@ fn wait_for_turn(names: [Text]) -> List<io.Lock> {
   folders.keys().sorted().map(id => io.lock(folders[id]))
 }
 
-fn joined(take volumes: List<List<Sheet>>) -> List<Sheet> {
+fn joined(take volumes: List<List<PrintedPage>>) -> List<PrintedPage> {
   claim result == (old volumes).flat_map(volume => volume)
 
-  var all = List<Sheet>()
+  var all = List<PrintedPage>()
   for volume in take volumes { all.append(volume) }
 
   all
 }
 
-pub spec fn are_files_of(files: [List<u8>], volumes: [List<Sheet>], code: Code) -> Bool {
+pub spec fn are_files_of(files: [List<u8>], volumes: [List<PrintedPage>], code: Code) -> Bool {
   files.size == volumes.size and every at, volume in volumes { is_file_of(files[at], volume, code) }
 }
 
-fn encode_each(volumes: [List<Sheet>], code: Code) -> List<List<u8>> {
+fn encode_each(volumes: [List<PrintedPage>], code: Code) -> List<List<u8>> {
   claim are_files_of(result, volumes, code)
 
   volumes.map(volume => output.encode(volume, code))

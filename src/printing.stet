@@ -12,7 +12,8 @@ const head_gap = 3
 
 pub type Row = List<CellOrBlank>
 
-pub data Sheet { top: Row, body: List<Row> }
+// One side of a sheet.
+pub data PrintedPage { top: Row, body: List<Row> }
 
 // Both ways to write the number of a target's page, which is in `volume`.
 data Number { volume: Size, plain: Row, full: Row }
@@ -44,10 +45,10 @@ spec fn have_room(symbols: [Symbol], numbers: [Number], here: Size, rooms: Rooms
   }
 }
 
-spec fn is_inside(sheet: Sheet, format: Format) -> Bool {
-  1 + sheet.body.size <= format.height
-    and sheet.top.size <= format.width
-    and every row in sheet.body { row.size <= format.width }
+spec fn is_inside(page: PrintedPage, format: Format) -> Bool {
+  1 + page.body.size <= format.height
+    and page.top.size <= format.width
+    and every row in page.body { row.size <= format.width }
 }
 
 // The rows have exactly the page's symbols, in order, apart from blanks.
@@ -87,7 +88,7 @@ spec fn is_cut_to_fit(head: [Word], title: [Word], room: Int) -> Bool {
 }
 
 pub spec fn are_printed_from(
-  printed: [List<Sheet>],
+  printed: [List<PrintedPage>],
   book: Book,
   format: Format,
   layout: Layout,
@@ -95,62 +96,62 @@ pub spec fn are_printed_from(
   opaque
 
   printed.size == layout.volumes.size
-    and every here, sheets in printed { is_volume_from(sheets, here, book, format, layout) }
+    and every here, pages in printed { is_volume_from(pages, here, book, format, layout) }
 }
 
 spec fn is_volume_from(
-  sheets: [Sheet],
+  pages: [PrintedPage],
   here: Size,
   book: Book,
   format: Format,
   layout: Layout,
 ) -> Bool {
-  sheets.size == layout.volumes[here].size() and every page, sheet in sheets {
-    is_printed_from(sheet, Place { volume: here, page }, book, format, layout)
+  pages.size == layout.volumes[here].size() and every at, page in pages {
+    is_printed_from(page, Place { volume: here, page: at }, book, format, layout)
   }
 }
 
 spec fn is_printed_from(
-  sheet: Sheet,
+  page: PrintedPage,
   place: Place,
   book: Book,
   format: Format,
   layout: Layout,
 ) -> Bool {
   head = running_head(book, format, layout, place)
-  is_inside(sheet, format)
-    and has_head_and_number(sheet.top, head, format.top_number(place, layout.volumes.size > 1))
-    and shows(sheet.body, layout.page(place).lines, numbers_of(layout.found, format), place.volume)
-    and sheet.body.is_empty() == layout.is_blank(place)
+  is_inside(page, format)
+    and has_head_and_number(page.top, head, format.top_number(place, layout.volumes.size > 1))
+    and shows(page.body, layout.page(place).lines, numbers_of(layout.found, format), place.volume)
+    and page.body.is_empty() == layout.is_blank(place)
     and (not layout.is_blank(place) or head.is_empty())
 }
 
-// The sheets of each volume.
-pub fn print(book: Book, format: Format, layout: Layout) -> List<List<Sheet>> {
+// The pages of each volume.
+pub fn print(book: Book, format: Format, layout: Layout) -> List<List<PrintedPage>> {
   proved require is_finished(layout, book, format)
   claim are_printed_from(result, book, format, layout)
 
   numbers = numbers_of(layout.found, format)
-  var printed = List<List<Sheet>>()
+  var printed = List<List<PrintedPage>>()
   for here, volume in layout.volumes {
-    var sheets = List<Sheet>()
+    var pages = List<PrintedPage>()
     for page in 0..volume.size() {
-      sheets.push(print_sheet(book, format, layout, numbers, Place { volume: here, page }))
+      pages.push(print_page(book, format, layout, numbers, Place { volume: here, page }))
     }
 
-    printed.push(sheets)
+    printed.push(pages)
   }
 
   printed
 }
 
-fn print_sheet(
+fn print_page(
   book: Book,
   format: Format,
   layout: Layout,
   numbers: [Number],
   place: Place,
-) -> Sheet {
+) -> PrintedPage {
   proved require is_finished(layout, book, format) and numbers == numbers_of(layout.found, format)
   proved require place.volume < layout.volumes.size
     and place.page < layout.volumes[place.volume].size()
@@ -159,7 +160,7 @@ fn print_sheet(
   proof settle.every_page_fits(layout, book, format, place)
   number = as_row(format.top_number(place, layout.volumes.size > 1))
   lines = layout.page(place).lines
-  Sheet {
+  PrintedPage {
     top: top_row(running_head(book, format, layout, place), number, format.width),
     body: body_rows(lines, numbers, place.volume, proof_only(layout.rooms), format.width),
   }

@@ -3,8 +3,8 @@ import ./settle
 
 fn printed(source: Str, format: Format) -> List<List<Text>> {
   book = markup.parse(source)
-  print(book, format, settle.settle(book, format)).flat_map(volume => volume).map(sheet => {
-    ([sheet.top] + sheet.body).map(row => row.map(cell => u8(cell)).into_text_lossy())
+  print(book, format, settle.settle(book, format)).flat_map(volume => volume).map(page => {
+    ([page.top] + page.body).map(row => row.map(cell => u8(cell)).into_text_lossy())
   })
 }
 
