@@ -7,8 +7,8 @@ import ./rooms { Rooms, room_for }
 // One pass that didn't settle the book.
 pub data Attempt {
   rooms: Rooms,
-  found: List<Place>,        // The page of each target.
-  breaks: List<List<Size>>,  // For each block, how many symbols are on each of its lines.
+  target_places: List<Place>,  // Where each target is.
+  breaks: List<List<Size>>,    // For each block, how many symbols are on each of its lines.
   has_volumes: Bool = false,
   cut_blocks: Set<Size> = Set(),         // Those that lie in two volumes.
   own_entries: Map<Label, Int> = Map(),  // How many lines each takes in its volume's own contents.
@@ -78,8 +78,11 @@ spec fn leave_none_out(culprits: [Culprit], end: Int, blocks: [Block], flip: [At
 
 spec fn are_pages_of(pages: [Place], label: Label, flip: [Attempt]) -> Bool {
   (every page in pages {
-    any attempt in flip { attempt.found.get(label) == page }
-  }) and every attempt in flip { attempt.found.get(label) is some(page) and pages.has(page) }
+    any attempt in flip { attempt.target_places.get(label) == page }
+  })
+    and every attempt in flip {
+      attempt.target_places.get(label) is some(page) and pages.has(page)
+    }
 }
 
 spec fn names(culprits: [Culprit], reference: Reference, at: Int) -> Bool {
@@ -148,7 +151,7 @@ pub fn blame(blocks: [Block], flip: [Attempt]) -> List<Culprit> {
 fn pages_seen(label: Label, flip: [Attempt]) -> List<Place> {
   claim are_pages_of(result, label, flip)
 
-  var pages = flip.map(attempt => attempt.found[label]).sorted()
+  var pages = flip.map(attempt => attempt.target_places[label]).sorted()
   pages.dedup()
   pages
 }

@@ -1,4 +1,4 @@
-// The transcriber's page size, numbering style, binders and way of embossing.
+// The transcriber's page size, numbering style, size of volume and way of embossing.
 import ./braille { Cell }
 import ./numbering { Numbering, reads_as }
 

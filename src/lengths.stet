@@ -24,13 +24,15 @@ pub spec fn top_fits(place: Place, volume_count: Int, format: Format) -> Bool {
 pub spec fn full_numbers_fit(
   volumes: [Volume],
   pages: [Page],
-  found: [Place],
+  target_places: [Place],
   format: Format,
   by_slot: [u16],
 ) -> Bool {
   every at, volume in volumes {
     every page in 0..volume.size() {
-      every line in lines_at(volume, page, pages) { fit_in_line(line, at, found, format, by_slot) }
+      every line in lines_at(volume, page, pages) {
+        fit_in_line(line, at, target_places, format, by_slot)
+      }
     }
   }
 }
@@ -38,15 +40,15 @@ pub spec fn full_numbers_fit(
 pub proof fn fit_on_page(
   volumes: [Volume],
   pages: [Page],
-  found: [Place],
+  target_places: [Place],
   format: Format,
   by_slot: [u16],
   place: Place,
 ) {
-  require full_numbers_fit(volumes, pages, found, format, by_slot)
+  require full_numbers_fit(volumes, pages, target_places, format, by_slot)
   require place.volume < volumes.size, place.page < volumes[place.volume].size()
   claim every line in lines_at(volumes[place.volume], place.page, pages) {
-    fit_in_line(line, place.volume, found, format, by_slot)
+    fit_in_line(line, place.volume, target_places, format, by_slot)
   }
 }
 
@@ -60,23 +62,25 @@ pub spec fn lines_at(volume: Volume, at: Size, pages: [Page]) -> [Line] {
 pub spec fn fit_in_line(
   line: Line,
   here: Int,
-  found: [Place],
+  target_places: [Place],
   format: Format,
   by_slot: [u16],
 ) -> Bool {
   every symbol in symbols_of(line.words) {
-    if symbol is :reference(reference) { fits_in_full(reference, here, found, format, by_slot) }
+    if symbol is :reference(reference) {
+      fits_in_full(reference, here, target_places, format, by_slot)
+    }
   }
 }
 
 spec fn fits_in_full(
   reference: Reference,
   here: Int,
-  found: [Place],
+  target_places: [Place],
   format: Format,
   by_slot: [u16],
 ) -> Bool {
-  if found.get(reference.label) is some(place) and place.volume != here {
+  if target_places.get(reference.label) is some(place) and place.volume != here {
     format.full_number(place).size <= (by_slot.get(reference.slot) else 0)
   } else {
     true
@@ -89,17 +93,17 @@ pub fn measure(
   format: Format,
   volumes: [Volume],
   pages: [Page],
-  found: [Place],
+  target_places: [Place],
 ) -> Rooms {
-  proved require every place in found { place.volume < volumes.size }
-  claim if succeeds { result.by_label.size == found.size }
+  proved require every place in target_places { place.volume < volumes.size }
+  claim if succeeds { result.by_label.size == target_places.size }
   claim if succeeds {
-    every label, place in found { result.by_label[label] == format.number(place.page).size }
+    every label, place in target_places { result.by_label[label] == format.number(place.page).size }
   }
 
   claim if succeeds { tops_fit(volumes, format) }
   claim if succeeds {
-    full_numbers_fit(volumes, pages, found, format, result.by_slot)
+    full_numbers_fit(volumes, pages, target_places, format, result.by_slot)
   }
 
   check_tops(volumes, format)
@@ -107,19 +111,19 @@ pub fn measure(
   if volumes.size > 1 {
     for at, volume in volumes {
       for page in 0..volume.size() {
-        invariant full_numbers_fit(volumes[..at], pages, found, format, by_slot)
+        invariant full_numbers_fit(volumes[..at], pages, target_places, format, by_slot)
         invariant every done in 0..page {
           every line in lines_at(volume, done, pages) {
-            fit_in_line(line, at, found, format, by_slot)
+            fit_in_line(line, at, target_places, format, by_slot)
           }
         }
 
-        measure_full(edit by_slot, volume.page(page, pages).lines, at, found, format)
+        measure_full(edit by_slot, volume.page(page, pages).lines, at, target_places, format)
       }
     }
   }
 
-  Rooms { by_label: found.map(place => u16(format.number(place.page).size)), by_slot }
+  Rooms { by_label: target_places.map(place => u16(format.number(place.page).size)), by_slot }
 }
 
 // Every page prints its own number, so they all have to fit.
@@ -151,22 +155,22 @@ fn measure_full(
   edit by_slot: List<u16>,
   lines: [Line],
   volume: Size,
-  found: [Place],
+  target_places: [Place],
   format: Format,
 ) {
   claim covers(by_slot, old by_slot)
   claim if succeeds {
-    every line in lines { fit_in_line(line, volume, found, format, by_slot) }
+    every line in lines { fit_in_line(line, volume, target_places, format, by_slot) }
   }
 
   for line in lines {
     references = references_in(line.words)
     for count, reference in references {
       invariant every done in references[..count] {
-        fits_in_full(done, volume, found, format, by_slot)
+        fits_in_full(done, volume, target_places, format, by_slot)
       }
 
-      place = found[reference.label]
+      place = target_places[reference.label]
       if place.volume == volume { continue }
       length = length_of(format.full_number(place), format)
         else fail NumberTooLong { place, has_volumes: true }

@@ -11,7 +11,7 @@ import ./printing
 import ./search { KeepsFlipping, OnFlip }
 import ./settle
 import ./writer {
-  Binder, Contents, Due, Extra, Start, Step, Style, chaptered_book, in_volumes, long_book,
+  Contents, Due, Extra, PageLimit, Start, Step, Style, chaptered_book, in_volumes, long_book,
   small_format, write,
 }
 
@@ -702,10 +702,10 @@ test "they agree on books in volumes" (
   start: Start,
   extra_width: Extra,
   extra_height: Extra,
-  binder: Binder,
+  page_limit: PageLimit,
 ) {
   format = small_format(numbering, start, extra_width, extra_height)
-  _ = compare(steps, contents, in_volumes(format, binder))
+  _ = compare(steps, contents, in_volumes(format, page_limit))
 }
 
 // The seed also chooses the size of the pages, their numbers and where the contents stands.
@@ -741,10 +741,10 @@ test "they agree on two-sided books, whole or in volumes" (
   start: Start,
   extra_width: Extra,
   extra_height: Extra,
-  binder: Binder?,
+  page_limit: PageLimit?,
 ) {
   format = Format { ..small_format(numbering, start, extra_width, extra_height), two_sided: true }
-  _ = compare(steps, contents, binder.map(limit => in_volumes(format, limit)) else format)
+  _ = compare(steps, contents, page_limit.map(limit => in_volumes(format, limit)) else format)
 }
 
 test "they agree on long two-sided books, many of which flip" {

@@ -102,7 +102,7 @@ fn cut_chapters(book: Book, layout: Layout) -> List<Text> {
 fn shifts(book: Book, style: Style, layout: Layout) -> List<Text> {
   labels = List.filled_by(book.targets.size, label => label)
   labels.sorted_by(label => book.targets[label].position).filter_map(label => {
-    var visited = layout.passes.map(found => found[label])
+    var visited = layout.passes.map(places => places[label])
     visited.dedup()
     if visited.size == 1 { return none }
     "{describe_target(book.targets[label])}: {style.pages(visited, " -> ")}"

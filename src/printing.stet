@@ -121,7 +121,12 @@ spec fn is_printed_from(
   head = running_head(book, format, layout, place)
   is_inside(page, format)
     and has_head_and_number(page.top, head, format.top_number(place, layout.volumes.size > 1))
-    and shows(page.body, layout.page(place).lines, numbers_of(layout.found, format), place.volume)
+    and shows(
+      page.body,
+      layout.page(place).lines,
+      numbers_of(layout.target_places, format),
+      place.volume,
+    )
     and page.body.is_empty() == layout.is_blank(place)
     and (not layout.is_blank(place) or head.is_empty())
 }
@@ -131,7 +136,7 @@ pub fn print(book: Book, format: Format, layout: Layout) -> List<List<PrintedPag
   proved require is_finished(layout, book, format)
   claim are_printed_from(result, book, format, layout)
 
-  numbers = numbers_of(layout.found, format)
+  numbers = numbers_of(layout.target_places, format)
   var printed = List<List<PrintedPage>>()
   for here, volume in layout.volumes {
     var pages = List<PrintedPage>()
@@ -152,7 +157,8 @@ fn print_page(
   numbers: [Number],
   place: Place,
 ) -> PrintedPage {
-  proved require is_finished(layout, book, format) and numbers == numbers_of(layout.found, format)
+  proved require is_finished(layout, book, format)
+    and numbers == numbers_of(layout.target_places, format)
   proved require place.volume < layout.volumes.size
     and place.page < layout.volumes[place.volume].size()
   claim is_printed_from(result, place, book, format, layout)
@@ -166,15 +172,15 @@ fn print_page(
   }
 }
 
-fn numbers_of(found: [Place], format: Format) -> List<Number> {
-  claim result.size == found.size
-  claim every label, place in found {
+fn numbers_of(target_places: [Place], format: Format) -> List<Number> {
+  claim result.size == target_places.size
+  claim every label, place in target_places {
     result[label].volume == place.volume
       and result[label].plain == format.number(place.page)
       and result[label].full == format.full_number(place)
   }
 
-  found.map(place => Number {
+  target_places.map(place => Number {
     volume: place.volume,
     plain: as_row(format.number(place.page)),
     full: as_row(format.full_number(place)),

@@ -13,7 +13,7 @@ fn passes_until_stopped() -> Int {
     length = u16(if pass % 2 == 0 { 100 + pass } else { 100 - pass })
     attempt = Attempt {
       rooms: state.rooms,
-      found: [first_page],
+      target_places: [first_page],
       breaks: [List.filled(1 + pass % 2, Size(1))],
     }
 
@@ -40,7 +40,7 @@ test "numbers that only get longer never count as flipping" {
   var state = Search(1, one_reference.slot_count, 1)
   for length in 2..100 {
     state.advance(
-      Attempt { rooms: state.rooms, found: [first_page], breaks: [] },
+      Attempt { rooms: state.rooms, target_places: [first_page], breaks: [] },
       even_rooms(one_reference, u16(length)),
       [],
       :stop,

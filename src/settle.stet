@@ -18,9 +18,9 @@ import ./wrap
 pub data Layout {
   pages: List<Page>,  // All but the blank ones, and those of the volumes' own contents.
   volumes: List<Volume>,
-  found: List<Place>,  // The page of each target.
+  target_places: List<Place>,  // Where each target is.
   rooms: Rooms,
-  passes: List<List<Place>>,  // What `found` was after each pass.
+  passes: List<List<Place>>,  // What `target_places` was after each pass.
   reserved_for: List<Culprit>,
   had_volumes: Bool,  // Whether any pass had several.
 }
@@ -67,16 +67,19 @@ pub spec fn is_laid_out(layout: Layout, book: Book, format: Format) -> Bool {
     and (every line in lines_on(layout.pages) { has_its_division(line, book.blocks) })
     and share_out(layout.volumes, layout.pages.size)
     and (every at, volume in layout.volumes {
-      is_set(volume, format, layout.rooms) and lists_just(volume, book.blocks, layout.found, at)
+      is_set(volume, format, layout.rooms)
+        and lists_just(volume, book.blocks, layout.target_places, at)
     })
     and (every volume in layout.volumes { is_spaced(volume, layout.pages, book.blocks, format) })
     and tops_fit(layout.volumes, format)
-    and full_numbers_fit(layout.volumes, layout.pages, layout.found, format, layout.rooms.by_slot)
-    and layout.found.size == book.targets.size
+    and full_numbers_fit(
+      layout.volumes, layout.pages, layout.target_places, format, layout.rooms.by_slot,
+    )
+    and layout.target_places.size == book.targets.size
     and layout.rooms.by_label.size == book.targets.size
     and every label, target in book.targets {
-      is_at(target.position, layout.found[label], layout.volumes, layout.pages)
-        and format.number(layout.found[label].page).size <= layout.rooms.by_label[label]
+      is_at(target.position, layout.target_places[label], layout.volumes, layout.pages)
+        and format.number(layout.target_places[label].page).size <= layout.rooms.by_label[label]
     }
 }
 
@@ -89,7 +92,7 @@ pub proof fn entries_lead_to_their_headings(layout: Layout, book: Book, format: 
       entry = symbols_in(lines_from(contents + 1 + at, lines_on(layout.pages)))
       entry.last() is some(:reference(reference))
         and is_entry_for(entry, title.symbols, reference)
-        and is_at(title.start, layout.found[reference.label], layout.volumes, layout.pages)
+        and is_at(title.start, layout.target_places[reference.label], layout.volumes, layout.pages)
     }
   }
 }
@@ -162,17 +165,20 @@ pub proof fn every_page_fits(layout: Layout, book: Book, format: Format, place: 
   claim layout.is_blank(place) or is_well_filled(layout.page(place), format.height)
   claim every line in layout.page(place).lines { fits(line, format.width, layout.rooms) }
   claim every line in layout.page(place).lines {
-    fit_in_line(line, place.volume, layout.found, format, layout.rooms.by_slot)
+    fit_in_line(line, place.volume, layout.target_places, format, layout.rooms.by_slot)
   }
 
-  claim layout.found.size == layout.rooms.by_label.size and every label, found in layout.found {
-    format.number(found.page).size <= layout.rooms.by_label[label]
-  }
+  claim layout.target_places.size == layout.rooms.by_label.size
+    and every label, target in layout.target_places {
+      format.number(target.page).size <= layout.rooms.by_label[label]
+    }
 
   volume = layout.volumes[place.volume]
-  prove full_numbers_fit(layout.volumes, layout.pages, layout.found, format, layout.rooms.by_slot)
+  prove full_numbers_fit(
+    layout.volumes, layout.pages, layout.target_places, format, layout.rooms.by_slot,
+  )
   lengths.fit_on_page(
-    layout.volumes, layout.pages, layout.found, format, layout.rooms.by_slot, place,
+    layout.volumes, layout.pages, layout.target_places, format, layout.rooms.by_slot, place,
   )
   prove layout.page(place).lines == lines_at(volume, place.page, layout.pages)
   if place.page < volume.contents.size {
@@ -254,18 +260,18 @@ fn run_passes(book: Book, format: Format, limit: VolumePages?, on_flip: OnFlip) 
     rooms = state.rooms
     lines = set_lines(book.blocks, format.width, rooms)
     filled = pages.fill(lines, format.height)
-    located = pages.locate(book.targets, filled)
-    bound = bind(book.blocks, filled, located, format, limit, rooms)
-    found = located.map(page => place_of(page, bound))
-    proof volumes.lists_by_place(bound, book.blocks, located, found, filled.size)
-    measured = lengths.measure(book, format, bound, filled, found)
-    passes.push(found)
+    target_pages = pages.locate(book.targets, filled)
+    bound = bind(book.blocks, filled, target_pages, format, limit, rooms)
+    target_places = target_pages.map(page => place_of(page, bound))
+    proof volumes.lists_by_place(bound, book.blocks, target_pages, target_places, filled.size)
+    measured = lengths.measure(book, format, bound, filled, target_places)
+    passes.push(target_places)
     if bound.size > 1 { had_volumes = true }
     if state.is_settled(measured) {
       return Layout {
         pages: filled,
         volumes: bound,
-        found,
+        target_places,
         rooms,
         passes,
         reserved_for: state.culprits,
@@ -275,7 +281,7 @@ fn run_passes(book: Book, format: Format, limit: VolumePages?, on_flip: OnFlip) 
 
     attempt = Attempt {
       rooms,
-      found,
+      target_places,
       breaks: flips.breaks_of(lines, book.blocks.size),
       has_volumes: bound.size > 1,
       cut_blocks: volumes.cut_blocks(bound, filled),

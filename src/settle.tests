@@ -146,5 +146,5 @@ test "a blank page can come and go in a flip" {
   format = Format { ..roman, first_page: 6, two_sided: true }
   expect settled(source, format) fails KeepsFlipping(flip)
     and flip.culprits.map(culprit => culprit.pages) == [at([2, 4])]
-  expect settled(source, format, :reserve).found == at([4])
+  expect settled(source, format, :reserve).target_places == at([4])
 }

@@ -112,24 +112,26 @@ pub spec fn is_set(volume: Volume, format: Format, rooms: Rooms) -> Bool {
 
 // The first volume has no contents of its own. In another, that has the book's title for it, and
 // the entries that lead to that volume and no others. If there are none, it's left out.
-pub spec fn lists_just(volume: Volume, blocks: [Block], found: [Place], here: Int) -> Bool {
-  lists(volume, blocks, blocks.filter(block => leads_into(block, found, here)))
+pub spec fn lists_just(volume: Volume, blocks: [Block], target_places: [Place], here: Int) -> Bool {
+  lists(volume, blocks, blocks.filter(block => leads_into(block, target_places, here)))
 }
 
-spec fn leads_into(block: Block, found: [Place], volume: Int) -> Bool {
-  block.leads_to is some(entry) and found.get(entry.label)?.volume == volume
+spec fn leads_into(block: Block, target_places: [Place], volume: Int) -> Bool {
+  block.leads_to is some(entry) and target_places.get(entry.label)?.volume == volume
 }
 
-pub spec fn lists_its_pages(volume: Volume, blocks: [Block], found: [Size]) -> Bool {
+pub spec fn lists_its_pages(volume: Volume, blocks: [Block], target_pages: [Size]) -> Bool {
   lists(
     volume,
     blocks,
-    blocks.filter(block => leads_between(block, found, volume.start, volume.end)),
+    blocks.filter(block => leads_between(block, target_pages, volume.start, volume.end)),
   )
 }
 
-spec fn leads_between(block: Block, found: [Size], start: Int, end: Int) -> Bool {
-  block.leads_to is some(entry) and found.get(entry.label) is some(page) and start <= page < end
+spec fn leads_between(block: Block, target_pages: [Size], start: Int, end: Int) -> Bool {
+  block.leads_to is some(entry)
+    and target_pages.get(entry.label) is some(page)
+    and start <= page < end
 }
 
 spec fn lists(volume: Volume, blocks: [Block], entries: [Block]) -> Bool {
@@ -159,12 +161,12 @@ data Binder {
   starts: List<Bool>,          // For each page, whether a chapter or the contents starts on it.
 }
 
-// `found` has the page of each target. A volume takes one page even if that makes it too large,
-// since the next pass may find room.
+// `target_pages` has each target's index in `pages`. A volume takes one page even if that makes it
+// too large, since the next pass may find room.
 pub fn bind(
   blocks: [Block],
   pages: [Page],
-  found: [Size],
+  target_pages: [Size],
   format: Format,
   volume_pages: VolumePages?,
   rooms: Rooms,
@@ -174,7 +176,7 @@ pub fn bind(
   claim if succeeds and volume_pages is none { result.size == 1 }
   claim if succeeds {
     every volume in result {
-      is_set(volume, format, rooms) and lists_its_pages(volume, blocks, found)
+      is_set(volume, format, rooms) and lists_its_pages(volume, blocks, target_pages)
     }
   }
 
@@ -186,7 +188,7 @@ pub fn bind(
   limit = volume_pages
     else return [Volume { start: 0, end: pages.size, offsets: offsets_after(0, starts, format) }]
   heading = copy blocks.first_where(block => block.kind == :contents)
-  entries = entries_by_page(blocks, found, pages.size)
+  entries = entries_by_page(blocks, target_pages, pages.size)
   binder = Binder { format, rooms, heading, entries, starts }
   var volumes = List<Volume>(), done = 0
   while done < pages.size {
@@ -194,7 +196,7 @@ pub fn bind(
     invariant done <= pages.size and share_out(volumes, done)
 
     volume = binder.next_volume(done, limit)
-    proof lists_what_starts_there(binder, volume, blocks, found)
+    proof lists_what_starts_there(binder, volume, blocks, target_pages)
     done = volume.end
     volumes.push(volume)
   }
@@ -202,14 +204,16 @@ pub fn bind(
   volumes
 }
 
-fn entries_by_page(blocks: [Block], found: [Size], page_count: Size) -> List<List<Block>> {
-  claim result.size == page_count and are_by_page(result, blocks, found)
+fn entries_by_page(blocks: [Block], target_pages: [Size], page_count: Size) -> List<List<Block>> {
+  claim result.size == page_count and are_by_page(result, blocks, target_pages)
 
   var entries = List.filled(page_count, List<Block>())
   for at, block in blocks {
-    invariant entries.size == page_count and are_by_page(entries, blocks[..at], found)
+    invariant entries.size == page_count and are_by_page(entries, blocks[..at], target_pages)
 
-    if block.leads_to is some(reference) { entries[found[reference.label]].push(own_entry(block)) }
+    if block.leads_to is some(reference) {
+      entries[target_pages[reference.label]].push(own_entry(block))
+    }
   }
 
   entries

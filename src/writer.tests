@@ -168,7 +168,8 @@ pub table Start | page: Int {
 
 pub type Extra = Int where 0 <= it <= 10
 
-pub type Binder = Int where 1 <= it <= 12
+// The most pages in a volume.
+pub type PageLimit = Int where 1 <= it <= 12
 
 // Its lines are wider by what a full number adds, in up to nine volumes.
 pub fn in_volumes(format: Format, volume_pages: Int) -> Format {

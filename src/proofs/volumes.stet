@@ -2,9 +2,9 @@
 // pages are where they belong.
 part of volumes
 
-spec fn are_by_page(entries: [List<Block>], blocks: [Block], found: [Size]) -> Bool {
+spec fn are_by_page(entries: [List<Block>], blocks: [Block], target_pages: [Size]) -> Bool {
   every page, copies in entries {
-    are_copies(copies, blocks.filter(block => leads_between(block, found, page, page + 1)))
+    are_copies(copies, blocks.filter(block => leads_between(block, target_pages, page, page + 1)))
   }
 }
 
@@ -40,36 +40,41 @@ spec fn Binder.listing(self, start: Int, end: Int) -> [Block] {
   }
 }
 
-proof fn lists_what_starts_there(binder: Binder, volume: Volume, blocks: [Block], found: [Size]) {
-  require binder.made(volume), are_by_page(binder.entries, blocks, found)
+proof fn lists_what_starts_there(
+  binder: Binder,
+  volume: Volume,
+  blocks: [Block],
+  target_pages: [Size],
+) {
+  require binder.made(volume), are_by_page(binder.entries, blocks, target_pages)
   require binder.heading == blocks.first_where(block => block.kind == :contents)
-  claim lists_its_pages(volume, blocks, found)
+  claim lists_its_pages(volume, blocks, target_pages)
 
-  copies_add_up(binder.entries, blocks, found, volume.start, volume.end)
+  copies_add_up(binder.entries, blocks, target_pages, volume.start, volume.end)
 }
 
 proof fn copies_add_up(
   entries: [List<Block>],
   blocks: [Block],
-  found: [Size],
+  target_pages: [Size],
   start: Int,
   end: Int,
 ) {
-  require are_by_page(entries, blocks, found), 0 <= start <= end <= entries.size
+  require are_by_page(entries, blocks, target_pages), 0 <= start <= end <= entries.size
   decreases end
   claim are_copies(
     entries[start..end].flat_map(on_page => on_page),
-    blocks.filter(block => leads_between(block, found, start, end)),
+    blocks.filter(block => leads_between(block, target_pages, start, end)),
   )
 
   if start < end {
-    copies_add_up(entries, blocks, found, start, end - 1)
+    copies_add_up(entries, blocks, target_pages, start, end - 1)
     copies_join(
       entries[start..end - 1].flat_map(on_page => on_page),
       entries[end - 1],
-      blocks.filter(block => leads_between(block, found, start, end - 1)),
-      blocks.filter(block => leads_between(block, found, end - 1, end)),
-      blocks.filter(block => leads_between(block, found, start, end)),
+      blocks.filter(block => leads_between(block, target_pages, start, end - 1)),
+      blocks.filter(block => leads_between(block, target_pages, end - 1, end)),
+      blocks.filter(block => leads_between(block, target_pages, start, end)),
     )
   }
 }
@@ -91,16 +96,17 @@ proof fn copies_join(
 pub proof fn lists_by_place(
   volumes: [Volume],
   blocks: [Block],
-  pages: [Size],
-  places: [Place],
+  target_pages: [Size],
+  target_places: [Place],
   page_count: Int,
 ) {
-  require share_out(volumes, page_count), places.size == pages.size
-  require every label, page in pages { is_place_of(places[label], page, volumes) }
-  require every volume in volumes { lists_its_pages(volume, blocks, pages) }
-  claim every at, volume in volumes { lists_just(volume, blocks, places, at) } by {
+  require share_out(volumes, page_count), target_places.size == target_pages.size
+  require every label, page in target_pages { is_place_of(target_places[label], page, volumes) }
+  require every volume in volumes { lists_its_pages(volume, blocks, target_pages) }
+  claim every at, volume in volumes { lists_just(volume, blocks, target_places, at) } by {
     prove every block in blocks {
-      leads_into(block, places, at) == leads_between(block, pages, volume.start, volume.end)
+      leads_into(block, target_places, at)
+        == leads_between(block, target_pages, volume.start, volume.end)
     }
   }
 }
