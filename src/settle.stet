@@ -4,7 +4,7 @@ part proofs/sides
 import ./book { Block, Book, Word, text_of, titles_to_list }
 import ./contents { is_entry_for }
 import ./flips { Attempt, Culprit }
-import ./format { Format, Place, VolumePages }
+import ./format { Format, Place }
 import ./lengths {
   NumberTooLong, full_numbers_fit, fit_in_line, length_of, lines_at, top_fits, tops_fit,
 }
@@ -197,12 +197,12 @@ pub fn settle(book: Book, format: Format, on_flip: OnFlip = :reserve) -> Layout 
   claim if succeeds { is_finished(result, book, format) }
   claim if fails KeepsFlipping(flip) { on_flip == :stop and flip.culprits.size > 0 }
 
-  limit = format.volume_pages else return run_passes(book, format, none, on_flip)
+  limit = format.volume_pages else return run_passes(book, format, on_flip)
   if undivided(book, format, on_flip) is some(whole) and whole.volumes[0].size() <= limit {
     return whole
   }
 
-  layout = run_passes(book, format, limit, on_flip)
+  layout = run_passes(book, format, on_flip)
   if layout.volumes.find_where(volume => volume.size() > limit) is some(volume) {
     fail NoRoom { volume }
   }
@@ -238,7 +238,7 @@ fn undivided(book: Book, format: Format, on_flip: OnFlip) -> Layout? {
     is_laid_out(layout, book, format) and layout.volumes.size == 1
   }
 
-  run_passes(book, format, none, on_flip) catch e {
+  run_passes(book, Format { ..format, volume_pages: none }, on_flip) catch e {
     match e {
       NumberTooLong(_) | KeepsFlipping(_) => none
       wrap.BadProposal(bad) => fail bad
@@ -246,9 +246,9 @@ fn undivided(book: Book, format: Format, on_flip: OnFlip) -> Layout? {
   }
 }
 
-fn run_passes(book: Book, format: Format, limit: VolumePages?, on_flip: OnFlip) -> Layout {
+fn run_passes(book: Book, format: Format, on_flip: OnFlip) -> Layout {
   claim if succeeds { is_laid_out(result, book, format) }
-  claim if succeeds and limit is none { result.volumes.size == 1 }
+  claim if succeeds and format.volume_pages is none { result.volumes.size == 1 }
   claim if fails KeepsFlipping(flip) { on_flip == :stop and flip.culprits.size > 0 }
 
   guess = length_of(format.number(0), format)
@@ -261,7 +261,7 @@ fn run_passes(book: Book, format: Format, limit: VolumePages?, on_flip: OnFlip) 
     lines = set_lines(book.blocks, format.width, rooms)
     filled = pages.fill(lines, format.height)
     target_pages = pages.locate(book.targets, filled)
-    bound = bind(book.blocks, filled, target_pages, format, limit, rooms)
+    bound = bind(book.blocks, filled, target_pages, format, rooms)
     target_places = target_pages.map(page => place_of(page, bound))
     proof volumes.lists_by_place(bound, book.blocks, target_pages, target_places, filled.size)
     measured = lengths.measure(book, format, bound, filled, target_places)

@@ -168,12 +168,11 @@ pub fn bind(
   pages: [Page],
   target_pages: [Size],
   format: Format,
-  volume_pages: VolumePages?,
   rooms: Rooms,
 ) -> List<Volume> {
   require pages.size > 0
   claim if succeeds { share_out(result, pages.size) }
-  claim if succeeds and volume_pages is none { result.size == 1 }
+  claim if succeeds and format.volume_pages is none { result.size == 1 }
   claim if succeeds {
     every volume in result {
       is_set(volume, format, rooms) and lists_its_pages(volume, blocks, target_pages)
@@ -185,7 +184,7 @@ pub fn bind(
   }
 
   starts = find_starts(pages, blocks)
-  limit = volume_pages
+  limit = format.volume_pages
     else return [Volume { start: 0, end: pages.size, offsets: offsets_after(0, starts, format) }]
   heading = copy blocks.first_where(block => block.kind == :contents)
   entries = entries_by_page(blocks, target_pages, pages.size)

@@ -5,10 +5,10 @@ import ./pages { locate }
 // At this height a chapter's heading, the contents' heading, an entry and a paragraph each take a
 // page.
 fn bound(source: Str, limit: Int, height: Int = 2, two_sided: Bool = false) -> List<Volume> {
-  (book, format) = (markup.parse(source), Format { height, two_sided })
+  (book, format) = (markup.parse(source), Format { height, volume_pages: limit, two_sided })
   rooms = even_rooms(book, 2)
   filled = fill(set_lines(book.blocks, format.width, rooms), format.height)
-  bind(book.blocks, filled, locate(book.targets, filled), format, limit, rooms)
+  bind(book.blocks, filled, locate(book.targets, filled), format, rooms)
 }
 
 // The sizes of the volumes, for chapters with these numbers of pages.
