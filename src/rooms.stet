@@ -3,8 +3,8 @@ import ./book { Reference, Symbol, Word }
 
 // How many cells to allow for each page number. A reference gets the more of its two.
 pub data Rooms {
-  by_label: List<u16>,  // For every reference to that target.
-  by_slot: List<u16>,   // For that reference alone, or 0.
+  by_label: List<u16>,  // For every reference to that target: its plain number, or what's reserved.
+  by_slot: List<u16>,   // For that reference alone: its full number, or 0 if it's printed plain.
 }
 
 // For text that has no references.
@@ -19,6 +19,10 @@ pub fn Rooms.at(self, reference: Reference) -> u16 {
 
   max(@by_label[reference.label], @by_slot[reference.slot])
 }
+
+// Whether the reference leads to another volume. That's only certain once the layout has settled,
+// since each pass has the rooms that the one before it measured.
+pub fn Rooms.is_printed_in_full(self, reference: Reference) -> Bool { @by_slot[reference.slot] > 0 }
 
 pub spec fn covers(rooms: [u16], least: [u16]) -> Bool {
   rooms.size == least.size and every at, room in rooms { least[at] <= room }

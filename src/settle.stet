@@ -223,7 +223,7 @@ fn runs_on(word: Word, rooms: Rooms) -> Bool {
   for at in 1..word.symbols.size {
     if word.symbols[at - 1] is :reference(_)
         and word.symbols[at] is :reference(next)
-        and rooms.by_slot[next.slot] > 0 {
+        and rooms.is_printed_in_full(next) {
       return true
     }
   }
