@@ -16,8 +16,8 @@ import ./source {
 
 pub data Mistake { line: Int, reason: Text }
 
-// A tag such as `{ref storm}`, and the rest of its line.
-data Tag { keyword: Str, name: Str?, rest: Str }
+// A tag such as `{ref storm}`, and the rest of its line. `inside` is all that's between its braces.
+data Tag { inside: Str, keyword: Str, name: Str?, rest: Str }
 
 // A reference may come before its target, whose position is none until then.
 data Draft { name: Text?, source_line: Int, position: Size? = none }
@@ -85,10 +85,10 @@ fn Reader.read_line(edit self, text: Str) {
   }
 
   if text.is_empty() { return @end_block(:paragraph) }
+  if text.starts_with(comment_tag) { return @check_comment(text) }
   if text.starts_with("\{") {
     tag = read_tag(text, @line)
     match tag.keyword {
-      "comment" => return @check_comment(text)
       "contents" => return @read_heading(:contents, tag)
       "chapter" => return @read_heading(:chapter, tag)
       "section" => return @read_heading(:section, tag)
@@ -97,6 +97,18 @@ fn Reader.read_line(edit self, text: Str) {
   }
 
   @read_text(text, :paragraph)
+}
+
+// A line is only left out if it begins with exactly this, so that she can't lose one by a slip. A
+// tag that only looks like it is refused.
+const comment_tag = `{comment}`
+
+// A tag such as `{comment check}` looks like a note that ends at its brace, so her text may follow.
+fn Reader.refuse_if_almost_comment(self, tag: Tag) {
+  if tag.inside.starts_with("comment") and tag.inside != "comment" {
+    advice = "To leave out a whole line, begin it with {comment_tag}"
+    fail @mistake("there's no markup called \{{tag.inside}}. {advice}")
+  }
 }
 
 // An editor may show a new line after any of these, so a comment that had one could hide her text.
@@ -119,11 +131,8 @@ fn Reader.check_comment(self, text: Str) {
   }
 }
 
-const name_bytes = ascii_set_where(c => c.is_letter() or c.is_digit() or c is '-' | '_')
-
 fn read_tag(text: Str, line: Int) -> Tag {
   proved require text.starts_with("\{")
-  claim if succeeds and result.name is some(name) { is_spelled_as_name(name) }
   claim if succeeds {
     pieces_in(text) == [tag_piece(result.keyword, result.name)] + pieces_in(result.rest)
   }
@@ -131,18 +140,19 @@ fn read_tag(text: Str, line: Int) -> Tag {
   (inside, some(rest)) = text[1..].cut('}')
     else fail Mistake { line, reason: "a \{ isn't closed on its line" }
 
-  if inside.starts_with("comment") and inside != "comment" {
-    advice = `To leave out a whole line, begin it with {comment}`
-    fail Mistake { line, reason: "there's no markup called \{{inside}}. {advice}" }
-  }
-
   (keyword, name) = inside.cut(' ')
-  if name is some(written) and not is_name(written) {
-    fail Mistake { line, reason: "\{{inside}} needs a name that has only letters, digits, - and _" }
-  }
-
-  Tag { keyword, name, rest }
+  Tag { inside, keyword, name, rest }
 }
+
+fn Reader.check_name(self, tag: Tag) {
+  claim if succeeds and tag.name is some(name) { is_spelled_as_name(name) }
+
+  if tag.name is some(name) and not is_name(name) {
+    fail @mistake("\{{tag.inside}} needs a name that has only letters, digits, - and _")
+  }
+}
+
+const name_bytes = ascii_set_where(c => c.is_letter() or c.is_digit() or c is '-' | '_')
 
 fn is_name(text: Str) -> Bool {
   not text.is_empty() and text.bytes.all(c => name_bytes.has(c))
@@ -155,12 +165,14 @@ fn Reader.read_heading(edit self, kind: Kind, tag: Tag) {
     @pieces == old @pieces + [Piece.target(tag.name)] + pieces_in(tag.rest)
   }
 
+  claim if succeeds and tag.name is some(name) { is_spelled_as_name(name) }
   claim if succeeds {
     size = text_among(pieces_in(tag.rest)).size
     @heading_lines()
       == (old self).heading_lines() + [HeadingLine { kind, start: old @position, size }]
   }
 
+  @check_name(tag)
   @end_block(:paragraph)
   label = @add_target(tag.name)
   if kind == :contents {
@@ -224,9 +236,10 @@ fn not_a_cell(character: Char) -> Text {
 fn code_point(character: Char) -> Text { "U+{Int(character).hex(4).upper_ascii()}" }
 
 fn Reader.add_inline(edit self, tag: Tag) {
-  proved require if tag.name is some(name) { is_spelled_as_name(name) }
   claim if succeeds { @pieces == old @pieces + [tag_piece(tag.keyword, tag.name)] }
 
+  @refuse_if_almost_comment(tag)
+  @check_name(tag)
   match (tag.keyword, tag.name) {
     ("ref", some(name)) => {
       label = @label_for(name)

@@ -78,6 +78,9 @@ test "each mistake is refused with its line" {
   expect refusal(`p{}s`) == `1: there's no markup called {}`
   expect refusal(`A {ref}`) == `1: {ref} needs a name`
   expect refusal(`{ref a b}`) == `1: {ref a b} needs a name that has only letters, digits, - and _`
+  expect refusal(`{chapter a.b} C`)
+    == `1: {chapter a.b} needs a name that has only letters, digits, - and _`
+  expect refusal(`A {comment} B`) == `1: {comment} has to begin its line`
   expect refusal(`A {chapter} B`) == `1: {chapter} has to begin its line`
   expect refusal(`{chapter a}`) == "1: this heading has no text"
   expect refusal(`{section} A {mark b}B`) == "1: a heading can't have markup inside it"
