@@ -24,6 +24,12 @@ pub data NotSaved { message: Text }
 // A single file is checked against the book at once. The volumes' files have to wait for the
 // layout, which says how many there are.
 pub fn choose_destination(out: cli.File?, has_volume_pages: Bool, book: Path) -> Destination {
+  claim if succeeds {
+    (result is :own_files(_)) == (has_volume_pages and out is not none)
+  }
+
+  claim if succeeds and result is :one_stream(chosen) { chosen == out?.path() }
+
   file = out else return :one_stream(none)
   if has_volume_pages { return :own_files(file.text()) }
   protect_book(book, file.path())
