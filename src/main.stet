@@ -97,8 +97,14 @@ table Trouble | exit_code: u8 {
 data Failure { trouble: Trouble, message: Text }
 
 fn choose_destination(options: Options) -> Destination {
-  has_volume_pages = options.volume_pages is not none
-  saving.choose_destination(options.out, has_volume_pages, options.book.path()) catch e {
+  claim if succeeds {
+    (result is :own_files(_)) == (options.volume_pages is not none and options.out is not none)
+  }
+
+  claim if succeeds and result is :one_stream(out) { out == options.out?.path() }
+
+  if options.volume_pages is not none and options.out is some(out) { return :own_files(out.text()) }
+  saving.stream_to(options.out?.path(), options.book.path()) catch e {
     fail match e {
       saving.OverwritesBook(clash) => would_overwrite(clash)
       io.Error(error) => Failure { trouble: :setup, message: "{error}" }

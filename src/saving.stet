@@ -1,7 +1,6 @@
-// Chooses where a book's pages go, and puts them there.
+// Puts a book's pages where she asked for them, without ever overwriting the book.
 part saving/names, saving/replacing
 
-import cli
 import codec
 import io
 import system
@@ -23,17 +22,9 @@ pub data NotSaved { message: Text }
 
 // A single file is checked against the book at once. The volumes' files have to wait for the
 // layout, which says how many there are.
-pub fn choose_destination(out: cli.File?, has_volume_pages: Bool, book: Path) -> Destination {
-  claim if succeeds {
-    (result is :own_files(_)) == (has_volume_pages and out is not none)
-  }
-
-  claim if succeeds and result is :one_stream(chosen) { chosen == out?.path() }
-
-  file = out else return :one_stream(none)
-  if has_volume_pages { return :own_files(file.text()) }
-  protect_book(book, file.path())
-  :one_stream(file.path())
+pub fn stream_to(out: Path?, book: Path) -> Destination {
+  if out is some(file) { protect_book(book, file) }
+  :one_stream(out)
 }
 
 fn protect_book(book: Path, file: Path, volume_file: Str? = none) {
